@@ -1,0 +1,26 @@
+// The stored data, and the rules that every change to it has to pass.
+import server/saved_state { Tx }
+import server/store
+import ./home { Home }
+
+// Ranks in server/members. An admin is staff who can also manage the other staff's accounts.
+pub const staff_rank = 1
+pub const admin_rank = 2
+
+pub type State { pub homes: store.Table<Text, Home> = store.Table() }
+
+pub State is store.Tables
+
+pub const database = saved_state.Database<State>.new()
+
+pub State is saved_state.Stored {
+  keeps_members = true
+
+  fn rules(before: State, after: State, edit tx: Tx) {
+    // A new table won't compile until it's listed here.
+    State { homes } = after
+    is_staff = tx.role >= staff_rank
+
+    tx.guard_rule("only staff change homes", homes.all_changes(before.homes, (_, _, _) => is_staff))
+  }
+}

@@ -1,0 +1,16 @@
+// These tests break each rule in `State.rules` on purpose. The routes never do, so nothing else
+// would notice if a rule were weakened or removed.
+
+// Returns the rule that's broken if `user_id`, who isn't staff, makes this edit.
+fn broken_rule(before: State, user_id: Str, make_edit: fn(edit State)) -> Text? {
+  var after = copy before, tx = saved_state.fake_tx(user_id, Moment.epoch())
+  make_edit(edit after)
+  saved_state.run_rules(before, after, edit tx)
+  tx.broken_rule.map(rule => "{rule.text()}")
+}
+
+test "only staff change homes" {
+  home = Home { address: "1 River Road", floor_area_m2: 100 }
+  expect broken_rule(State {}, "ann", state => state.homes.put("h", home))
+    == "only staff change homes"
+}
