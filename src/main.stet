@@ -10,12 +10,14 @@ import server/http
 import server/members
 import server/saved_state
 import ./routes/homes
+import ./routes/policies
 import ./routes/sessions
 import ./state { admin_rank, database, staff_rank }
 
 fn add_routes(edit router: http.Router<Text>) {
   sessions.add_routes(edit router)
   homes.add_routes(edit router)
+  policies.add_routes(edit router)
   router.health("/healthz", () => true)
 }
 

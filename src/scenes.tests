@@ -3,6 +3,7 @@
 import json
 import server/scenarios { TestClient, anonymous, as_user }
 import ./main
+import ./policy { Policy }
 
 pub fn with_server(scene: fn()) {
   scenarios.run(main.main, settings: ["ADMIN_NAME=admin", "ADMIN_PASSWORD=admin passphrase"], scene)
@@ -17,4 +18,8 @@ pub fn log_in(name: Str) -> TestClient {
 pub fn add_home(office: TestClient, address: Str) -> Text {
   home = json.object().put("address", address).put("floor_area_m2", 100).finish()
   office.post("/homes", home).text_at("id")
+}
+
+pub fn set_policy(office: TestClient, terms: Policy) {
+  expect office.put("/seasons/2026/policy", json.encode(terms)).status() == 200
 }

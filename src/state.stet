@@ -2,12 +2,16 @@
 import server/saved_state { Tx }
 import server/store
 import ./home { Home }
+import ./policy { Policy }
 
 // Ranks in server/members. An admin is staff who can also manage the other staff's accounts.
 pub const staff_rank = 1
 pub const admin_rank = 2
 
-pub type State { pub homes: store.Table<Text, Home> = store.Table() }
+pub type State {
+  pub homes: store.Table<Text, Home> = store.Table(),
+  pub policies: store.Table<Int, Policy> = store.Table(),  // by season
+}
 
 pub State is store.Tables
 
@@ -18,9 +22,11 @@ pub State is saved_state.Stored {
 
   fn rules(before: State, after: State, edit tx: Tx) {
     // A new table won't compile until it's listed here.
-    State { homes } = after
+    State { homes, policies } = after
     is_staff = tx.role >= staff_rank
 
-    tx.guard_rule("only staff change homes", homes.all_changes(before.homes, (_, _, _) => is_staff))
+    by_staff = homes.all_changes(before.homes, (_, _, _) => is_staff)
+      and policies.all_changes(before.policies, (_, _, _) => is_staff)
+    tx.guard_rule("only staff change the office's records", by_staff)
   }
 }

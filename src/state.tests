@@ -1,5 +1,6 @@
 // These tests break each rule in `State.rules` on purpose. The routes never do, so nothing else
 // would notice if a rule were weakened or removed.
+import ./samples { plain_policy }
 
 // Returns the rule that's broken if `user_id`, who isn't staff, makes this edit.
 fn broken_rule(before: State, user_id: Str, make_edit: fn(edit State)) -> Text? {
@@ -9,8 +10,9 @@ fn broken_rule(before: State, user_id: Str, make_edit: fn(edit State)) -> Text? 
   tx.broken_rule.map(rule => "{rule.text()}")
 }
 
-test "only staff change homes" {
+test "only staff change the office's records" {
+  rule = "only staff change the office's records"
   home = Home { address: "1 River Road", floor_area_m2: 100 }
-  expect broken_rule(State {}, "ann", state => state.homes.put("h", home))
-    == "only staff change homes"
+  expect broken_rule(State {}, "ann", state => state.homes.put("h", home)) == rule
+  expect broken_rule(State {}, "ann", state => state.policies.put(2026, plain_policy)) == rule
 }

@@ -1,0 +1,36 @@
+// The council's policy for one season. It's no secret, so it's stored and sent in the same form.
+import json { Json }
+import ./units { Amount, Celsius, Kwh }
+
+pub type Rate = Decimal(6)
+
+// So much for each square metre of floor and each degree day.
+pub type AreaRate = Rate where 0 <= it <= 1
+pub type HeatLoss = Rate where 0.001 <= it <= 1
+
+pub type EnergyContent = Kwh where 0.001 <= it <= 20_000
+pub type Efficiency = Int where 1 <= it <= 100
+pub type RepairThreshold = Int where 100 <= it <= 1_000
+
+pub data HeatValue { kwh_per_unit: EnergyContent, efficiency_percent: Efficiency }
+
+pub data Policy {
+  // What every home gets, whatever its size and the weather.
+  base_dollars: Amount,
+  dollars_per_m2_degree_day: AreaRate,
+  hardship_budget: Amount,
+  // A day is dangerously cold if its low is at or below this.
+  dangerous_cold_c: Celsius,
+  // Each month's usual mean, from January to December. It stands in for a day with no reading.
+  normal_means_c: [Celsius; 12],
+  base_temperature_c: Celsius = 18,
+  // The useful heat that a house in good repair needs.
+  kwh_per_m2_degree_day: HeatLoss = 0.035,
+  // A home is worth checking if it uses more than this share of that heat.
+  repair_threshold_percent: RepairThreshold = 130,
+  oil: HeatValue = HeatValue { kwh_per_unit: 10.7, efficiency_percent: 80 },
+  wood: HeatValue = HeatValue { kwh_per_unit: 5_500, efficiency_percent: 60 },
+  electricity: HeatValue = HeatValue { kwh_per_unit: 1, efficiency_percent: 100 },
+}
+
+pub Policy is Json

@@ -1,0 +1,19 @@
+// Values that the tests share.
+import time { Date }
+import ./policy { Policy }
+
+pub fn date(text: Str) -> Date { Date.read(text) else panic("a test's date is malformed") }
+
+// Round numbers, to make answers easy to work out by hand. Every normal day has 20 degree days, on
+// which a home of 100 square metres earns $10 and needs 100 kWh. A litre of oil gives 8 kWh, and a
+// cord of wood 3,000.
+pub const plain_policy = Policy {
+  base_dollars: 350,
+  dollars_per_m2_degree_day: 0.005,
+  hardship_budget: 1_000,
+  dangerous_cold_c: -30,
+  normal_means_c: [-2; 12],
+  kwh_per_m2_degree_day: 0.05,
+  oil: policy.HeatValue { kwh_per_unit: 10, efficiency_percent: 80 },
+  wood: policy.HeatValue { kwh_per_unit: 5_000, efficiency_percent: 60 },
+}
