@@ -9,15 +9,18 @@ import server/config
 import server/http
 import server/members
 import server/saved_state
+import ./local_time
 import ./routes/homes
 import ./routes/policies
 import ./routes/sessions
+import ./routes/temperatures
 import ./state { admin_rank, database, staff_rank }
 
 fn add_routes(edit router: http.Router<Text>) {
   sessions.add_routes(edit router)
   homes.add_routes(edit router)
   policies.add_routes(edit router)
+  temperatures.add_routes(edit router)
   router.health("/healthz", () => true)
 }
 
@@ -29,11 +32,12 @@ pub fn main() {
   system.private_file_modes()  // so that this machine's other users can't read what it saves
   host = settings.host("HOST") else "127.0.0.1"
   port = settings.port("PORT") else 8080
+  time_zone = local_time.zone_from_settings()
   http_config = http.Config { max_body: 65_536, staff_role: staff_rank, logged_params: ["id"] }
 
   // Check the settings first, since opening the data may upgrade it, and that can't be undone.
   http_config.validate(host)
-  with saved_state.Store = database.open() {
+  with saved_state.Store = database.open(), settings.Given = settings.give(time_zone) {
     members.add_admin_from_env("ADMIN_NAME", "ADMIN_PASSWORD", database, role: admin_rank)
     cores.each(config.core_count(port), _ => {
       http.serve(

@@ -6,7 +6,11 @@ import ./main
 import ./policy { Policy }
 
 pub fn with_server(scene: fn()) {
-  scenarios.run(main.main, settings: ["ADMIN_NAME=admin", "ADMIN_PASSWORD=admin passphrase"], scene)
+  scenarios.run(
+    main.main,
+    settings: ["ADMIN_NAME=admin", "ADMIN_PASSWORD=admin passphrase", "TIME_ZONE=America/Regina"],
+    scene,
+  )
 }
 
 pub fn log_in(name: Str) -> TestClient {
@@ -22,4 +26,10 @@ pub fn add_home(office: TestClient, address: Str) -> Text {
 
 pub fn set_policy(office: TestClient, terms: Policy) {
   expect office.put("/seasons/2026/policy", json.encode(terms)).status() == 200
+}
+
+// Records a day whose mean and low are both `celsius`.
+pub fn record_day(office: TestClient, date: Str, celsius: Int) {
+  day = json.object().put("date", date).put("mean_c", celsius).put("low_c", celsius).finish()
+  expect office.post("/temperatures", `{"days":[DAY]}`.replace("DAY", day)).status() == 204
 }

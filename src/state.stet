@@ -1,8 +1,10 @@
 // The stored data, and the rules that every change to it has to pass.
+import time { Date }
 import server/saved_state { Tx }
 import server/store
 import ./home { Home }
 import ./policy { Policy }
+import ./weather { Reading }
 
 // Ranks in server/members. An admin is staff who can also manage the other staff's accounts.
 pub const staff_rank = 1
@@ -11,6 +13,7 @@ pub const admin_rank = 2
 pub type State {
   pub homes: store.Table<Text, Home> = store.Table(),
   pub policies: store.Table<Int, Policy> = store.Table(),  // by season
+  pub readings: store.Table<Date, Reading> = store.Table(),
 }
 
 pub State is store.Tables
@@ -22,11 +25,12 @@ pub State is saved_state.Stored {
 
   fn rules(before: State, after: State, edit tx: Tx) {
     // A new table won't compile until it's listed here.
-    State { homes, policies } = after
+    State { homes, policies, readings } = after
     is_staff = tx.role >= staff_rank
 
     by_staff = homes.all_changes(before.homes, (_, _, _) => is_staff)
       and policies.all_changes(before.policies, (_, _, _) => is_staff)
+      and readings.all_changes(before.readings, (_, _, _) => is_staff)
     tx.guard_rule("only staff change the office's records", by_staff)
   }
 }
