@@ -10,6 +10,7 @@ import server/http
 import server/members
 import server/saved_state
 import ./local_time
+import ./routes/accounts
 import ./routes/homes
 import ./routes/policies
 import ./routes/sessions
@@ -21,6 +22,7 @@ fn add_routes(edit router: http.Router<Text>) {
   homes.add_routes(edit router)
   policies.add_routes(edit router)
   temperatures.add_routes(edit router)
+  accounts.add_routes(edit router)
   router.health("/healthz", () => true)
 }
 

@@ -1,7 +1,7 @@
 // Steps that the scenes share. A scene runs the real server on a simulated network, disk and
 // clock, starting on 2027-03-01.
 import json
-import server/scenarios { TestClient, anonymous, as_user }
+import server/scenarios { Reply, TestClient, anonymous, as_user }
 import ./main
 import ./policy { Policy }
 
@@ -32,4 +32,21 @@ pub fn set_policy(office: TestClient, terms: Policy) {
 pub fn record_day(office: TestClient, date: Str, celsius: Int) {
   day = json.object().put("date", date).put("mean_c", celsius).put("low_c", celsius).finish()
   expect office.post("/temperatures", `{"days":[DAY]}`.replace("DAY", day)).status() == 204
+}
+
+pub fn open_account(office: TestClient, name: Str, access: Str) -> Reply {
+  form = `{"name":"NAME","password":"NAME passphrase","access":ACCESS}`
+  office.post("/accounts", form.replace("NAME", name).replace("ACCESS", access))
+}
+
+pub fn add_household(office: TestClient, name: Str, home_id: Str) -> TestClient {
+  access = json.object().put("role", "household").put("home_id", home_id).finish()
+  expect open_account(office, name, access).status() == 201
+  log_in(name)
+}
+
+pub fn add_supplier(office: TestClient, name: Str) -> TestClient {
+  access = json.object().put("role", "supplier").put("business", "{name} fuels").finish()
+  expect open_account(office, name, access).status() == 201
+  log_in(name)
 }

@@ -10,7 +10,13 @@ import ./weather { Reading }
 pub const staff_rank = 1
 pub const admin_rank = 2
 
+pub type BusinessName = Text where not it.is_blank() and it.size <= 200
+
+// Who an account belongs to, for anyone who isn't staff.
+pub type Role = household(home_id: Text) | supplier(business: BusinessName)
+
 pub type State {
+  pub roles: store.Table<Text, Role> = store.Table(),  // by account
   pub homes: store.Table<Text, Home> = store.Table(),
   pub policies: store.Table<Int, Policy> = store.Table(),  // by season
   pub readings: store.Table<Date, Reading> = store.Table(),
@@ -25,10 +31,11 @@ pub State is saved_state.Stored {
 
   fn rules(before: State, after: State, edit tx: Tx) {
     // A new table won't compile until it's listed here.
-    State { homes, policies, readings } = after
+    State { roles, homes, policies, readings } = after
     is_staff = tx.role >= staff_rank
 
-    by_staff = homes.all_changes(before.homes, (_, _, _) => is_staff)
+    by_staff = roles.all_changes(before.roles, (_, _, _) => is_staff)
+      and homes.all_changes(before.homes, (_, _, _) => is_staff)
       and policies.all_changes(before.policies, (_, _, _) => is_staff)
       and readings.all_changes(before.readings, (_, _, _) => is_staff)
     tx.guard_rule("only staff change the office's records", by_staff)

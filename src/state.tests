@@ -15,6 +15,7 @@ test "only staff change the office's records" {
   home = Home { address: "1 River Road", floor_area_m2: 100 }
   expect broken_rule(State {}, "ann", state => state.homes.put("h", home)) == rule
   expect broken_rule(State {}, "ann", state => state.policies.put(2026, plain_policy)) == rule
+  expect broken_rule(State {}, "ann", state => state.roles.put("ann", :household("h"))) == rule
   (day, reading) = (date("2027-01-05"), Reading { mean_c: -35, low_c: -40 })
   expect broken_rule(State {}, "ann", state => state.readings.put(day, reading)) == rule
 }

@@ -1,0 +1,51 @@
+import server/scenarios { anonymous }
+import /src/scenes { add_home, add_household, add_supplier, log_in, open_account, with_server }
+
+with scenarios
+
+test "staff open accounts for households and suppliers, but not for other staff" {
+  with_server(() => {
+    expect open_account(log_in("admin"), "clerk", `{"role":"staff"}`).status() == 201
+    clerk = log_in("clerk")
+    ann = add_household(clerk, "ann", add_home(clerk, "1 River Road"))
+    _ = add_supplier(clerk, "north")
+    accounts = json.decode<Accounts>(clerk.get("/accounts").body).accounts
+    expect accounts.map(one => one.access) is [:admin, :staff, :household(_), :supplier(_)]
+
+    expect open_account(clerk, "bo", `{"role":"staff"}`).status() == 403
+    expect open_account(clerk, "bo", `{"role":"admin"}`).status() == 403
+    expect open_account(clerk, "bo", `{"role":"household","home_id":"none"}`).status() == 400
+    expect open_account(ann, "bo", `{"role":"supplier","business":"Bo"}`).status() == 403
+
+    admin = "/accounts/{accounts[0].id}"
+    expect clerk.delete(admin).status() == 403
+    expect clerk.put("{admin}/password", `{"password":"taken over"}`).status() == 403
+  })
+}
+
+test "a reset password or a closed account ends its sessions" {
+  with_server(() => {
+    office = log_in("admin")
+    id = open_account(office, "north", `{"role":"supplier","business":"North"}`).text_at("id")
+    first_session = log_in("north")
+    expect office.put("/accounts/{id}/password", `{"password":"north passphrase"}`).status() == 204
+    expect first_session.get("/seasons/2026/temperatures").status() == 401
+
+    second_session = log_in("north")
+    expect second_session.get("/seasons/2026/temperatures").status() == 200
+    expect office.delete("/accounts/{id}").status() == 204
+    expect second_session.get("/seasons/2026/temperatures").status() == 401
+  })
+}
+
+test "people replace the password that staff gave them" {
+  with_server(() => {
+    north = add_supplier(log_in("admin"), "north")
+    change = `{"old_password":"north passphrase","new_password":"known to me alone"}`
+    expect north.post("/password", change).status() == 200
+    expect anonymous().post("/login", `{"name":"north","password":"known to me alone"}`).status()
+      == 200
+    expect anonymous().post("/login", `{"name":"north","password":"north passphrase"}`).status()
+      == 401
+  })
+}
