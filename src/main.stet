@@ -14,6 +14,7 @@ import ./routes/accounts
 import ./routes/homes
 import ./routes/policies
 import ./routes/sessions
+import ./routes/support
 import ./routes/temperatures
 import ./state { admin_rank, database, staff_rank }
 
@@ -23,6 +24,7 @@ fn add_routes(edit router: http.Router<Text>) {
   policies.add_routes(edit router)
   temperatures.add_routes(edit router)
   accounts.add_routes(edit router)
+  support.add_routes(edit router)
   router.health("/healthz", () => true)
 }
 

@@ -4,6 +4,7 @@ import json
 import server/scenarios { Reply, TestClient, anonymous, as_user }
 import ./main
 import ./policy { Policy }
+import ./samples { plain_policy }
 
 pub fn with_server(scene: fn()) {
   scenarios.run(
@@ -49,4 +50,20 @@ pub fn add_supplier(office: TestClient, name: Str) -> TestClient {
   access = json.object().put("role", "supplier").put("business", "{name} fuels").finish()
   expect open_account(office, name, access).status() == 201
   log_in(name)
+}
+
+pub data Town { office: TestClient, supplier: TestClient, household: TestClient, home_id: Text }
+
+// One home and one supplier, under a policy that gives the home $4,000 for season 2026.
+pub fn set_up() -> Town {
+  office = log_in("admin")
+  set_policy(office, plain_policy)
+  home_id = add_home(office, "1 River Road")
+  (supplier, household) = (add_supplier(office, "north"), add_household(office, "ann", home_id))
+  Town { office, supplier, household, home_id }
+}
+
+// One field of what the household sees, as JSON.
+pub fn Town.support(self, field: Str) -> Text {
+  @household.get("/seasons/2026/homes/{@home_id}/support").json_at(field)
 }

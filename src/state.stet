@@ -1,10 +1,12 @@
 // The stored data, and the rules that every change to it has to pass.
+import error
 import time { Date }
 import server/saved_state { Tx }
 import server/store
+import ./calendar { Season }
 import ./home { Home }
 import ./policy { Policy }
-import ./weather { Reading }
+import ./weather { Reading, Weather }
 
 // Ranks in server/members. An admin is staff who can also manage the other staff's accounts.
 pub const staff_rank = 1
@@ -25,6 +27,16 @@ pub type State {
 pub State is store.Tables
 
 pub const database = saved_state.Database<State>.new()
+
+pub fn State.policy_for(self, season: Season) -> Policy {
+  @policies.get(season)
+    else fail error.conflict("That season has no policy yet.", code: "no_policy")
+}
+
+pub fn State.weather_in(self, season: Season) -> Weather {
+  rows = @readings.all().from(calendar.first_day(season)).through(calendar.last_day(season))
+  Weather { means_c: Map.of(rows.to_list(), ((day, reading)) => (day, reading.mean_c)) }
+}
 
 pub State is saved_state.Stored {
   keeps_members = true

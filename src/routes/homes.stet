@@ -1,14 +1,21 @@
 // The register of homes.
+import error
 import json { Json }
-import server/http { Created, Reply, Request, Response, Staff }
+import server/http { Created, Reply, Request, Response, SignedIn, Staff }
 import server/verbs { Verbs }
+import /src/access
 import /src/home { Address, FloorArea, Home }
 import /src/state { database }
 
-pub fn add_routes(edit router: http.Router<Text>) { router.write("POST /homes", create) }
+pub fn add_routes(edit router: http.Router<Text>) {
+  router.read("GET /homes", list)
+  router.write("POST /homes", create)
+  router.write("PUT /homes/:id", correct)
+}
 
 data HomeForm is Json { address: Address, floor_area_m2: FloorArea }
-data HomeView is Json { id: Text, address: Text, floor_area_m2: FloorArea }
+data HomeView is Json { id: Text, address: Text, floor_area_m2: FloorArea? }
+data Homes is Json { homes: List<HomeView> }
 
 fn HomeForm.home(self) -> Home { Home { address: @address, floor_area_m2: @floor_area_m2 } }
 
@@ -16,10 +23,33 @@ fn view(id: Str, home: Home) -> HomeView {
   HomeView { id, address: home.address, floor_area_m2: home.floor_area_m2 }
 }
 
+fn list(caller: SignedIn<Text>, request: Request) -> Homes {
+  database.read(request, state => {
+    var homes = List<HomeView>()
+    for (id, home) in state.homes.all().to_list() {
+      if access.may_see_home(state, caller, id) {
+        homes.push(view(id, home))
+      } else if access.may_see_address(state, caller, id) {
+        homes.push(HomeView { id, address: home.address, floor_area_m2: none })
+      }
+    }
+
+    Homes { homes }
+  })
+}
+
 fn create(staff: Staff<Text>, request: Request, form: HomeForm) -> Response {
   database.write(request, staff, (state, tx) => {
     id = tx.new_id()
     state.homes.insert(id, form.home())
     Created(view(id, form.home())).respond()
+  })
+}
+
+fn correct(staff: Staff<Text>, request: Request, id: Str, form: HomeForm) -> Response {
+  database.write(request, staff, (state, _) => {
+    if not state.homes.has(id) { fail error.not_found() }
+    state.homes.put(id, form.home())
+    http.json_of(200, view(id, form.home()))
   })
 }

@@ -1,0 +1,21 @@
+// Who may see and do what, on the routes that aren't for staff alone.
+import error
+import server/http { SignedIn }
+import ./home { Home }
+import ./state { State, staff_rank }
+
+pub fn may_see_home(state: State, caller: SignedIn<Text>, home_id: Str) -> Bool {
+  caller.role >= staff_rank
+    or (state.roles.get(caller.id) is some(:household(own)) and own == home_id)
+}
+
+// Someone else's home gets 404, as if it didn't exist.
+pub fn visible_home(state: State, caller: SignedIn<Text>, home_id: Str) -> Home {
+  if not may_see_home(state, caller, home_id) { fail error.not_found() }
+  error.found(state.homes.get(home_id))
+}
+
+// A supplier has to find the home that they delivered to.
+pub fn may_see_address(state: State, caller: SignedIn<Text>, home_id: Str) -> Bool {
+  may_see_home(state, caller, home_id) or state.roles.get(caller.id) is some(:supplier(_))
+}
