@@ -1,6 +1,9 @@
 // Values that the tests share.
 import time { Date }
+import ./delivery { Delivery }
+import ./invoice { Report }
 import ./policy { Policy }
+import ./units { Amount }
 
 pub fn date(text: Str) -> Date { Date.read(text) else panic("a test's date is malformed") }
 
@@ -16,4 +19,16 @@ pub const plain_policy = Policy {
   kwh_per_m2_degree_day: 0.05,
   oil: policy.HeatValue { kwh_per_unit: 10, efficiency_percent: 80 },
   wood: policy.HeatValue { kwh_per_unit: 5_000, efficiency_percent: 60 },
+}
+
+pub fn oil_report(amount: Amount) -> Report {
+  Report {
+    supplier_id: "north",
+    business: "North Fuels",
+    number: "1",
+    home_id: "h",
+    delivery: Delivery { fuel: :oil, quantity: 500, date: date("2027-01-05") },
+    amount,
+    is_emergency: false,
+  }
 }

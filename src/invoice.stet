@@ -1,0 +1,98 @@
+// Whether a delivery is accepted, and who pays for it.
+import server/store
+import ./delivery { Delivery }
+import ./policy { Policy }
+import ./units { Amount, Dollars }
+import ./weather { Reading }
+
+pub type InvoiceNumber = Text where not it.is_blank() and it.size <= 64
+
+// What a supplier says that they delivered and charged.
+pub data Report {
+  supplier_id: Text,
+  business: Text,
+  number: InvoiceNumber,
+  home_id: Text,
+  delivery: Delivery,
+  amount: Amount,
+  is_emergency: Bool,
+}
+
+// The last three are emergencies.
+pub table Urgency  | is_protected: Bool {
+  routine          | false
+  awaiting_weather | true
+  dangerous_cold   | true
+  safe_weather     | false
+}
+
+// An emergency is usually reported before its day's reading is entered, and mustn't wait for it.
+fn emergency_urgency(terms: Policy?, reading: Reading?) -> Urgency {
+  threshold = terms?.dangerous_cold_c else return :awaiting_weather
+  low = reading?.low_c else return :awaiting_weather
+  if low <= threshold { :dangerous_cold } else { :safe_weather }
+}
+
+pub data Shares { allowance: Dollars, hardship_fund: Dollars, household: Dollars }
+
+fn divide(amount: Amount, available: Dollars, urgency: Urgency) -> Shares {
+  allowance = min(amount, available)
+  excess = amount - allowance
+  if urgency.is_protected {
+    Shares { allowance, hardship_fund: excess, household: 0 }
+  } else {
+    Shares { allowance, hardship_fund: 0, household: excess }
+  }
+}
+
+pub type Invoice {
+  pub readonly report: Report,
+  pub readonly urgency: Urgency,
+  pub readonly shares: Shares,
+}
+  claim 0 <= @shares.allowance <= @report.amount
+  claim 0 <= @shares.hardship_fund <= @report.amount
+  claim 0 <= @shares.household <= @report.amount
+  claim @shares.allowance + @shares.hardship_fund + @shares.household == @report.amount
+  claim @report.is_emergency == (@urgency is not :routine)
+  claim if @urgency is :dangerous_cold | :awaiting_weather { @shares.household == 0 }
+  claim if @urgency is :routine | :safe_weather { @shares.hardship_fund == 0 }
+
+pub Invoice is store.Row
+
+// What the office knows about a delivery's season, day and home. The hardship fund's balance is
+// left out on purpose, since an empty fund mustn't stop an emergency.
+pub data Circumstances { terms: Policy?, reading: Reading?, allowance_left: Dollars }
+  where allowance_left >= 0
+
+// For claims: the office's records show that the day wasn't dangerously cold.
+pub spec fn is_known_safe(terms: Policy?, reading: Reading?) -> Bool {
+  terms is some(council) and reading is some(day) and day.low_c > council.dangerous_cold_c
+}
+
+pub type Refusal = no_policy | invoice_number_used
+
+pub fn accept(report: Report, known: Circumstances, is_number_used: Bool) -> Invoice {
+  spec may_be_in_danger = report.is_emergency and not is_known_safe(known.terms, known.reading)
+  claim succeeds == (may_be_in_danger or (known.terms is not none and not is_number_used))
+  claim if succeeds {
+    result.report == report and result.shares.allowance == min(report.amount, known.allowance_left)
+  }
+
+  claim if succeeds {
+    if may_be_in_danger { result.shares.household == 0 } else { result.shares.hardship_fund == 0 }
+  }
+
+  urgency: Urgency = if report.is_emergency {
+    emergency_urgency(known.terms, known.reading)
+  } else {
+    :routine
+  }
+
+  if not urgency.is_protected {
+    if known.terms is none { fail Refusal.no_policy }
+    if is_number_used { fail Refusal.invoice_number_used }
+  }
+
+  Invoice { report, urgency, shares: divide(report.amount, known.allowance_left, urgency) }
+}
