@@ -1,6 +1,7 @@
 // Who may see and do what, on the routes that aren't for staff alone.
 import error
 import server/http { SignedIn }
+import server/saved_state { Tx }
 import ./home { Home }
 import ./state { State, staff_rank }
 
@@ -18,4 +19,11 @@ pub fn visible_home(state: State, caller: SignedIn<Text>, home_id: Str) -> Home 
 // A supplier has to find the home that they delivered to.
 pub fn may_see_address(state: State, caller: SignedIn<Text>, home_id: Str) -> Bool {
   may_see_home(state, caller, home_id) or state.roles.get(caller.id) is some(:supplier(_))
+}
+
+// Returns the business that a change is made for, or fails if the caller isn't a supplier.
+pub fn supplier_business(state: State, tx: Tx) -> Text {
+  some(:supplier(business)) = state.roles.get(tx.user_id)
+    else fail error.forbidden("Only a supplier can report a delivery.", code: "suppliers_only")
+  business
 }

@@ -1,4 +1,6 @@
 // Whether a delivery is accepted, and who pays for it.
+import time { Date }
+import unicode
 import server/store
 import ./delivery { Delivery }
 import ./policy { Policy }
@@ -18,6 +20,20 @@ pub data Report {
   is_emergency: Bool,
 }
 
+pub fn Report.number_key(self) -> (Text, Text) { (@supplier_id, unicode.name_key(@number)) }
+
+// Two reports with the same key are about the same delivery, even if their amounts differ.
+pub data DeliveryKey is Ordered { number: (Text, Text), home_id: Text, fuel: Text, date: Date }
+
+pub fn Report.delivery_key(self) -> DeliveryKey {
+  DeliveryKey {
+    number: @number_key(),
+    home_id: @home_id,
+    fuel: @delivery.fuel.name,
+    date: @delivery.date,
+  }
+}
+
 // The last three are emergencies.
 pub table Urgency  | is_protected: Bool {
   routine          | false
@@ -34,6 +50,14 @@ fn emergency_urgency(terms: Policy?, reading: Reading?) -> Urgency {
 }
 
 pub data Shares { allowance: Dollars, hardship_fund: Dollars, household: Dollars }
+
+pub fn total(all: [Shares]) -> Shares {
+  Shares {
+    allowance: all.sum(shares => shares.allowance),
+    hardship_fund: all.sum(shares => shares.hardship_fund),
+    household: all.sum(shares => shares.household),
+  }
+}
 
 fn divide(amount: Amount, available: Dollars, urgency: Urgency) -> Shares {
   allowance = min(amount, available)

@@ -4,7 +4,7 @@ import settings
 import time { Date }
 import tzdata
 import zone { Zone }
-import ./calendar { Season }
+import ./calendar
 
 pub fn zone_from_settings() -> Zone {
   name = settings.text("TIME_ZONE") else return Zone.new_utc()
@@ -13,9 +13,10 @@ pub fn zone_from_settings() -> Zone {
 
 pub fn date_at(now: Moment) -> Date { settings.Given<Zone>.get().to_local(now).date }
 
-// Checks the date of something that's said to have happened, and returns its season.
-pub fn season_of_past_day(day: Date, now: Moment) -> Season {
+// Checks the date of something that's said to have happened.
+pub fn check_past_date(day: Date, now: Moment) {
   error.check(day <= date_at(now), "That date is in the future.", code: "future_date")
-  calendar.season_of(day)
-    else fail error.bad_request("That date is before July 2000.", code: "date_too_early")
+  if calendar.season_of(day) is none {
+    fail error.bad_request("That date is before July 2000.", code: "date_too_early")
+  }
 }

@@ -12,6 +12,7 @@ import server/saved_state
 import ./local_time
 import ./routes/accounts
 import ./routes/homes
+import ./routes/invoices
 import ./routes/policies
 import ./routes/sessions
 import ./routes/support
@@ -25,6 +26,7 @@ fn add_routes(edit router: http.Router<Text>) {
   temperatures.add_routes(edit router)
   accounts.add_routes(edit router)
   support.add_routes(edit router)
+  invoices.add_routes(edit router)
   router.health("/healthz", () => true)
 }
 

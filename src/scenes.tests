@@ -1,10 +1,13 @@
 // Steps that the scenes share. A scene runs the real server on a simulated network, disk and
 // clock, starting on 2027-03-01.
-import json
+import json { Json }
+import time { Date }
 import server/scenarios { Reply, TestClient, anonymous, as_user }
+import ./delivery { Fuel, Quantity }
 import ./main
 import ./policy { Policy }
 import ./samples { plain_policy }
+import ./units { Amount }
 
 pub fn with_server(scene: fn()) {
   scenarios.run(
@@ -66,4 +69,31 @@ pub fn set_up() -> Town {
 // One field of what the household sees, as JSON.
 pub fn Town.support(self, field: Str) -> Text {
   @household.get("/seasons/2026/homes/{@home_id}/support").json_at(field)
+}
+
+// What a supplier sends.
+pub data Slip is Json {
+  invoice_number: Text,
+  home_id: Text,
+  amount: Amount,
+  fuel: Fuel = :oil,
+  quantity: Quantity = 500,
+  date: Date = Date { year: 2027, month: 1, day: 5 },
+  period_start: Date? = none,
+  is_emergency: Bool = false,
+}
+
+pub fn Town.slip(self, invoice_number: Str, amount: Amount) -> Slip {
+  Slip { invoice_number, home_id: @home_id, amount }
+}
+
+pub fn Town.emergency(self, invoice_number: Str, amount: Amount) -> Slip {
+  Slip { ..@slip(invoice_number, amount), is_emergency: true }
+}
+
+pub fn Town.report(self, slip: Slip) -> Reply { @supplier.post("/deliveries", json.encode(slip)) }
+
+// What the allowance, the hardship fund and the household pay, in that order.
+pub fn shares(reply: Reply, at: Str = "shares") -> Text {
+  ["allowance", "hardship_fund", "household"].map(payer => reply.json_at("{at}.{payer}")).join(" ")
 }

@@ -5,6 +5,7 @@ import server/saved_state { Tx }
 import server/store
 import ./calendar { Season }
 import ./home { Home }
+import ./invoice { DeliveryKey, Invoice }
 import ./policy { Policy }
 import ./weather { Reading, Weather }
 
@@ -17,11 +18,27 @@ pub type BusinessName = Text where not it.is_blank() and it.size <= 200
 // Who an account belongs to, for anyone who isn't staff.
 pub type Role = household(home_id: Text) | supplier(business: BusinessName)
 
+pub data InvoiceIndexes {
+  home: store.Index<(Text, Int)>,  // and season
+  number: store.Index<(Text, Text)>,
+  delivery: store.Index<DeliveryKey>,
+}
+
+pub InvoiceIndexes is store.Indexes<Text, Invoice> {
+  fn add_keys(edit self, _id: Text, bill: Invoice) {
+    report = bill.report
+    @home.add((report.home_id, report.delivery.season()))
+    @number.add(report.number_key())
+    @delivery.add_unique(report.delivery_key())
+  }
+}
+
 pub type State {
   pub roles: store.Table<Text, Role> = store.Table(),  // by account
   pub homes: store.Table<Text, Home> = store.Table(),
   pub policies: store.Table<Int, Policy> = store.Table(),  // by season
   pub readings: store.Table<Date, Reading> = store.Table(),
+  pub invoices: store.Table<Text, Invoice, store.InMemory, InvoiceIndexes> = store.Table(),
 }
 
 pub State is store.Tables
@@ -43,7 +60,7 @@ pub State is saved_state.Stored {
 
   fn rules(before: State, after: State, edit tx: Tx) {
     // A new table won't compile until it's listed here.
-    State { roles, homes, policies, readings } = after
+    State { roles, homes, policies, readings, invoices } = after
     is_staff = tx.role >= staff_rank
 
     by_staff = roles.all_changes(before.roles, (_, _, _) => is_staff)
@@ -51,5 +68,18 @@ pub State is saved_state.Stored {
       and policies.all_changes(before.policies, (_, _, _) => is_staff)
       and readings.all_changes(before.readings, (_, _, _) => is_staff)
     tx.guard_rule("only staff change the office's records", by_staff)
+
+    reports_are_kept = invoices.all_changes(before.invoices, (_, was, now) => {
+      was is none or was?.report == now?.report
+    })
+
+    tx.guard_rule("a report is never altered or removed", reports_are_kept)
+
+    by_its_supplier = invoices.all_new_values(
+      before.invoices,
+      bill => bill.report.supplier_id,
+      id => { id == tx.user_id and roles.get(id) is some(:supplier(_)) },
+    )
+    tx.guard_rule("only its supplier reports a delivery", by_its_supplier)
   }
 }

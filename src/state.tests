@@ -1,6 +1,8 @@
 // These tests break each rule in `State.rules` on purpose. The routes never do, so nothing else
 // would notice if a rule were weakened or removed.
-import ./samples { date, plain_policy }
+import ./invoice { Circumstances }
+import ./samples { date, oil_report, plain_policy }
+import ./units { Amount }
 
 // Returns the rule that's broken if `user_id`, who isn't staff, makes this edit.
 fn broken_rule(before: State, user_id: Str, make_edit: fn(edit State)) -> Text? {
@@ -18,4 +20,30 @@ test "only staff change the office's records" {
   expect broken_rule(State {}, "ann", state => state.roles.put("ann", :household("h"))) == rule
   (day, reading) = (date("2027-01-05"), Reading { mean_c: -35, low_c: -40 })
   expect broken_rule(State {}, "ann", state => state.readings.put(day, reading)) == rule
+}
+
+fn oil_invoice(amount: Amount) -> Invoice {
+  known = Circumstances { terms: plain_policy, reading: none, allowance_left: 0 }
+  invoice.accept(oil_report(amount), known, false) catch _ { panic("it has a policy") }
+}
+
+fn with_an_invoice() -> State {
+  var state = State {}
+  for id in ["north", "south"] { state.roles.put(id, :supplier("Fuels")) }
+  state.invoices.put("1", oil_invoice(500))
+  state
+}
+
+test "a report is never altered or removed" {
+  (before, rule) = (with_an_invoice(), "a report is never altered or removed")
+  expect broken_rule(before, "north", state => state.invoices.remove("1")) == rule
+  expect broken_rule(before, "north", state => state.invoices.put("1", oil_invoice(9))) == rule
+}
+
+test "only its supplier reports a delivery" {
+  var before = with_an_invoice()
+  before.invoices.remove("1")
+  expect broken_rule(before, "north", state => state.invoices.put("1", oil_invoice(9))) is none
+  expect broken_rule(before, "south", state => state.invoices.put("1", oil_invoice(9)))
+    == "only its supplier reports a delivery"
 }

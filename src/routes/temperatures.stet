@@ -34,7 +34,7 @@ fn record(staff: Staff<Text>, request: Request, sent: Days) -> Response {
   error.check(dates.size == sent.days.size, "A day is listed twice.", code: "repeated_date")
   database.write(request, staff, (state, tx) => {
     for day in sent.days {
-      _ = local_time.season_of_past_day(day.date, tx.now)
+      local_time.check_past_date(day.date, tx.now)
       state.readings.put(day.date, Reading { mean_c: day.mean_c, low_c: day.low_c })
     }
 

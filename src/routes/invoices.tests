@@ -1,0 +1,92 @@
+import tasks
+import server/scenarios
+import /src/samples { date }
+import /src/scenes { Slip, record_day, set_up, shares, with_server }
+
+with scenarios
+
+test "all three fuels draw on one allowance, until it runs out" {
+  with_server(() => {
+    town = set_up()
+    power = Slip { ..town.slip("2", 1_000), fuel: :electricity, period_start: date("2026-12-06") }
+    expect shares(town.report(town.slip("1", 2_500.01))) == "2500.01 0.00 0.00"
+    expect shares(town.report(power)) == "1000.00 0.00 0.00"
+    expect town.support("remaining") == "499.99"
+    expect shares(town.report(Slip { ..town.slip("3", 600), fuel: :wood })) == "499.99 0.00 100.01"
+    expect town.support("remaining") == "0.00" and town.support("paid.household") == "100.01"
+
+    record_day(town.office, "2027-02-01", 18)
+    expect town.support("allowance") == "3990.00" and town.support("remaining") == "0.00"
+    record_day(town.office, "2027-02-02", -42)
+    expect town.support("remaining") == "10.00"
+  })
+}
+
+test "an emergency in dangerous cold goes through when the allowance and the fund are spent" {
+  with_server(() => {
+    town = set_up()
+    record_day(town.office, "2027-01-05", -42)
+    expect shares(town.report(town.emergency("1", 6_000))) == "4020.00 1980.00 0.00"
+    expect shares(town.report(town.emergency("2", 300))) == "0.00 300.00 0.00"
+  })
+}
+
+test "a delivery that's reported again is paid for once" {
+  with_server(() => {
+    town = set_up()
+    first = town.report(town.slip("A-1", 500))
+    again = town.report(town.slip(" a-1", 500))
+    expect first.status() == 201 and again.status() == 200 and again.body == first.body
+    expect town.report(town.slip("A-1", 600)).contains("already_recorded")
+
+    next_day = Slip { ..town.slip("A-1", 500), date: date("2027-01-06") }
+    expect town.report(next_day).contains("invoice_number_used")
+    expect town.support("remaining") == "3500.00"
+  })
+}
+
+test "a report that can't be right is refused" {
+  with_server(() => {
+    town = set_up()
+    good = town.slip("1", 500)
+    cases = [
+      (Slip { ..good, home_id: "nowhere" }, "unknown_home"),
+      (Slip { ..good, date: date("2027-03-02") }, "future_date"),
+      (Slip { ..good, date: date("1999-01-05") }, "date_too_early"),
+      (Slip { ..good, date: date("2026-01-05") }, "no_policy"),
+      (Slip { ..good, period_start: good.date }, "bad_period"),
+      (Slip { ..good, fuel: :electricity }, "bad_period"),
+      (Slip { ..good, fuel: :electricity, period_start: date("2027-01-06") }, "bad_period"),
+      (Slip { ..good, fuel: :electricity, period_start: date("2026-01-04") }, "bad_period"),
+    ]
+    for (slip, code) in cases { expect town.report(slip).contains(code) }
+    expect town.household.post("/deliveries", json.encode(good)).status() == 403
+    expect town.support("remaining") == "4000.00"
+  })
+}
+
+test "deliveries that arrive together can't spend the same dollars" {
+  with_server(() => {
+    town = set_up()
+    splits = simulate(
+      only: [],
+      () => tasks.map_index(3, i => shares(town.report(town.slip("{i}", 3_000)))),
+    )
+    expect splits.sorted() == ["0.00 0.00 3000.00", "1000.00 0.00 2000.00", "3000.00 0.00 0.00"]
+  })
+}
+
+test "whatever fails, an accepted delivery is kept and a retry isn't charged twice" {
+  set_time_limit(120s)
+  with_server(() => {
+    town = set_up()
+    replies = simulate(() => tasks.map_index(2, i => town.report(town.slip("{i}", 100))))
+    for i, reply in replies {
+      retry = town.report(town.slip("{i}", 100))
+      expect shares(retry) == "100.00 0.00 0.00"
+      if reply.end is :status(201) { expect retry.text_at("id") == reply.text_at("id") }
+    }
+
+    expect town.support("remaining") == "3800.00"
+  })
+}
