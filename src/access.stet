@@ -3,6 +3,7 @@ import error
 import server/http { SignedIn }
 import server/saved_state { Tx }
 import ./home { Home }
+import ./invoice { Invoice }
 import ./state { State, staff_rank }
 
 pub fn may_see_home(state: State, caller: SignedIn<Text>, home_id: Str) -> Bool {
@@ -19,6 +20,10 @@ pub fn visible_home(state: State, caller: SignedIn<Text>, home_id: Str) -> Home 
 // A supplier has to find the home that they delivered to.
 pub fn may_see_address(state: State, caller: SignedIn<Text>, home_id: Str) -> Bool {
   may_see_home(state, caller, home_id) or state.roles.get(caller.id) is some(:supplier(_))
+}
+
+pub fn may_see_invoice(state: State, caller: SignedIn<Text>, bill: Invoice) -> Bool {
+  may_see_home(state, caller, bill.report.home_id) or bill.report.supplier_id == caller.id
 }
 
 // Returns the business that a change is made for, or fails if the caller isn't a supplier.

@@ -14,6 +14,7 @@ import ./routes/accounts
 import ./routes/homes
 import ./routes/invoices
 import ./routes/policies
+import ./routes/reports
 import ./routes/sessions
 import ./routes/support
 import ./routes/temperatures
@@ -27,6 +28,7 @@ fn add_routes(edit router: http.Router<Text>) {
   accounts.add_routes(edit router)
   support.add_routes(edit router)
   invoices.add_routes(edit router)
+  reports.add_routes(edit router)
   router.health("/healthz", () => true)
 }
 

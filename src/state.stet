@@ -19,15 +19,19 @@ pub type BusinessName = Text where not it.is_blank() and it.size <= 200
 pub type Role = household(home_id: Text) | supplier(business: BusinessName)
 
 pub data InvoiceIndexes {
-  home: store.Index<(Text, Int)>,  // and season
+  season: store.Index<Int>,
+  home: store.Index<(Text, Int)>,      // and season
+  supplier: store.Index<(Text, Int)>,  // and season
   number: store.Index<(Text, Text)>,
   delivery: store.Index<DeliveryKey>,
 }
 
 pub InvoiceIndexes is store.Indexes<Text, Invoice> {
   fn add_keys(edit self, _id: Text, bill: Invoice) {
-    report = bill.report
-    @home.add((report.home_id, report.delivery.season()))
+    (report, season) = (bill.report, bill.report.delivery.season())
+    @season.add(season)
+    @home.add((report.home_id, season))
+    @supplier.add((report.supplier_id, season))
     @number.add(report.number_key())
     @delivery.add_unique(report.delivery_key())
   }

@@ -5,6 +5,7 @@ import time { Date }
 import server/http { Created, Reply, Request, Response, SignedIn }
 import server/verbs { Verbs }
 import /src/access
+import /src/calendar { Season }
 import /src/delivery { Delivery, Fuel, Quantity }
 import /src/invoice { Invoice, InvoiceNumber, Refusal, Report, Shares, Urgency }
 import /src/ledger
@@ -13,6 +14,7 @@ import /src/state { database }
 import /src/units { Amount }
 
 pub fn add_routes(edit router: http.Router<Text>) {
+  router.read("GET /seasons/:season/invoices", list)
   router.write("POST /deliveries", report_delivery)
 }
 
@@ -46,6 +48,27 @@ fn view(id: Str, bill: Invoice) -> InvoiceView {
     urgency: bill.urgency,
     shares: bill.shares,
   }
+}
+
+type PageSize = Int where 1 <= it <= 500
+data Paging is http.Query { from: Text = "", limit: PageSize = 100 }
+data Invoices is Json { invoices: List<InvoiceView>, next: Text? }
+
+fn list(caller: SignedIn<Text>, request: Request, season: Season, paging: Paging) -> Invoices {
+  database.read(request, state => {
+    // The index only saves a search. `may_see_invoice` decides what's shown.
+    rows = match state.roles.get(caller.id) {
+      some(:household(home_id)) => state.invoices.all_with_key(it => it.home, (home_id, season))
+      some(:supplier(_)) => state.invoices.all_with_key(it => it.supplier, (caller.id, season))
+      none => state.invoices.all_with_key(it => it.season, season)
+    }
+
+    page = rows.page(paging.from, paging.limit, (id, bill) => {
+      if access.may_see_invoice(state, caller, bill) { some(view(id, bill)) } else { none }
+    })
+
+    Invoices { invoices: page.items, next: page.next }
+  })
 }
 
 data DeliveryForm is Json {

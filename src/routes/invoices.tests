@@ -1,7 +1,7 @@
 import tasks
-import server/scenarios
+import server/scenarios { TestClient }
 import /src/samples { date }
-import /src/scenes { Slip, record_day, set_up, shares, with_server }
+import /src/scenes { Slip, add_home, add_supplier, record_day, set_up, shares, with_server }
 
 with scenarios
 
@@ -88,5 +88,25 @@ test "whatever fails, an accepted delivery is kept and a retry isn't charged twi
     }
 
     expect town.support("remaining") == "3800.00"
+  })
+}
+
+fn numbers_listed(client: TestClient, query: Str = "") -> Text {
+  page = json.decode<Invoices>(client.get("/seasons/2026/invoices{query}").body)
+  page.invoices.map(bill => bill.invoice_number).join(" ")
+}
+
+test "households and suppliers list their own invoices, and staff list all of them" {
+  with_server(() => {
+    town = set_up()
+    south = add_supplier(town.office, "south")
+    _ = town.report(town.slip("1", 100))
+    _ = town.report(Slip { ..town.slip("2", 100), home_id: add_home(town.office, "2 River Road") })
+    _ = south.post("/deliveries", json.encode(town.slip("3", 100)))
+    expect numbers_listed(town.office) == "1 2 3" and numbers_listed(town.household) == "1 3"
+    expect numbers_listed(town.supplier) == "1 2" and numbers_listed(south) == "3"
+
+    next = town.office.get("/seasons/2026/invoices?limit=2").text_at("next")
+    expect numbers_listed(town.office, "?from={next}") == "3"
   })
 }
