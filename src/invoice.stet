@@ -43,7 +43,7 @@ pub table Urgency  | is_protected: Bool {
 }
 
 // An emergency is usually reported before its day's reading is entered, and mustn't wait for it.
-fn emergency_urgency(terms: Policy?, reading: Reading?) -> Urgency {
+pub fn emergency_urgency(terms: Policy?, reading: Reading?) -> Urgency {
   threshold = terms?.dangerous_cold_c else return :awaiting_weather
   low = reading?.low_c else return :awaiting_weather
   if low <= threshold { :dangerous_cold } else { :safe_weather }
@@ -119,4 +119,32 @@ pub fn accept(report: Report, known: Circumstances, is_number_used: Bool) -> Inv
   }
 
   Invoice { report, urgency, shares: divide(report.amount, known.allowance_left, urgency) }
+}
+
+// Looks at an emergency again, after its day's reading or its season's policy has changed. Once the
+// cold is known to have been dangerous, the fund's help is never taken back.
+pub fn Invoice.review(edit self, known: Circumstances) {
+  claim @report == old @report
+  claim if old @urgency is :routine | :dangerous_cold { self == old self }
+  claim if @report.is_emergency and not is_known_safe(known.terms, known.reading) {
+    @shares.household == 0
+  }
+
+  claim if old @urgency is :awaiting_weather and is_known_safe(known.terms, known.reading) {
+    @shares.hardship_fund == 0
+  }
+
+  claim self == old self
+    or @shares.allowance == min(@report.amount, old @shares.allowance + known.allowance_left)
+
+  latest = emergency_urgency(known.terms, known.reading)
+  is_settled = match @urgency {
+    :routine | :dangerous_cold => true
+    :safe_weather => latest is :safe_weather
+    :awaiting_weather => false
+  }
+
+  if is_settled { return }
+  @urgency = latest
+  @shares = divide(@report.amount, @shares.allowance + known.allowance_left, latest)
 }

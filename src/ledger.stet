@@ -1,5 +1,6 @@
 // Charges invoices to the stored allowances. No balance is stored, so none can go stale: each is
 // added up from the invoices.
+import time { Date }
 import ./allowance
 import ./calendar { Season }
 import ./invoice { Circumstances, Invoice, Report, Shares }
@@ -56,4 +57,12 @@ pub fn charge(edit state: State, id: Str, report: Report) -> Invoice {
   bill = invoice.accept(report, circumstances(state, report), is_number_used)
   state.invoices.insert(id, bill)
   bill
+}
+
+// Call this after changing the day's reading or its season's policy.
+pub fn review_emergencies(edit state: State, day: Date) {
+  for (id, bill) in state.invoices.all_with_key(it => it.emergency, day).to_list() {
+    known = circumstances(state, bill.report)
+    _ = state.invoices.update(id, stored => stored.review(known))
+  }
 }

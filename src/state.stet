@@ -22,6 +22,7 @@ pub data InvoiceIndexes {
   season: store.Index<Int>,
   home: store.Index<(Text, Int)>,      // and season
   supplier: store.Index<(Text, Int)>,  // and season
+  emergency: store.Index<Date>,
   number: store.Index<(Text, Text)>,
   delivery: store.Index<DeliveryKey>,
 }
@@ -32,6 +33,7 @@ pub InvoiceIndexes is store.Indexes<Text, Invoice> {
     @season.add(season)
     @home.add((report.home_id, season))
     @supplier.add((report.supplier_id, season))
+    if report.is_emergency { @emergency.add(report.delivery.date) }
     @number.add(report.number_key())
     @delivery.add_unique(report.delivery_key())
   }
@@ -57,6 +59,14 @@ pub fn State.policy_for(self, season: Season) -> Policy {
 pub fn State.weather_in(self, season: Season) -> Weather {
   rows = @readings.all().from(calendar.first_day(season)).through(calendar.last_day(season))
   Weather { means_c: Map.of(rows.to_list(), ((day, reading)) => (day, reading.mean_c)) }
+}
+
+fn State.protects_emergencies_on(self, day: Date) -> Bool {
+  @invoices.all_with_key(it => it.emergency, day).values().all(bill => {
+    terms = @policies.get(bill.report.delivery.season())
+    bill.shares.household == 0
+      or invoice.emergency_urgency(terms, @readings.get(day)) is :safe_weather
+  })
 }
 
 pub State is saved_state.Stored {
@@ -85,5 +95,19 @@ pub State is saved_state.Stored {
       id => { id == tx.user_id and roles.get(id) is some(:supplier(_)) },
     )
     tx.guard_rule("only its supplier reports a delivery", by_its_supplier)
+
+    // A new reading or policy can break this, as well as a change to an invoice.
+    are_protected = readings.all_changes(
+      before.readings,
+      (day, _, _) => after.protects_emergencies_on(day),
+    )
+      and policies.all_changes(before.policies, (season, _, _) => {
+        calendar.days(season).all(day => after.protects_emergencies_on(day))
+      })
+      and invoices.all_changes(before.invoices, (_, _, now) => {
+        now is some(bill) and after.protects_emergencies_on(bill.report.delivery.date)
+      })
+
+    tx.guard_rule("no household pays for an emergency in dangerous cold", are_protected)
   }
 }

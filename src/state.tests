@@ -1,12 +1,13 @@
 // These tests break each rule in `State.rules` on purpose. The routes never do, so nothing else
 // would notice if a rule were weakened or removed.
-import ./invoice { Circumstances }
+import ./invoice { Circumstances, Report }
 import ./samples { date, oil_report, plain_policy }
 import ./units { Amount }
 
-// Returns the rule that's broken if `user_id`, who isn't staff, makes this edit.
+// Returns the rule that's broken if `user_id` makes this edit. Only "clerk" is staff.
 fn broken_rule(before: State, user_id: Str, make_edit: fn(edit State)) -> Text? {
-  var after = copy before, tx = saved_state.fake_tx(user_id, Moment.epoch())
+  rank = if user_id == "clerk" { staff_rank } else { 0 }
+  var after = copy before, tx = saved_state.fake_tx(user_id, Moment.epoch(), rank)
   make_edit(edit after)
   saved_state.run_rules(before, after, edit tx)
   tx.broken_rule.map(rule => "{rule.text()}")
@@ -46,4 +47,25 @@ test "only its supplier reports a delivery" {
   expect broken_rule(before, "north", state => state.invoices.put("1", oil_invoice(9))) is none
   expect broken_rule(before, "south", state => state.invoices.put("1", oil_invoice(9)))
     == "only its supplier reports a delivery"
+}
+
+test "no household pays for an emergency in dangerous cold" {
+  rule = "no household pays for an emergency in dangerous cold"
+  report = Report { ..oil_report(500), is_emergency: true }
+  (day, mild) = (report.delivery.date, Reading { mean_c: -5, low_c: -10 })
+  bitter = Reading { mean_c: -35, low_c: -40 }
+  known = Circumstances { terms: plain_policy, reading: mild, allowance_left: 0 }
+  billed = invoice.accept(report, known, false)
+
+  var before = State {}
+  before.roles.put("north", :supplier("Fuels"))
+  before.policies.put(2026, plain_policy)
+  before.readings.put(day, bitter)
+  expect broken_rule(before, "north", state => state.invoices.put("1", billed)) == rule
+
+  before.readings.put(day, mild)
+  before.invoices.put("1", billed)
+  cautious = Policy { ..plain_policy, dangerous_cold_c: -10 }
+  expect broken_rule(before, "clerk", state => state.readings.put(day, bitter)) == rule
+  expect broken_rule(before, "clerk", state => state.policies.put(2026, cautious)) == rule
 }

@@ -1,7 +1,10 @@
 import tasks
 import server/scenarios { TestClient }
-import /src/samples { date }
-import /src/scenes { Slip, add_home, add_supplier, record_day, set_up, shares, with_server }
+import /src/policy { Policy }
+import /src/samples { date, plain_policy }
+import /src/scenes {
+  Slip, Town, add_home, add_supplier, record_day, set_policy, set_up, shares, with_server,
+}
 
 with scenarios
 
@@ -108,5 +111,61 @@ test "households and suppliers list their own invoices, and staff list all of th
 
     next = town.office.get("/seasons/2026/invoices?limit=2").text_at("next")
     expect numbers_listed(town.office, "?from={next}") == "3"
+  })
+}
+
+fn current_shares(town: Town, position: Int) -> Text {
+  shares(town.office.get("/seasons/2026/invoices"), "invoices.{position}.shares")
+}
+
+test "the fund covers an emergency until its day is known to have been safe" {
+  with_server(() => {
+    town = set_up()
+    expect shares(town.report(town.emergency("1", 4_500))) == "4000.00 500.00 0.00"
+    record_day(town.office, "2027-01-05", -12)
+    expect current_shares(town, 0) == "4005.00 0.00 495.00"
+
+    // That was a typing mistake. A second correction doesn't take the fund's help back.
+    record_day(town.office, "2027-01-05", -42)
+    expect current_shares(town, 0) == "4020.00 480.00 0.00"
+    record_day(town.office, "2027-01-05", -12)
+    expect current_shares(town, 0) == "4020.00 480.00 0.00"
+  })
+}
+
+test "a more cautious policy covers the season's earlier emergencies" {
+  with_server(() => {
+    town = set_up()
+    record_day(town.office, "2027-01-05", -22)
+    expect shares(town.report(town.emergency("1", 4_500))) == "4010.00 0.00 490.00"
+    set_policy(town.office, Policy { ..plain_policy, dangerous_cold_c: -20 })
+    expect current_shares(town, 0) == "4010.00 490.00 0.00"
+  })
+}
+
+test "an emergency that came before the policy moves to the allowance once there is one" {
+  with_server(() => {
+    town = set_up()
+    record_day(town.office, "2026-01-05", -42)
+    early = Slip { ..town.emergency("1", 500), date: date("2026-01-05") }
+    expect shares(town.report(early)) == "0.00 500.00 0.00"
+    expect town.office.put("/seasons/2025/policy", json.encode(plain_policy)).status() == 200
+    expect shares(town.report(early)) == "500.00 0.00 0.00"
+  })
+}
+
+test "an emergency and its day's reading may arrive in either order" {
+  with_server(() => {
+    town = set_up()
+    record_day(town.office, "2027-01-05", -12)
+    _ = simulate(only: [], () => tasks.map_index(2, i => {
+      if i == 0 {
+        record_day(town.office, "2027-01-05", -42)
+      } else {
+        _ = town.report(town.emergency("1", 4_500))
+      }
+    }))
+
+    expect current_shares(town, 0) == "4020.00 480.00 0.00"
   })
 }

@@ -3,6 +3,7 @@ import error
 import server/http { Request, Response, SignedIn, Staff }
 import server/verbs { Verbs }
 import /src/calendar { Season }
+import /src/ledger
 import /src/policy { Policy }
 import /src/state { database }
 
@@ -20,6 +21,7 @@ fn show(_: SignedIn<Text>, season: Season) -> Policy {
 fn set(staff: Staff<Text>, request: Request, season: Season, new: Policy) -> Response {
   database.write(request, staff, (state, _) => {
     state.policies.put(season, new)
+    for day in calendar.days(season) { ledger.review_emergencies(edit state, day) }
     http.json_of(200, new)
   })
 }

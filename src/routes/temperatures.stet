@@ -5,6 +5,7 @@ import time { Date }
 import server/http { Request, Response, SignedIn, Staff }
 import server/verbs { Verbs }
 import /src/calendar { Season }
+import /src/ledger
 import /src/local_time
 import /src/state { database }
 import /src/units { Celsius }
@@ -38,6 +39,8 @@ fn record(staff: Staff<Text>, request: Request, sent: Days) -> Response {
       state.readings.put(day.date, Reading { mean_c: day.mean_c, low_c: day.low_c })
     }
 
+    // This comes second, so that the allowances it draws on reflect the whole batch.
+    for date in dates.keys().sorted() { ledger.review_emergencies(edit state, date) }
     http.empty(204)
   })
 }
