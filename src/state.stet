@@ -61,12 +61,15 @@ pub fn State.weather_in(self, season: Season) -> Weather {
   Weather { means_c: Map.of(rows.to_list(), ((day, reading)) => (day, reading.mean_c)) }
 }
 
+fn State.protects(self, bill: Invoice) -> Bool {
+  if not bill.report.is_emergency or bill.shares.household == 0 { return true }
+  delivered = bill.report.delivery
+  invoice.emergency_urgency(@policies.get(delivered.season()), @readings.get(delivered.date))
+    is :safe_weather
+}
+
 fn State.protects_emergencies_on(self, day: Date) -> Bool {
-  @invoices.all_with_key(it => it.emergency, day).values().all(bill => {
-    terms = @policies.get(bill.report.delivery.season())
-    bill.shares.household == 0
-      or invoice.emergency_urgency(terms, @readings.get(day)) is :safe_weather
-  })
+  @invoices.all_with_key(it => it.emergency, day).values().all(bill => @protects(bill))
 }
 
 pub State is saved_state.Stored {
@@ -105,7 +108,7 @@ pub State is saved_state.Stored {
         calendar.days(season).all(day => after.protects_emergencies_on(day))
       })
       and invoices.all_changes(before.invoices, (_, _, now) => {
-        now is some(bill) and after.protects_emergencies_on(bill.report.delivery.date)
+        now is some(bill) and after.protects(bill)
       })
 
     tx.guard_rule("no household pays for an emergency in dangerous cold", are_protected)
