@@ -69,10 +69,15 @@ fn divide(amount: Amount, available: Dollars, urgency: Urgency) -> Shares {
   }
 }
 
+pub type Reason = Text where not it.is_blank() and it.size <= 1_000
+pub data Cancellation { reason: Reason, staff_id: Text, at: Moment }
+
 pub type Invoice {
   pub readonly report: Report,
   pub readonly urgency: Urgency,
   pub readonly shares: Shares,
+  // A cancelled invoice stays on record as it was, but nobody pays it.
+  pub cancellation: Cancellation? = none,
 }
   claim 0 <= @shares.allowance <= @report.amount
   claim 0 <= @shares.hardship_fund <= @report.amount
@@ -83,6 +88,8 @@ pub type Invoice {
   claim if @urgency is :routine | :safe_weather { @shares.hardship_fund == 0 }
 
 pub Invoice is store.Row
+
+pub fn Invoice.is_payable(self) -> Bool { @cancellation is none }
 
 // What the office knows about a delivery's season, day and home. The hardship fund's balance is
 // left out on purpose, since an empty fund mustn't stop an emergency.
@@ -147,4 +154,15 @@ pub fn Invoice.review(edit self, known: Circumstances) {
   if is_settled { return }
   @urgency = latest
   @shares = divide(@report.amount, @shares.allowance + known.allowance_left, latest)
+}
+
+// Moves as much of the household's share to the allowance as there's now room for.
+pub fn Invoice.relieve_household(edit self, allowance_left: Dollars) {
+  require allowance_left >= 0
+  claim @shares.household == max(old @shares.household - allowance_left, 0)
+  claim @report == old @report and @shares.hardship_fund == old @shares.hardship_fund
+
+  if @shares.household > 0 {
+    @shares = divide(@report.amount, @shares.allowance + allowance_left, @urgency)
+  }
 }

@@ -1,15 +1,19 @@
 // Charges invoices to the stored allowances. No balance is stored, so none can go stale: each is
 // added up from the invoices.
+import error
 import time { Date }
 import ./allowance
 import ./calendar { Season }
-import ./invoice { Circumstances, Invoice, Report, Shares }
+import ./invoice { Cancellation, Circumstances, Invoice, Report, Shares }
 import ./state { State }
 import ./units { Dollars }
 
-// Oldest first.
-pub fn invoices_of(state: State, home_id: Str, season: Season) -> List<(Text, Invoice)> {
-  state.invoices.all_with_key(it => it.home, (home_id, season)).to_list()
+// In the order that they were reported.
+fn payable_invoices(state: State, home_id: Str, season: Season) -> List<(Text, Invoice)> {
+  state.invoices
+    .all_with_key(it => it.home, (home_id, season))
+    .to_list()
+    .filter(((_, bill)) => bill.is_payable())
 }
 
 pub data Balance { allowance: Dollars, paid: Shares }
@@ -25,7 +29,7 @@ pub fn balance(state: State, home_id: Str, season: Season) -> Balance {
     none => Dollars(0)
   }
 
-  shares = invoices_of(state, home_id, season).map(((_, bill)) => bill.shares)
+  shares = payable_invoices(state, home_id, season).map(((_, bill)) => bill.shares)
   Balance { allowance: granted, paid: invoice.total(shares) }
 }
 
@@ -65,4 +69,26 @@ pub fn review_emergencies(edit state: State, day: Date) {
     known = circumstances(state, bill.report)
     _ = state.invoices.update(id, stored => stored.review(known))
   }
+}
+
+// The allowance that this frees goes first to anything that the household was billed for.
+pub fn cancel(edit state: State, id: Str, cancellation: Cancellation) -> Invoice {
+  var bill = error.found(state.invoices.get(id))
+  if not bill.is_payable() {
+    fail error.conflict("It's already cancelled.", code: "already_cancelled")
+  }
+
+  bill.cancellation = cancellation
+  state.invoices.put(id, bill)
+
+  (home_id, season) = (bill.report.home_id, bill.report.delivery.season())
+  var left = balance(state, home_id, season).remaining()
+  for (other_id, other) in payable_invoices(state, home_id, season) {
+    var relieved = other
+    relieved.relieve_household(left)
+    left -= relieved.shares.allowance - other.shares.allowance
+    if relieved != other { state.invoices.put(other_id, relieved) }
+  }
+
+  bill
 }

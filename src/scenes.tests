@@ -97,3 +97,7 @@ pub fn Town.report(self, slip: Slip) -> Reply { @supplier.post("/deliveries", js
 pub fn shares(reply: Reply, at: Str = "shares") -> Text {
   ["allowance", "hardship_fund", "household"].map(payer => reply.json_at("{at}.{payer}")).join(" ")
 }
+
+pub fn Town.cancel(self, reported: Reply) -> Reply {
+  @office.post("/invoices/{reported.text_at("id")}/cancel", `{"reason":"a mistake"}`)
+}

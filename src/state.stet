@@ -33,6 +33,9 @@ pub InvoiceIndexes is store.Indexes<Text, Invoice> {
     @season.add(season)
     @home.add((report.home_id, season))
     @supplier.add((report.supplier_id, season))
+
+    // Once an invoice is cancelled, its supplier can report the delivery again, corrected.
+    if not bill.is_payable() { return }
     if report.is_emergency { @emergency.add(report.delivery.date) }
     @number.add(report.number_key())
     @delivery.add_unique(report.delivery_key())
@@ -91,6 +94,12 @@ pub State is saved_state.Stored {
     })
 
     tx.guard_rule("a report is never altered or removed", reports_are_kept)
+
+    cancelled_by_staff = invoices.all_changes(before.invoices, (_, was, now) => {
+      was?.cancellation is none and (now?.cancellation is none or is_staff)
+    })
+
+    tx.guard_rule("only staff cancel an invoice, and that's final", cancelled_by_staff)
 
     by_its_supplier = invoices.all_new_values(
       before.invoices,

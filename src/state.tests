@@ -69,3 +69,19 @@ test "no household pays for an emergency in dangerous cold" {
   expect broken_rule(before, "clerk", state => state.readings.put(day, bitter)) == rule
   expect broken_rule(before, "clerk", state => state.policies.put(2026, cautious)) == rule
 }
+
+test "only staff cancel an invoice, and that's final" {
+  rule = "only staff cancel an invoice, and that's final"
+  var before = with_an_invoice(), cancelled = oil_invoice(500)
+  cancelled.cancellation = invoice.Cancellation {
+    reason: "wrong home",
+    staff_id: "clerk",
+    at: Moment.epoch(),
+  }
+
+  expect broken_rule(before, "clerk", state => state.invoices.put("1", cancelled)) is none
+  expect broken_rule(before, "north", state => state.invoices.put("1", cancelled)) == rule
+
+  before.invoices.put("1", cancelled)
+  expect broken_rule(before, "clerk", state => state.invoices.put("1", oil_invoice(500))) == rule
+}

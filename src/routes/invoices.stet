@@ -2,12 +2,14 @@
 import error
 import json { Json }
 import time { Date }
-import server/http { Created, Reply, Request, Response, SignedIn }
+import server/http { Created, Reply, Request, Response, SignedIn, Staff }
 import server/verbs { Verbs }
 import /src/access
 import /src/calendar { Season }
 import /src/delivery { Delivery, Fuel, Quantity }
-import /src/invoice { Invoice, InvoiceNumber, Refusal, Report, Shares, Urgency }
+import /src/invoice {
+  Cancellation, Invoice, InvoiceNumber, Reason, Refusal, Report, Shares, Urgency,
+}
 import /src/ledger
 import /src/local_time
 import /src/state { database }
@@ -16,6 +18,7 @@ import /src/units { Amount }
 pub fn add_routes(edit router: http.Router<Text>) {
   router.read("GET /seasons/:season/invoices", list)
   router.write("POST /deliveries", report_delivery)
+  router.write("POST /invoices/:id/cancel", cancel)
 }
 
 data InvoiceView is Json {
@@ -30,6 +33,7 @@ data InvoiceView is Json {
   amount: Amount,
   urgency: Urgency,
   shares: Shares,
+  cancelled_because: Text?,
 }
 
 fn view(id: Str, bill: Invoice) -> InvoiceView {
@@ -47,6 +51,7 @@ fn view(id: Str, bill: Invoice) -> InvoiceView {
     amount,
     urgency: bill.urgency,
     shares: bill.shares,
+    cancelled_because: bill.cancellation?.reason,
   }
 }
 
@@ -136,4 +141,13 @@ fn refused(refusal: Refusal) -> error.Error {
     :invoice_number_used =>
       error.conflict("Another delivery has that invoice number.", code: "invoice_number_used")
   }
+}
+
+data CancelForm is Json { reason: Reason }
+
+fn cancel(staff: Staff<Text>, request: Request, id: Str, form: CancelForm) -> Response {
+  database.write(request, staff, (state, tx) => {
+    cancellation = Cancellation { reason: form.reason, staff_id: tx.user_id, at: tx.now }
+    http.json_of(200, view(id, ledger.cancel(edit state, id, cancellation)))
+  })
 }

@@ -169,3 +169,18 @@ test "an emergency and its day's reading may arrive in either order" {
     expect current_shares(town, 0) == "4020.00 480.00 0.00"
   })
 }
+
+test "cancelling a mistake frees the allowance, first for what the household was billed" {
+  with_server(() => {
+    town = set_up()
+    mistake = town.report(town.slip("1", 9_000))
+    for number in ["2", "3"] { _ = town.report(town.slip(number, 2_500)) }
+    expect town.cancel(mistake).text_at("cancelled_because") == "a mistake"
+    expect current_shares(town, 1) == "2500.00 0.00 0.00"
+    expect current_shares(town, 2) == "1500.00 0.00 1000.00"
+    expect town.cancel(mistake).status() == 409
+
+    expect town.report(town.slip("1", 90)).status() == 201
+    expect town.support("paid") == `{"allowance":4000.00,"hardship_fund":0.00,"household":1090.00}`
+  })
+}

@@ -20,6 +20,7 @@ fn show_fund(_: Staff<Text>, request: Request, season: Season) -> Fund {
     var paid = Dollars(0), awaiting_weather = Dollars(0)
     for row in state.invoices.all_with_key(it => it.season, season) {
       bill = row.value()
+      if not bill.is_payable() { continue }
       paid += bill.shares.hardship_fund
       if bill.urgency is :awaiting_weather { awaiting_weather += bill.shares.hardship_fund }
     }
