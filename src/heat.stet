@@ -1,0 +1,38 @@
+// Turns fuel into useful heat, and shares that heat among days.
+import ./delivery { Delivery }
+import ./home { FloorArea }
+import ./policy { Policy }
+import ./units { DegreeDays, Kwh }
+
+// The heat that stays in the house, after what goes up the chimney.
+pub fn useful(delivered: Delivery, terms: Policy) -> Kwh {
+  value = match delivered.fuel {
+    :oil => terms.oil
+    :wood => terms.wood
+    :electricity => terms.electricity
+  }
+
+  // A quantity is in thousandths, and the efficiency in hundredths.
+  Kwh.units(value.kwh_per_unit.units * delivered.quantity.units * value.efficiency_percent)
+    .div(100_000, :half_up)
+}
+
+// The heat that a house of this size needs if it's in good repair.
+pub fn expected(area: FloorArea, cold: DegreeDays, terms: Policy) -> Kwh {
+  // Millionths, times tenths, times tenths, where a Kwh is in thousandths.
+  Kwh.units(terms.kwh_per_m2_degree_day.units * area.units * cold.units).div(100_000, :half_up)
+}
+
+// Shares `total` among days in proportion to their cold, or evenly if none of them was cold.
+pub fn spread(total: Kwh, cold: [DegreeDays]) -> List<Kwh> {
+  require not cold.is_empty() and cold.all(day => day >= 0)
+  claim result.size == cold.size and result.sum(share => share.units) == total.units
+
+  weights = if cold.any(day => day > 0) {
+    cold.map(day => day.units)
+  } else {
+    List.filled(cold.size, 1)
+  }
+
+  total.split_by_weights(weights) else panic("some weight is positive, and none is negative")
+}
