@@ -1,9 +1,11 @@
 // Values that the tests share.
 import time { Date }
-import ./delivery { Delivery }
+import ./delivery { Delivery, Fuel, Quantity }
 import ./invoice { Report }
 import ./policy { Policy }
+import ./supply { House }
 import ./units { Amount }
+import ./weather { Weather }
 
 pub fn date(text: Str) -> Date { Date.read(text) else panic("a test's date is malformed") }
 
@@ -31,4 +33,12 @@ pub fn oil_report(amount: Amount) -> Report {
     amount,
     is_emergency: false,
   }
+}
+
+pub fn plain_house(winter: Weather = Weather {}) -> House {
+  House { area: 100, terms: plain_policy, winter: Frozen.of(winter) }
+}
+
+pub fn stocked(fuel: Fuel, quantity: Quantity, day: Str) -> Delivery {
+  Delivery { fuel, quantity, date: date(day) }
 }

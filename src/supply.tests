@@ -1,0 +1,79 @@
+import ./delivery { Quantity }
+import ./samples { date, plain_house, stocked }
+
+fn described(found: Supply) -> List<Text> {
+  found.spans.map(span => "{span.first} to {span.last}{if span.is_estimate { "?" } else { "" }}")
+}
+
+fn refill(house: House, deliveries: [Delivery]) -> Date? {
+  house.supply(deliveries).refills[0].date
+}
+
+expect plain_house().supply([]) == Supply {}
+
+test "a first delivery burns at the rate expected of the house, and faster in a cold snap" {
+  tank = [stocked(:oil, 500, "2027-01-01")]
+  expect refill(plain_house(), tank) == date("2027-02-10")
+
+  snap = Weather { means_c: Map.of_pairs([(date("2027-01-05"), -42)]) }
+  expect refill(plain_house(snap), tank) == date("2027-02-08")
+}
+
+test "a delivery serves until the next, which burns at the home's own rate" {
+  found = plain_house().supply([stocked(:oil, 250, "2027-01-21"), stocked(:oil, 500, "2027-01-01")])
+  expect described(found) == ["2027-01-01 to 2027-01-20", "2027-01-21 to 2027-01-30?"]
+  expect found.refills == [Refill { fuel: :oil, date: date("2027-01-31") }]
+}
+
+test "each fuel has its own days, and electricity needs no refill" {
+  power = Delivery {
+    fuel: :electricity,
+    quantity: 300,
+    date: date("2027-01-15"),
+    period_start: date("2026-12-16"),
+  }
+
+  found =
+    plain_house().supply([stocked(:oil, 500, "2027-01-01"), stocked(:wood, 1, "2027-01-21"), power])
+  expect described(found)
+    == ["2026-12-16 to 2027-01-15", "2027-01-01 to 2027-02-09?", "2027-01-21 to 2027-02-19?"]
+  expect found.refills.map(one => one.fuel) == [:oil, :wood]
+}
+
+test "two loads in one week are a woodpile, and not a week's burning" {
+  found = plain_house().supply([stocked(:wood, 1, "2026-11-01"), stocked(:wood, 1, "2026-11-04")])
+  expect described(found) == ["2026-11-01 to 2026-12-30?", "2026-11-04 to 2026-12-30?"]
+}
+
+test "a house that keeps taking fuel is burning it, however implausible the rate" {
+  days = ["2026-11-01", "2026-11-21", "2026-12-11", "2026-12-31"]
+  expect refill(plain_house(), days.map(day => stocked(:oil, 1_000, day))) == date("2027-01-20")
+}
+
+test "a delivery serves at least a day, and at most a year" {
+  expect described(plain_house().supply([stocked(:oil, 1, "2027-01-01")]))
+    == ["2027-01-01 to 2027-01-01?"]
+
+  found = plain_house().supply([stocked(:wood, 1, "2021-01-01"), stocked(:wood, 20, "2027-01-01")])
+  expect described(found) == ["2021-01-01 to 2021-12-31", "2027-01-01 to 2027-12-31?"]
+  expect found.refills[0].date is none
+}
+
+type DayOffset = Int where 0 <= it <= 800
+
+test "every delivery has one span, which starts on its day and has all of its heat" (
+  loads: List<(DayOffset, Quantity)>,
+) {
+  house = plain_house()
+  deliveries = loads.map(((offset, quantity)) => Delivery {
+    fuel: :oil,
+    quantity,
+    date: shifted(date("2025-01-01"), offset),
+  })
+
+  found = house.supply(deliveries)
+  expect found.spans.map(span => (span.first, span.heat)).sorted()
+    == deliveries.map(one => (one.date, heat.useful(one, house.terms))).sorted()
+  expect found.refills == house.supply(deliveries.reversed()).refills
+  if found.refills.first()?.date is some(empty) { expect deliveries.all(one => one.date <= empty) }
+}
