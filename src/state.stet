@@ -4,6 +4,7 @@ import time { Date }
 import server/saved_state { Tx }
 import server/store
 import ./calendar { Season }
+import ./delivery { Delivery }
 import ./home { Home }
 import ./invoice { DeliveryKey, Invoice }
 import ./policy { Policy }
@@ -62,6 +63,16 @@ pub fn State.policy_for(self, season: Season) -> Policy {
 pub fn State.weather_in(self, season: Season) -> Weather {
   rows = @readings.all().from(calendar.first_day(season)).through(calendar.last_day(season))
   Weather { means_c: Map.of(rows.to_list(), ((day, reading)) => (day, reading.mean_c)) }
+}
+
+pub fn State.all_weather(self) -> Weather {
+  Weather { means_c: Map.of(@readings.all().to_list(), ((day, reading)) => (day, reading.mean_c)) }
+}
+
+// From every season, leaving out those that were cancelled.
+pub fn State.deliveries_to(self, home_id: Str) -> List<Delivery> {
+  bills = @invoices.all_by(it => it.home).under(home_id).values()
+  bills.filter(bill => bill.is_payable()).map(bill => bill.report.delivery)
 }
 
 fn State.protects(self, bill: Invoice) -> Bool {

@@ -1,18 +1,24 @@
 // What a household sees of its own home. Staff can see the same for any home.
 import json { Json }
+import time { Date }
 import server/http { Request, SignedIn }
 import server/verbs { Verbs }
 import /src/access
 import /src/allowance
 import /src/calendar { Season }
+import /src/delivery { Fuel }
 import /src/invoice { Shares }
 import /src/ledger
-import /src/state { database }
+import /src/local_time
+import /src/state { State, database }
+import /src/supply { House, Refill }
 import /src/units { DegreeDays, Dollars }
+import /src/usage { DayOfHeat }
 import /src/weather { Weather }
 
 pub fn add_routes(edit router: http.Router<Text>) {
   router.read("GET /seasons/:season/homes/:id/support", show_support)
+  router.read("GET /seasons/:season/homes/:id/heat", show_heat)
 }
 
 data Support is Json {
@@ -22,20 +28,47 @@ data Support is Json {
   paid: Shares,
   degree_days: DegreeDays,
   days_with_readings: Int,
+  refills: List<RefillView>,
+}
+
+// The deliveries behind this date are from any season, so it's always the refill that comes next.
+data RefillView { fuel: Fuel, likely_date: Date?, is_overdue: Bool }
+
+// A fuel that ran out over a year ago is one that the home has stopped using.
+fn refill_view(refill: Refill, today: Date) -> RefillView? {
+  days_overdue = time.days_between(refill.date else today, today)
+  if days_overdue > 365 { return none }
+  RefillView { fuel: refill.fuel, likely_date: refill.date, is_overdue: days_overdue > 0 }
+}
+
+fn visible_house(state: State, caller: SignedIn<Text>, season: Season, id: Str) -> House {
+  area = access.visible_home(state, caller, id).floor_area_m2
+  House { area, terms: state.policy_for(season), winter: Frozen.of(state.all_weather()) }
 }
 
 fn show_support(caller: SignedIn<Text>, request: Request, season: Season, id: Str) -> Support {
+  today = local_time.date_at(Clock.now())
   database.read(request, state => {
-    area = access.visible_home(state, caller, id).floor_area_m2
-    (terms, winter) = (state.policy_for(season), state.weather_in(season))
-    balance = ledger.balance(state, id, season)
+    house = visible_house(state, caller, season, id)
+    (balance, days) = (ledger.balance(state, id, season), calendar.days(season))
+    refills = house.supply(state.deliveries_to(id)).refills
     Support {
       allowance: balance.allowance,
-      allowance_in_normal_winter: allowance.for_season(terms, area, season, Weather {}),
+      allowance_in_normal_winter: allowance.for_season(house.terms, house.area, season, Weather {}),
       remaining: balance.remaining(),
       paid: balance.paid,
-      degree_days: winter.degree_days(calendar.days(season), terms),
-      days_with_readings: winter.means_c.size,
+      degree_days: house.winter.degree_days(days, house.terms),
+      days_with_readings: days.count(day => house.winter.means_c.has(day)),
+      refills: refills.filter_map(refill => refill_view(refill, today)),
     }
+  })
+}
+
+data DailyHeat is Json { days: List<DayOfHeat> }
+
+fn show_heat(caller: SignedIn<Text>, request: Request, season: Season, id: Str) -> DailyHeat {
+  database.read(request, state => {
+    house = visible_house(state, caller, season, id)
+    DailyHeat { days: usage.by_day(house, state.deliveries_to(id), season) }
   })
 }

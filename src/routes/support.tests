@@ -1,5 +1,6 @@
 import server/scenarios
-import /src/scenes { add_home, add_household, record_day, set_up, with_server }
+import /src/samples { date }
+import /src/scenes { Slip, add_home, add_household, record_day, set_up, with_server }
 
 with scenarios
 
@@ -28,5 +29,48 @@ test "only the household and staff see a home's support" {
     expect town.office.get(path).status() == 200
     expect neighbour.get(path).status() == 404 and town.supplier.get(path).status() == 404
     expect town.household.get(path.replace("/2026/", "/2025/")).contains("no_policy")
+  })
+}
+
+test "a household sees when to refill, by its own deliveries" {
+  with_server(() => {
+    town = set_up()
+    _ = town.report(Slip { ..town.slip("0", 900), home_id: add_home(town.office, "2 River Road") })
+    expect town.support("refills") == "[]"
+
+    _ = town.report(town.slip("1", 900))
+    overdue = `[{"fuel":"oil","likely_date":"2027-02-14","is_overdue":true}]`
+    expect town.support("refills") == overdue
+
+    // The first tank lasted 50 days.
+    second = town.report(Slip { ..town.slip("2", 900), date: date("2027-02-24") })
+    expect town.support("refills")
+      == `[{"fuel":"oil","likely_date":"2027-04-15","is_overdue":false}]`
+    _ = town.cancel(second)
+    expect town.support("refills") == overdue
+  })
+}
+
+expect refill_view(Refill { fuel: :oil, date: date("2026-01-01") }, date("2027-03-01")) is none
+
+test "a colder day takes more of each fuel's heat" {
+  with_server(() => {
+    town = set_up()
+    record_day(town.office, "2026-07-02", -42)
+    oil = Slip { ..town.slip("1", 900), date: date("2026-07-01") }
+    _ = town.report(oil)
+    _ = town.report(Slip {
+      ..town.slip("2", 9),
+      fuel: :electricity,
+      quantity: 80,
+      period_start: oil.date,
+      date: date("2026-07-02"),
+    })
+
+    reply = town.household.get("/seasons/2026/homes/{town.home_id}/heat")
+    days = json.decode<DailyHeat>(reply.body).days
+    expect days.size == 365
+    expect days[..3].map(day => day.oil_kwh) == [100, 300, 100]
+    expect days[..3].map(day => day.electricity_kwh) == [20, 60, 0]
   })
 }
