@@ -3,11 +3,15 @@ import json { Json }
 import server/http { Request, Staff }
 import server/verbs { Verbs }
 import /src/calendar { Season }
+import /src/repairs { Assessment }
 import /src/state { database }
+import /src/supply { House }
 import /src/units { Dollars }
+import /src/usage
 
 pub fn add_routes(edit router: http.Router<Text>) {
   router.read("GET /seasons/:season/hardship-fund", show_fund)
+  router.read("GET /seasons/:season/repairs", list_repairs)
 }
 
 // `remaining` is negative once the fund is overdrawn. `awaiting_weather` is the part of `paid` that
@@ -26,5 +30,31 @@ fn show_fund(_: Staff<Text>, request: Request, season: Season) -> Fund {
     }
 
     Fund { budget, paid, awaiting_weather, remaining: budget - paid }
+  })
+}
+
+data HomeToCheck { home_id: Text, address: Text, percent_of_expected: Int, evidence: Assessment }
+data UnassessedHome { home_id: Text, address: Text }
+
+// `to_check` has the worst home first.
+data Repairs is Json { to_check: List<HomeToCheck> = [], not_assessed: List<UnassessedHome> = [] }
+
+fn list_repairs(_: Staff<Text>, request: Request, season: Season) -> Repairs {
+  database.read(request, state => {
+    (terms, winter) = (state.policy_for(season), Frozen.of(state.all_weather()))
+    var listed = Repairs {}
+    for (home_id, home) in state.homes.all().to_list() {
+      (address, house) = (home.address, House { area: home.floor_area_m2, terms, winter })
+      match repairs.assess(usage.by_day(house, state.deliveries_to(home_id), season)) {
+        none => listed.not_assessed.push(UnassessedHome { home_id, address })
+        some(evidence) => if evidence.needs_check(terms) {
+          percent_of_expected = evidence.percent_of_expected()
+          listed.to_check.push(HomeToCheck { home_id, address, percent_of_expected, evidence })
+        }
+      }
+    }
+
+    listed.to_check.sort_by(home => -home.percent_of_expected)
+    listed
   })
 }

@@ -1,6 +1,7 @@
 import server/scenarios
+import /src/delivery { Quantity }
 import /src/samples { date }
-import /src/scenes { Slip, record_day, set_up, with_server }
+import /src/scenes { Slip, add_home, record_day, set_up, with_server }
 
 with scenarios
 
@@ -14,5 +15,25 @@ test "staff see how far emergencies have overdrawn the fund" {
     _ = town.cancel(town.report(town.emergency("4", 900)))
     expect town.office.get("/seasons/2026/hardship-fund").body
       == `{"budget":1000.00,"paid":1280.00,"awaiting_weather":300.00,"remaining":-280.00}`
+  })
+}
+
+test "staff get the homes to check, worst first" {
+  with_server(() => {
+    town = set_up()
+    (first, last) = (date("2026-11-01"), date("2026-11-30"))
+    for day in first.through(last) { record_day(town.office, "{day}", -2) }
+
+    homes: List<(Text, Quantity)> = [("Drafty", 4_500), ("Snug", 3_000), ("Holed", 9_000)]
+    for (address, quantity) in homes {
+      home_id = add_home(town.office, address)
+      bill = Slip { ..town.slip(address, 500), home_id, quantity }
+      _ = town.report(Slip { ..bill, fuel: :electricity, period_start: first, date: last })
+    }
+
+    listed = json.decode<Repairs>(town.office.get("/seasons/2026/repairs").body)
+    expect listed.to_check.map(home => "{home.address} {home.percent_of_expected}")
+      == ["Holed 300", "Drafty 150"]
+    expect listed.not_assessed.map(home => home.address) == ["1 River Road"]
   })
 }

@@ -1,0 +1,51 @@
+import ./calendar
+import ./delivery { Delivery, Quantity }
+import ./samples { date, plain_house, plain_policy, stocked }
+import ./units { Celsius }
+import ./weather { Weather }
+
+fn steady(mean: Celsius) -> Weather {
+  Weather { means_c: Map.of(calendar.days(2026), day => (day, mean)) }
+}
+
+fn assessed(deliveries: [Delivery], winter: Weather) -> Assessment? {
+  assess(usage.by_day(plain_house(winter), deliveries, 2026))
+}
+
+fn percent(deliveries: [Delivery]) -> Int? {
+  assessed(deliveries, steady(-2))?.percent_of_expected()
+}
+
+// The 30 days of November, for which the house is expected to need 3,000 kWh.
+fn power(quantity: Quantity) -> Delivery {
+  Delivery {
+    fuel: :electricity,
+    quantity,
+    date: date("2026-11-30"),
+    period_start: date("2026-11-01"),
+  }
+}
+
+test "a home is flagged above the threshold, and not at it" {
+  expect assessed([power(3_900)], steady(-2))?.needs_check(plain_policy) == false
+  expect assessed([power(3_900.001)], steady(-2))?.needs_check(plain_policy) == true
+}
+
+test "fuels that each look modest are added together" {
+  oil = ["2026-11-01", "2026-12-01"].map(day => stocked(:oil, 250, day))
+  wood = ["2026-11-01", "2026-12-01"].map(day => stocked(:wood, 0.5, day))
+  expect percent(oil + wood + [power(1_000)]) == 150
+}
+
+test "an unfinished woodpile neither condemns a home nor hides its other heat" {
+  pile = stocked(:wood, 6, "2026-10-01")
+  expect percent([pile, power(1_500)]) is none
+  expect percent([pile, power(6_000)]) == 200
+}
+
+test "a home isn't judged on days that are too few, mild or unrecorded" {
+  expect percent([]) is none
+  expect percent([Delivery { ..power(9_000), date: date("2026-11-29") }]) is none
+  expect assessed([power(9_000)], steady(8.1)) is none
+  expect assessed([power(9_000)], Weather {}) is none
+}
