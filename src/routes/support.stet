@@ -7,6 +7,7 @@ import /src/access
 import /src/allowance
 import /src/calendar { Season }
 import /src/delivery { Fuel }
+import /src/home { Home }
 import /src/invoice { Shares }
 import /src/ledger
 import /src/local_time
@@ -22,6 +23,7 @@ pub fn add_routes(edit router: http.Router<Text>) {
 }
 
 data Support is Json {
+  address: Text,
   allowance: Dollars,
   allowance_in_normal_winter: Dollars,
   remaining: Dollars,
@@ -41,18 +43,23 @@ fn refill_view(refill: Refill, today: Date) -> RefillView? {
   RefillView { fuel: refill.fuel, likely_date: refill.date, is_overdue: days_overdue > 0 }
 }
 
-fn visible_house(state: State, caller: SignedIn<Text>, season: Season, id: Str) -> House {
-  area = access.visible_home(state, caller, id).floor_area_m2
-  House { area, terms: state.policy_for(season), winter: Frozen.of(state.all_weather()) }
+fn house_in(state: State, season: Season, home: Home) -> House {
+  House {
+    area: home.floor_area_m2,
+    terms: state.policy_for(season),
+    winter: Frozen.of(state.all_weather()),
+  }
 }
 
 fn show_support(caller: SignedIn<Text>, request: Request, season: Season, id: Str) -> Support {
   today = local_time.date_at(Clock.now())
   database.read(request, state => {
-    house = visible_house(state, caller, season, id)
+    home = access.visible_home(state, caller, id)
+    house = house_in(state, season, home)
     (balance, days) = (ledger.balance(state, id, season), calendar.days(season))
     refills = house.supply(state.deliveries_to(id)).refills
     Support {
+      address: home.address,
       allowance: balance.allowance,
       allowance_in_normal_winter: allowance.for_season(house.terms, house.area, season, Weather {}),
       remaining: balance.remaining(),
@@ -64,11 +71,12 @@ fn show_support(caller: SignedIn<Text>, request: Request, season: Season, id: St
   })
 }
 
-data DailyHeat is Json { days: List<DayOfHeat> }
+data DailyHeat is Json { address: Text, days: List<DayOfHeat> }
 
 fn show_heat(caller: SignedIn<Text>, request: Request, season: Season, id: Str) -> DailyHeat {
   database.read(request, state => {
-    house = visible_house(state, caller, season, id)
-    DailyHeat { days: usage.by_day(house, state.deliveries_to(id), season) }
+    home = access.visible_home(state, caller, id)
+    house = house_in(state, season, home)
+    DailyHeat { address: home.address, days: usage.by_day(house, state.deliveries_to(id), season) }
   })
 }
