@@ -1,0 +1,79 @@
+import ./delivery { Delivery }
+import ./home { Home }
+import ./policy { Policy }
+import ./samples { oil_report, plain_policy }
+import ./units { Celsius }
+import ./weather { Reading }
+
+// Few days and large amounts, so that steps collide and the allowance runs out.
+type DayOfMonth = Int where 1 <= it <= 3
+type Thousands = Int where 0 <= it <= 5
+
+type Step =
+  | deliver(day: DayOfMonth, price: Thousands, is_emergency: Bool)
+  | record(day: DayOfMonth, temperature: Celsius)
+  | set_threshold(Celsius)
+  | cancel_oldest
+
+fn january(day: DayOfMonth) -> Date { Date { year: 2027, month: 1, day } }
+
+fn take_step(edit state: State, number: Int, step: Step) {
+  match step {
+    :deliver(day, price, is_emergency) => {
+      oil = oil_report(Dollars(price * 1_000))
+      report = Report {
+        ..oil,
+        number: "{number}",
+        is_emergency,
+        delivery: Delivery { ..oil.delivery, date: january(day) },
+      }
+
+      _ = charge(edit state, number.zero_pad(6), report) catch _ {
+        expect not is_emergency and not state.policies.has(2026)
+      }
+    }
+    :record(day, temperature) => {
+      state.readings.put(january(day), Reading { mean_c: temperature, low_c: temperature })
+      review_emergencies(edit state, january(day))
+    }
+    :set_threshold(dangerous_cold_c) => {
+      state.policies.put(2026, Policy { ..plain_policy, dangerous_cold_c })
+      for day in calendar.days(2026) { review_emergencies(edit state, day) }
+    }
+    :cancel_oldest => {
+      (id, _) = payable_invoices(state, "h", 2026).first() else return
+      _ = cancel(edit state, id, Cancellation {
+        reason: "wrong",
+        staff_id: "s",
+        at: Moment.epoch(),
+      })
+    }
+  }
+}
+
+test "no order of events overspends an allowance, or sends an excess to the wrong payer" (
+  steps: List<Step>,
+) {
+  var state = State {}, known_dangerous = Set<Text>()
+  state.homes.put("h", Home { address: "1 River Road", floor_area_m2: 100 })
+  for number, step in steps {
+    paid_before = balance(state, "h", 2026).paid
+    take_step(edit state, number, step)
+    now = balance(state, "h", 2026)
+    expect now.paid.allowance <= max(now.allowance, paid_before.allowance)
+    if now.paid.household > paid_before.household { expect now.paid.allowance >= now.allowance }
+
+    for (id, bill) in payable_invoices(state, "h", 2026) {
+      var is_covered = bill.report.is_emergency
+      if is_covered
+          and state.policies.get(2026) is some(terms)
+          and state.readings.get(bill.report.delivery.date) is some(reading) {
+        if reading.low_c <= terms.dangerous_cold_c { known_dangerous.add(id) }
+        is_covered = known_dangerous.has(id)
+      }
+
+      excess = if is_covered { bill.shares.hardship_fund } else { bill.shares.household }
+      expect bill.shares.allowance + excess == bill.report.amount
+    }
+  }
+}
