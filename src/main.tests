@@ -7,7 +7,7 @@ import ./scenes {
   Slip, Town, add_home, add_household, add_supplier, log_in, record_day, set_policy, with_server,
 }
 
-// A customer is one household. Its allowance is spent, so that every payer has a share.
+// A customer is one household. Its allowance is spent, so that the next invoice has an excess.
 fn set_up_home(name: Str) -> Town {
   office = log_in("admin")
   set_policy(office, plain_policy)
@@ -22,6 +22,7 @@ fn set_up_home(name: Str) -> Town {
   }
 
   expect town.report(power).status() == 201
+  expect town.report(Slip { ..town.slip("{name} 3", 50), fuel: :wood }).status() == 201
   expect town.report(town.emergency("{name} 2", 500)).status() == 201
   town
 }

@@ -30,7 +30,9 @@ pub fn assess(days: [DayOfHeat]) -> Assessment? {
 }
 
 pub fn Assessment.needs_check(self, terms: Policy) -> Bool {
-  @used_kwh * 100 > @expected_kwh * terms.repair_threshold_percent
+  i128(@used_kwh.units) * 100 > i128(@expected_kwh.units) * terms.repair_threshold_percent
 }
 
-pub fn Assessment.percent_of_expected(self) -> Int { @used_kwh.units * 100 / @expected_kwh.units }
+pub fn Assessment.percent_of_expected(self) -> Int {
+  Int(i128(@used_kwh.units) * 100 / @expected_kwh.units)
+}

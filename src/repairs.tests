@@ -49,3 +49,8 @@ test "a home isn't judged on days that are too few, mild or unrecorded" {
   expect assessed([power(9_000)], steady(8.1)) is none
   expect assessed([power(9_000)], Weather {}) is none
 }
+
+test "thousands of the largest deliveries don't overflow the comparison" {
+  absurd = Assessment { days: 365, used_kwh: 100_000_000_000_000, expected_kwh: 1_000 }
+  expect absurd.needs_check(plain_policy) and absurd.percent_of_expected() == 10_000_000_000_000
+}
