@@ -1,12 +1,12 @@
 // Charges invoices to the stored allowances. No balance is stored, so none can go stale: each is
 // added up from the invoices.
 import error
-import time { Date }
 import ./allowance
 import ./calendar { Season }
 import ./invoice { Cancellation, Circumstances, Invoice, Report, Shares }
 import ./state { State }
 import ./units { Dollars }
+import ./weather { Weather }
 
 // In the order that they were reported.
 fn payable_invoices(state: State, home_id: Str, season: Season) -> List<(Text, Invoice)> {
@@ -21,11 +21,15 @@ pub data Balance { allowance: Dollars, paid: Shares }
 // A mild spell can lower an allowance to less than it has already paid. Nothing is taken back.
 pub fn Balance.remaining(self) -> Dollars { max(@allowance - @paid.allowance, 0) }
 
-// A season has no allowance until it has a policy.
 pub fn balance(state: State, home_id: Str, season: Season) -> Balance {
+  balance_in(state, home_id, season, state.weather_in(season))
+}
+
+// A season has no allowance until it has a policy.
+fn balance_in(state: State, home_id: Str, season: Season, winter: Weather) -> Balance {
   home = state.homes.get(home_id) else panic("a home that's been found is never removed")
   granted = match state.policies.get(season) {
-    some(terms) => allowance.for_season(terms, home.floor_area_m2, season, state.weather_in(season))
+    some(terms) => allowance.for_season(terms, home.floor_area_m2, season, winter)
     none => Dollars(0)
   }
 
@@ -33,12 +37,11 @@ pub fn balance(state: State, home_id: Str, season: Season) -> Balance {
   Balance { allowance: granted, paid: invoice.total(shares) }
 }
 
-fn circumstances(state: State, report: Report) -> Circumstances {
-  season = report.delivery.season()
+fn circumstances(state: State, report: Report, allowance_left: Dollars) -> Circumstances {
   Circumstances {
-    terms: state.policies.get(season),
+    terms: state.policies.get(report.delivery.season()),
     reading: state.readings.get(report.delivery.date),
-    allowance_left: balance(state, report.home_id, season).remaining(),
+    allowance_left,
   }
 }
 
@@ -58,16 +61,33 @@ pub fn charge(edit state: State, id: Str, report: Report) -> Invoice {
   claim if succeeds { result.report == report and state.invoices.row(id) == result }
 
   is_number_used = state.invoices.count_by(it => it.number, report.number_key()) > 0
-  bill = invoice.accept(report, circumstances(state, report), is_number_used)
+  left = balance(state, report.home_id, report.delivery.season()).remaining()
+  bill = invoice.accept(report, circumstances(state, report, left), is_number_used)
   state.invoices.insert(id, bill)
   bill
 }
 
-// Call this after changing the day's reading or its season's policy.
-pub fn review_emergencies(edit state: State, day: Date) {
-  for (id, bill) in state.invoices.all_with_key(it => it.emergency, day).to_list() {
-    known = circumstances(state, bill.report)
-    _ = state.invoices.update(id, stored => stored.review(known))
+// Call this after changing one of the season's readings, or its policy.
+pub fn review_emergencies(edit state: State, season: Season) {
+  winter = state.weather_in(season)
+  emergencies = state.invoices
+    .all_by(it => it.emergency)
+    .from(calendar.first_day(season))
+    .through(calendar.last_day(season))
+    .to_list()
+
+  // Other writers wait for this, so each home's balance is only added up once.
+  var remaining = Map<Text, Dollars>()
+  for (id, bill) in emergencies {
+    home_id = bill.report.home_id
+    edit left = remaining.get_or_insert_by(
+      home_id,
+      () => balance_in(state, home_id, season, winter).remaining(),
+    )
+    var reviewed = bill
+    reviewed.review(circumstances(state, bill.report, left))
+    left -= reviewed.shares.allowance - bill.shares.allowance
+    if reviewed != bill { state.invoices.put(id, reviewed) }
   }
 }
 

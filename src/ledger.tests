@@ -1,3 +1,4 @@
+import time { Date }
 import ./delivery { Delivery }
 import ./home { Home }
 import ./policy { Policy }
@@ -34,11 +35,11 @@ fn take_step(edit state: State, number: Int, step: Step) {
     }
     :record(day, temperature) => {
       state.readings.put(january(day), Reading { mean_c: temperature, low_c: temperature })
-      review_emergencies(edit state, january(day))
+      review_emergencies(edit state, 2026)
     }
     :set_threshold(dangerous_cold_c) => {
       state.policies.put(2026, Policy { ..plain_policy, dangerous_cold_c })
-      for day in calendar.days(2026) { review_emergencies(edit state, day) }
+      review_emergencies(edit state, 2026)
     }
     :cancel_oldest => {
       (id, _) = payable_invoices(state, "h", 2026).first() else return

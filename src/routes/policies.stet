@@ -21,7 +21,7 @@ fn show(_: SignedIn<Text>, season: Season) -> Policy {
 fn set(staff: Staff<Text>, request: Request, season: Season, new: Policy) -> Response {
   database.write(request, staff, (state, _) => {
     state.policies.put(season, new)
-    for day in calendar.days(season) { ledger.review_emergencies(edit state, day) }
+    ledger.review_emergencies(edit state, season)
     http.json_of(200, new)
   })
 }

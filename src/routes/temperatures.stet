@@ -40,7 +40,10 @@ fn record(staff: Staff<Text>, request: Request, sent: Days) -> Response {
     }
 
     // This comes second, so that the allowances it draws on reflect the whole batch.
-    for date in dates.keys().sorted() { ledger.review_emergencies(edit state, date) }
+    for season in Set.of(dates.filter_map(calendar.season_of)) {
+      ledger.review_emergencies(edit state, season)
+    }
+
     http.empty(204)
   })
 }
