@@ -27,6 +27,9 @@ pub fn expected(area: FloorArea, cold: DegreeDays, terms: Policy) -> Kwh {
 pub fn spread(total: Kwh, cold: [DegreeDays]) -> List<Kwh> {
   require not cold.is_empty() and cold.all(day => day >= 0)
   claim result.size == cold.size and result.sum(share => share.units) == total.units
+  claim if total >= 0 {
+    every share in result { share >= 0 }
+  }
 
   weights = if cold.any(day => day > 0) {
     cold.map(day => day.units)
