@@ -1,12 +1,67 @@
 # Notes
 
+## Open questions
+
+Each says what the service does until the council decides otherwise.
+
+- **Should a mild winter lower an allowance?** It does. A day counts as normal for its month until
+  it has a reading, so the figure moves both ways. It never falls below the base amount, and what
+  it has already paid isn't taken back.
+- **Should later cold refund an earlier bill?** It doesn't. An allowance that rises is there for the
+  next invoice, and what's left on June 30 doesn't carry over.
+- **Who pays for an emergency before its day's temperature is entered?** The hardship fund covers
+  the excess for now. If the day turns out to have been safe, the excess goes to the household.
+- **What if the hardship fund runs out?** It's overdrawn, and staff see a negative balance.
+- **Who says that a delivery is an emergency?** The supplier, at any quantity or price. Staff can
+  cancel the invoice afterward.
+- **Should a household that moves in see the home's earlier invoices?** It does, and inherits what's
+  left of the allowance, since both belong to the home.
+- **May staff know people's passwords?** There's no mail, so staff set first and forgotten
+  passwords, and so could sign in as a household or a supplier.
+
 ## Rules that must always hold
 
 1. A colder winter never lowers my home's allowance.
 2. My emergency delivery in dangerous cold is never refused, and the hardship fund pays whatever
    my allowance doesn't.
 3. Every invoice is divided to the cent among the allowance, the hardship fund and the household.
-4. I'm not billed for what my allowance could have paid, and it never pays more than it has left.
+4. I'm not billed while my allowance has money left, and it never pays more than it has left.
 5. No delivery is paid for twice, and none that was accepted is lost.
 6. Spreading a delivery over its days neither adds heat nor loses any.
 7. Other households can't see my home's support, deliveries or heat.
+
+## Other rules
+
+### Invoices
+
+- An invoice belongs to the season of its `date`, which for electricity is the last day billed.
+  Invoices draw on the allowance in the order that they're reported.
+- Reports are about the same delivery if they have the same supplier's account, invoice number,
+  home, fuel and date. A number's case and outer spaces are ignored.
+- Even an emergency has to be well formed, be for a known home and not be dated in the future.
+- A corrected reading or policy that makes a day dangerous moves its emergencies' excess to the
+  fund. One that makes a dangerous day safe doesn't move it back.
+- An emergency that's awaiting its weather is divided afresh whenever the season's readings or
+  policy change, and takes what the allowance then has left.
+- A cancelled invoice stays in the lists with its reason and its last shares, but counts toward no
+  total and no heat. The allowance that it frees goes first to the household's other bills.
+- A change to a home's size applies to every season's allowance, but divides no invoice again.
+  Homes are never removed.
+
+### Heat, refills and repairs
+
+- Oil or wood serves from its day until the next delivery of that fuel, for at least a day, and for
+  at most a year after its last top-up. Heat is shared evenly if none of the days was cold.
+- A delivery is a top-up, and is burned together with the one before, if the house would have
+  needed over three times its expected heat to finish that one. This applies for the first 1,000
+  degree days of a stock.
+- A refill date uses the home's own rate for that fuel over the year before its latest stock. With
+  under 300 degree days of history, it supposes that the fuel heats the whole house.
+- A refill has no `likely_date` if the stock should last over a year, and isn't listed once it's
+  over a year overdue.
+- A season's heat and refills use that season's policy for every delivery. So if the policy changes,
+  the two seasons' parts of a delivery that spans July 1 may not add up to it exactly.
+- A home is judged for repairs on days that have a reading, at least 10 degree days and some known
+  heat, and needs 30 of them. The latest stock of oil or wood is only an estimate, so its heat isn't
+  counted, and nor are its days unless the other heat already exceeds what's expected. A home that
+  takes one load of wood a year can thus only be judged after the next load.
