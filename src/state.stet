@@ -98,26 +98,31 @@ pub State is saved_state.Stored {
       and homes.all_changes(before.homes, (_, _, _) => is_staff)
       and policies.all_changes(before.policies, (_, _, _) => is_staff)
       and readings.all_changes(before.readings, (_, _, _) => is_staff)
-    tx.guard_rule("only staff change the office's records", by_staff)
+    kept_by_staff = tx.keeps_rule("only staff change the office's records", by_staff)
+    proved require kept_by_staff
 
     reports_are_kept = invoices.all_changes(before.invoices, (_, was, now) => {
       was is none or was?.report == now?.report
     })
 
-    tx.guard_rule("a report is never altered or removed", reports_are_kept)
+    kept_reports = tx.keeps_rule("a report is never altered or removed", reports_are_kept)
+    proved require kept_reports
 
     cancelled_by_staff = invoices.all_changes(before.invoices, (_, was, now) => {
       was?.cancellation is none and (now?.cancellation is none or is_staff)
     })
 
-    tx.guard_rule("only staff cancel an invoice, and that's final", cancelled_by_staff)
+    kept_cancelled_by_staff =
+      tx.keeps_rule("only staff cancel an invoice, and that's final", cancelled_by_staff)
+    proved require kept_cancelled_by_staff
 
     by_its_supplier = invoices.all_new_values(
       before.invoices,
       bill => bill.report.supplier_id,
       id => { id == tx.user_id and roles.get(id) is some(:supplier(_)) },
     )
-    tx.guard_rule("only its supplier reports a delivery", by_its_supplier)
+    kept_by_its_supplier = tx.keeps_rule("only its supplier reports a delivery", by_its_supplier)
+    proved require kept_by_its_supplier
 
     // A new reading or policy can break this, as well as a change to an invoice.
     are_protected = readings.all_changes(
