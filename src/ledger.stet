@@ -67,14 +67,11 @@ pub fn charge(edit state: State, id: Str, report: Report) -> Invoice {
   bill
 }
 
-// Call this after changing one of the season's readings, or its policy.
+// Call this after changing one of the season's readings, or its policy. The emergencies draw on
+// their allowances in the order that they were reported.
 pub fn review_emergencies(edit state: State, season: Season) {
   winter = state.weather_in(season)
-  emergencies = state.invoices
-    .all_by(it => it.emergency)
-    .from(calendar.first_day(season))
-    .through(calendar.last_day(season))
-    .to_list()
+  emergencies = state.invoices.all_with_key(it => it.emergency_season, season).to_list()
 
   // Other writers wait for this, so each home's balance is only added up once.
   var remaining = Map<Text, Dollars>()

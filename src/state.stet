@@ -24,6 +24,7 @@ pub data InvoiceIndexes {
   home: store.Index<(Text, Int)>,      // and season
   supplier: store.Index<(Text, Int)>,  // and season
   emergency: store.Index<Date>,
+  emergency_season: store.Index<Int>,
   number: store.Index<(Text, Text)>,
   delivery: store.Index<DeliveryKey>,
 }
@@ -37,7 +38,11 @@ pub InvoiceIndexes is store.Indexes<Text, Invoice> {
 
     // Once an invoice is cancelled, its supplier can report the delivery again, corrected.
     if not bill.is_payable() { return }
-    if report.is_emergency { @emergency.add(report.delivery.date) }
+    if report.is_emergency {
+      @emergency.add(report.delivery.date)
+      @emergency_season.add(season)
+    }
+
     @number.add(report.number_key())
     @delivery.add_unique(report.delivery_key())
   }

@@ -154,6 +154,21 @@ test "an emergency that came before the policy moves to the allowance once there
   })
 }
 
+test "waiting emergencies draw on a new allowance in the order that they were reported" {
+  with_server(() => {
+    town = set_up()
+    record_day(town.office, "2026-01-05", -42)
+    record_day(town.office, "2026-01-06", -2)
+    first = Slip { ..town.emergency("1", 3_000), date: date("2026-01-06") }
+    second = Slip { ..town.emergency("2", 3_000), date: date("2026-01-05") }
+    for slip in [first, second] { expect shares(town.report(slip)) == "0.00 3000.00 0.00" }
+
+    expect town.office.put("/seasons/2025/policy", json.encode(plain_policy)).status() == 200
+    expect shares(town.report(first)) == "3000.00 0.00 0.00"
+    expect shares(town.report(second)) == "1020.00 1980.00 0.00"
+  })
+}
+
 test "an emergency and its day's reading may arrive in either order" {
   with_server(() => {
     town = set_up()
