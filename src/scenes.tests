@@ -32,10 +32,18 @@ pub fn set_policy(office: TestClient, terms: Policy) {
   expect office.put("/seasons/2026/policy", json.encode(terms)).status() == 200
 }
 
-// Records a day whose mean and low are both `celsius`.
+// Records one batch of days, whose means and lows are all `celsius`.
+pub fn record_days(office: TestClient, dates: [Str], celsius: Int) {
+  days = dates.map(date => {
+    "{json.object().put("date", date).put("mean_c", celsius).put("low_c", celsius).finish()}"
+  })
+
+  batch = `{"days":[DAYS]}`.replace("DAYS", days.join(","))
+  expect office.post("/temperatures", batch).status() == 204
+}
+
 pub fn record_day(office: TestClient, date: Str, celsius: Int) {
-  day = json.object().put("date", date).put("mean_c", celsius).put("low_c", celsius).finish()
-  expect office.post("/temperatures", `{"days":[DAY]}`.replace("DAY", day)).status() == 204
+  record_days(office, [date], celsius)
 }
 
 pub fn open_account(office: TestClient, name: Str, access: Str) -> Reply {

@@ -1,0 +1,107 @@
+// Takes the same steps on the real server and in model.tests, and compares them after each one.
+import json { Json }
+import server/scenarios { TestClient }
+import ./invoice { Shares }
+import ./model { Books, Day, Place, Step, Winter }
+import ./samples { date }
+import ./scenes { Slip, add_home, add_supplier, log_in, record_day, record_days, with_server }
+import ./units { Dollars }
+
+with scenarios
+
+data Server { office: TestClient, supplier: TestClient, home_ids: List<Text> }
+
+// Returns the id of the invoice that the step added, if it added one.
+fn Server.apply(self, number: Int, step: Step, books: Books) -> Text? {
+  match step {
+    :deliver(load) => {
+      reply = @supplier.post("/deliveries", json.encode(Slip {
+        invoice_number: "{number}",
+        home_id: @home_ids[Int(load.place)],
+        amount: Dollars.units(load.price.cents),
+        date: date(load.day.text),
+        is_emergency: load.is_emergency,
+      }))
+
+      expect reply.status() == if books.accepts(load) { 201 } else { 409 }
+      if books.accepts(load) { return reply.text_at("id") }
+    }
+    :record(day, cold) => record_day(@office, day.text, cold.celsius)
+    :record_all(cold) => record_days(@office, Day.all.map(day => day.text), cold.celsius)
+    :set_policy(winter, threshold) => {
+      terms = json.encode(model.policy_with(threshold))
+      expect @office.put("/seasons/{winter.season}/policy", terms).status() == 200
+    }
+    :resize(place, area) => {
+      home = json.object().put("address", place.name).put("floor_area_m2", area.square_metres)
+      expect @office.put("/homes/{@home_ids[Int(place)]}", home.finish()).status() == 200
+    }
+    :cancel(choice) => {
+      id = books.entries[try books.chosen(choice)].id
+      expect @office.post("/invoices/{id}/cancel", `{"reason":"a mistake"}`).status() == 200
+    }
+  }
+
+  none
+}
+
+data Listed { id: Text, shares: Shares, cancelled_because: Text? }
+data Page is Json { invoices: List<Listed> }
+data Support is Json { allowance: Dollars, remaining: Dollars, paid: Shares }
+data Fund is Json { paid: Dollars, awaiting_weather: Dollars, remaining: Dollars }
+
+fn cents(shares: Shares) -> [Int; 3] {
+  [shares.allowance.units, shares.hardship_fund.units, shares.household.units]
+}
+
+fn Server.read<T: Json + Owned>(self, winter: Winter, path: Str) -> T {
+  json.decode<T>(@office.get("/seasons/{winter.season}/{path}").body)
+}
+
+fn Server.expect_same(self, books: Books, winter: Winter) {
+  entries = books.entries.filter(entry => entry.load.day.winter == winter)
+  listed = @read<Page>(winter, "invoices").invoices
+  expect listed.map(bill => (bill.id, cents(bill.shares), bill.cancelled_because is not none))
+    == entries.map(entry => (entry.id, entry.shares(), entry.is_cancelled))
+
+  (fund, payable) =
+    (@read<Fund>(winter, "hardship-fund"), entries.filter(one => not one.is_cancelled))
+  expect fund.paid.units == payable.sum(entry => entry.shares()[1])
+  expect fund.awaiting_weather.units
+    == payable.filter(entry => entry.danger is :unknown).sum(entry => entry.shares()[1])
+
+  if not books.thresholds.has(winter) { return }
+  expect fund.remaining == Dollars(1_000) - fund.paid
+  for place in Place.all {
+    support = @read<Support>(winter, "homes/{@home_ids[Int(place)]}/support")
+    expect support.allowance.units == books.allowance(place, winter)
+    expect support.remaining.units == books.remaining(place, winter)
+    expect cents(support.paid) == books.paid(place, winter)
+  }
+}
+
+fn expect_agreement(steps: [Step]) {
+  with_server(() => {
+    office = log_in("admin")
+    home_ids = Place.all.map(place => add_home(office, place.name))
+    server = Server { office, supplier: add_supplier(office, "north"), home_ids }
+    var books = Books {}
+    for number, step in steps {
+      new_id = server.apply(number, step, books)
+      books.apply(step, new_id else "")
+      for winter in Winter.all { server.expect_same(books, winter) }
+    }
+  })
+}
+
+test "no money crosses between homes, or between June 30 and July 1" {
+  set_time_limit(120s)
+  expect_agreement(model.busy_years())
+}
+
+type Steps = List<Step> where it.size <= 20
+
+test "the server agrees with a plain version of the books" (steps: Steps) {
+  set_time_limit(120s)
+  expect_agreement(steps)
+}
