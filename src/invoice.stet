@@ -131,7 +131,7 @@ pub fn accept(report: Report, known: Circumstances, is_number_used: Bool) -> Inv
 // Looks at an emergency again, after its day's reading or its season's policy has changed. Once the
 // cold is known to have been dangerous, the fund's help is never taken back.
 pub fn Invoice.review(edit self, known: Circumstances) {
-  claim @report == old @report
+  claim @report == old @report and @cancellation == old @cancellation
   claim if old @urgency is :routine | :dangerous_cold { self == old self }
   claim if @report.is_emergency and not is_known_safe(known.terms, known.reading) {
     @shares.household == 0

@@ -1,12 +1,13 @@
 // Charges invoices to the stored allowances. No balance is stored, so none can go stale: each is
 // added up from the invoices.
 import error
+import time { Date }
 import ./allowance
 import ./calendar { Season }
 import ./invoice { Cancellation, Circumstances, Invoice, Report, Shares }
 import ./state { State }
 import ./units { Dollars }
-import ./weather { Weather }
+import ./weather { Reading, Weather }
 
 // In the order that they were reported.
 fn payable_invoices(state: State, home_id: Str, season: Season) -> List<(Text, Invoice)> {
@@ -14,6 +15,25 @@ fn payable_invoices(state: State, home_id: Str, season: Season) -> List<(Text, I
     .all_with_key(it => it.home, (home_id, season))
     .to_list()
     .filter(((_, bill)) => bill.is_payable())
+}
+
+// In the order that they were reported.
+fn payable_emergencies(state: State, season: Season) -> List<(Text, Invoice)> {
+  claim result.strictly_sorted((a, b) => a.0 < b.0)
+  claim every (id, bill) in result {
+    state.invoices.row(id) == bill and bill.is_payable() and bill.report.delivery.season() == season
+  }
+
+  claim every id: Text {
+    if state.invoices.row(id) is some(bill)
+        and bill.is_payable()
+        and bill.report.is_emergency
+        and bill.report.delivery.season() == season {
+      result.map(row => row.0).has(id)
+    }
+  }
+
+  state.invoices.all_with_key(it => it.emergency_season, season).to_list()
 }
 
 pub data Balance { allowance: Dollars, paid: Shares }
@@ -70,12 +90,25 @@ pub fn charge(edit state: State, id: Str, report: Report) -> Invoice {
 // Call this after changing one of the season's readings, or its policy. The emergencies draw on
 // their allowances in the order that they were reported.
 pub fn review_emergencies(edit state: State, season: Season) {
-  winter = state.weather_in(season)
-  emergencies = state.invoices.all_with_key(it => it.emergency_season, season).to_list()
+  claim state.differs_only_in_shares(old state)
+  claim every id: Text {
+    if state.is_wrongly_billed(id) {
+      (old state).is_wrongly_billed(id) and not state.is_in_season(id, season)
+    }
+  }
+
+  (winter, emergencies) = (state.weather_in(season), payable_emergencies(state, season))
 
   // Other writers wait for this, so each home's balance is only added up once.
   var remaining = Map<Text, Dollars>()
-  for (id, bill) in emergencies {
+  for done, (id, bill) in emergencies {
+    invariant state.differs_only_in_shares(old state)
+    invariant every key: Text {
+      if state.is_wrongly_billed(key) { (old state).is_wrongly_billed(key) }
+    }
+
+    invariant every i in 0..done { not state.is_wrongly_billed(emergencies[i].0) }
+
     home_id = bill.report.home_id
     edit left = remaining.get_or_insert_by(
       home_id,
@@ -85,6 +118,37 @@ pub fn review_emergencies(edit state: State, season: Season) {
     reviewed.review(circumstances(state, bill.report, left))
     left -= reviewed.shares.allowance - bill.shares.allowance
     if reviewed != bill { state.invoices.put(id, reviewed) }
+  }
+}
+
+// Adds or corrects some days' readings.
+pub fn record_readings(edit state: State, readings: Map<Date, Reading>) {
+  claim every day: Date {
+    state.readings.row(day) == (readings.get(day) else (old state).readings.row(day))
+  }
+
+  claim state.differs_only_in_shares(State { ..old state, readings: state.readings })
+  claim if (old state).protects_every_emergency() { state.protects_every_emergency() }
+
+  for day, reading in readings { state.readings.put(day, reading) }
+
+  // This comes second, so that the allowances it draws on reflect the whole batch.
+  spec recorded = state
+  seasons = Set.of(readings.keys().filter_map(calendar.season_of)).keys()
+  prove every day: Date {
+    if readings.has(day) and calendar.season_of(day) is some(season) { seasons.has(season) }
+  }
+
+  for done, season in seasons {
+    invariant state.differs_only_in_shares(recorded)
+    invariant every id: Text {
+      if state.is_wrongly_billed(id) {
+        recorded.is_wrongly_billed(id)
+          and every i in 0..done { not recorded.is_in_season(id, seasons[i]) }
+      }
+    }
+
+    review_emergencies(edit state, season)
   }
 }
 

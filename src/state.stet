@@ -1,4 +1,6 @@
 // The stored data, and the rules that every change to it has to pass.
+part audit
+
 import error
 import time { Date }
 import server/saved_state { Tx }
@@ -142,5 +144,11 @@ pub State is saved_state.Stored {
       })
 
     tx.guard_rule("no household pays for an emergency in dangerous cold", are_protected)
+
+    // That rule's proof relies on the earlier changes having kept it. Only tests skip proofs.
+    if not tx.skips_proof {
+      proved require if before.protects_every_emergency() { after.protects_every_emergency() }
+      proved require if before.protects_every_emergency() { are_protected }
+    }
   }
 }

@@ -31,19 +31,11 @@ fn list(_: SignedIn<Text>, request: Request, season: Season) -> Days {
 
 // Saves all of the days or none. A day that already has a reading is corrected.
 fn record(staff: Staff<Text>, request: Request, sent: Days) -> Response {
-  dates = Set.of(sent.days.map(day => day.date))
-  error.check(dates.size == sent.days.size, "A day is listed twice.", code: "repeated_date")
+  readings = Map.of(sent.days, day => (day.date, Reading { mean_c: day.mean_c, low_c: day.low_c }))
+  error.check(readings.size == sent.days.size, "A day is listed twice.", code: "repeated_date")
   database.write(request, staff, (state, tx) => {
-    for day in sent.days {
-      local_time.check_past_date(day.date, tx.now)
-      state.readings.put(day.date, Reading { mean_c: day.mean_c, low_c: day.low_c })
-    }
-
-    // This comes second, so that the allowances it draws on reflect the whole batch.
-    for season in Set.of(dates.filter_map(calendar.season_of)) {
-      ledger.review_emergencies(edit state, season)
-    }
-
+    for day in sent.days { local_time.check_past_date(day.date, tx.now) }
+    ledger.record_readings(edit state, readings)
     http.empty(204)
   })
 }
