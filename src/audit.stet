@@ -2,6 +2,32 @@
 // Claims are written in these terms, and none of it runs.
 part of state
 
+// `winter` agrees with the stored readings on each of the season's days.
+pub spec fn State.has_weather(self, season: Season, winter: Weather) -> Bool {
+  every day in calendar.days(season) { winter.means_c.get(day) == @readings.row(day)?.mean_c }
+}
+
+// In tenths of a degree. A day with no reading counts as normal for its month.
+pub spec fn State.mean_on(self, day: Date, terms: Policy) -> Int {
+  if @readings.row(day) is some(reading) { return reading.mean_c.units }
+  terms.normal_means_c[day.month - 1].units
+}
+
+// In tenths of a degree day.
+pub spec fn State.degree_days(self, season: Season, terms: Policy) -> Int {
+  calendar.days(season).sum(day => max(terms.base_temperature_c.units - @mean_on(day, terms), 0))
+}
+
+// README.md's formula, to the nearest cent.
+pub spec fn State.cents_granted(self, home_id: Str, season: Season) -> Int {
+  opaque
+  home = @homes.row(home_id) else return 0
+  terms = @policies.row(season) else return 0
+  earned =
+    terms.dollars_per_m2_degree_day.units * home.floor_area_m2.units * @degree_days(season, terms)
+  terms.base_dollars.units + (earned + 500_000).floor_div(1_000_000)
+}
+
 // The stored reading and policy show that a delivery's day wasn't dangerously cold.
 pub spec fn State.is_known_safe(self, delivered: Delivery) -> Bool {
   invoice.is_known_safe(@policies.row(delivered.season()), @readings.row(delivered.date))

@@ -8,9 +8,28 @@ pub fn first_day(season: Season) -> Date { Date { year: season, month: 7, day: 1
 
 pub fn last_day(season: Season) -> Date { Date { year: season + 1, month: 6, day: 30 } }
 
-pub fn days(season: Season) -> List<Date> { first_day(season).through(last_day(season)) }
+pub fn days(season: Season) -> List<Date> {
+  claim every day: Date { result.has(day) == (season_of(day) == some(season)) }
+  claim result.all_distinct(day => day)
+
+  prove every day: Date {
+    (time.epoch_day(first_day(season)) <= time.epoch_day(day) <= time.epoch_day(last_day(season)))
+      == (first_day(season) <= day <= last_day(season))
+  } by {
+    time.epoch_day_is_monotonic(day, first_day(season))
+    time.epoch_day_is_monotonic(first_day(season), day)
+    time.epoch_day_is_monotonic(day, last_day(season))
+    time.epoch_day_is_monotonic(last_day(season), day)
+  }
+
+  first_day(season).through(last_day(season))
+}
 
 // Returns none for a day that's before the first Season or after the last.
 pub fn season_of(day: Date) -> Season? {
+  claim every season: Season {
+    (result == some(season)) == (first_day(season) <= day <= last_day(season))
+  }
+
   Season.of(if day.month >= 7 { day.year } else { day.year - 1 })
 }

@@ -8,6 +8,7 @@ import ./invoice { Cancellation, Circumstances, Invoice, Report, Shares }
 import ./state { State }
 import ./units { Dollars }
 import ./weather { Reading, Weather }
+import ./policy { Policy }
 
 // In the order that they were reported.
 fn payable_invoices(state: State, home_id: Str, season: Season) -> List<(Text, Invoice)> {
@@ -42,19 +43,57 @@ pub data Balance { allowance: Dollars, paid: Shares }
 pub fn Balance.remaining(self) -> Dollars { max(@allowance - @paid.allowance, 0) }
 
 pub fn balance(state: State, home_id: Str, season: Season) -> Balance {
+  claim result.allowance.units == state.cents_granted(home_id, season)
+
   balance_in(state, home_id, season, state.weather_in(season))
 }
 
-// A season has no allowance until it has a policy.
 fn balance_in(state: State, home_id: Str, season: Season, winter: Weather) -> Balance {
-  home = state.homes.get(home_id) else panic("a home that's been found is never removed")
-  granted = match state.policies.get(season) {
-    some(terms) => allowance.for_season(terms, home.floor_area_m2, season, winter)
-    none => Dollars(0)
-  }
+  proved require state.has_weather(season, winter)
+  claim result.allowance.units == state.cents_granted(home_id, season)
 
   shares = payable_invoices(state, home_id, season).map(((_, bill)) => bill.shares)
-  Balance { allowance: granted, paid: invoice.total(shares) }
+  Balance { allowance: granted(state, home_id, season, winter), paid: invoice.total(shares) }
+}
+
+// A season has no allowance until it has a policy.
+fn granted(state: State, home_id: Str, season: Season, winter: Weather) -> Dollars {
+  proved require state.has_weather(season, winter)
+  claim result.units == state.cents_granted(home_id, season)
+
+  home = state.homes.get(home_id) else panic("a home that's been found is never removed")
+  terms = state.policies.get(season) else return 0
+  spec days = calendar.days(season)
+  proof sum_same(
+    days,
+    day => winter.degree_days_on(day, terms).units,
+    day => max(terms.base_temperature_c.units - state.mean_on(day, terms), 0),
+  )
+  allowance.for_season(terms, home.floor_area_m2, season, winter)
+}
+
+// Of two sets of records for the same home and policy, the one whose season is as cold or colder on
+// every day has no less of an allowance. Their invoices and other seasons may differ in any way.
+pub proof fn colder_readings_never_lower_it(
+  mild: State,
+  cold: State,
+  home_id: Str,
+  season: Season,
+  terms: Policy,
+) {
+  require mild.homes.row(home_id) == cold.homes.row(home_id)
+  require mild.policies.row(season) == terms and cold.policies.row(season) == terms
+
+  spec is_colder_each_day = every day in calendar.days(season) {
+    cold.mean_on(day, terms) <= mild.mean_on(day, terms)
+  }
+
+  spec is_colder_in_all = cold.degree_days(season, terms) >= mild.degree_days(season, terms)
+  claim if is_colder_each_day or is_colder_in_all {
+    cold.cents_granted(home_id, season) >= mild.cents_granted(home_id, season)
+  }
+
+  prove if is_colder_each_day { is_colder_in_all }
 }
 
 fn circumstances(state: State, report: Report, allowance_left: Dollars) -> Circumstances {

@@ -68,8 +68,24 @@ pub fn State.policy_for(self, season: Season) -> Policy {
 }
 
 pub fn State.weather_in(self, season: Season) -> Weather {
-  rows = @readings.all().from(calendar.first_day(season)).through(calendar.last_day(season))
-  Weather { means_c: Map.of(rows.to_list(), ((day, reading)) => (day, reading.mean_c)) }
+  claim @has_weather(season, result)
+
+  // This looks up each day, since a proof can't tell which rows are in a range of dates.
+  var winter = Weather {}
+  days = calendar.days(season)
+  for done, day in days {
+    invariant every key: Date {
+      winter.means_c.get(key) is none or winter.means_c.get(key) == @readings.row(key)?.mean_c
+    }
+
+    invariant every i in 0..done {
+      winter.means_c.get(days[i]) == @readings.row(days[i])?.mean_c
+    }
+
+    if @readings.get(day) is some(reading) { winter.means_c[day] = reading.mean_c }
+  }
+
+  winter
 }
 
 pub fn State.all_weather(self) -> Weather {

@@ -53,22 +53,32 @@ fn house_in(state: State, season: Season, home: Home) -> House {
 
 fn show_support(caller: SignedIn<Text>, request: Request, season: Season, id: Str) -> Support {
   today = local_time.date_at(Clock.now())
-  database.read(request, state => {
-    home = access.visible_home(state, caller, id)
-    house = house_in(state, season, home)
-    (balance, days) = (ledger.balance(state, id, season), calendar.days(season))
-    refills = house.supply(state.deliveries_to(id)).refills
-    Support {
-      address: home.address,
-      allowance: balance.allowance,
-      allowance_in_normal_winter: allowance.for_season(house.terms, house.area, season, Weather {}),
-      remaining: balance.remaining(),
-      paid: balance.paid,
-      degree_days: house.winter.degree_days(days, house.terms),
-      days_with_readings: days.count(day => house.winter.means_c.has(day)),
-      refills: refills.filter_map(refill => refill_view(refill, today)),
-    }
-  })
+  database.read(request, state => support_for(state, caller, season, id, today))
+}
+
+fn support_for(
+  state: State,
+  caller: SignedIn<Text>,
+  season: Season,
+  id: Str,
+  today: Date,
+) -> Support {
+  claim if succeeds { result.allowance.units == state.cents_granted(id, season) }
+
+  home = access.visible_home(state, caller, id)
+  house = house_in(state, season, home)
+  (balance, days) = (ledger.balance(state, id, season), calendar.days(season))
+  refills = house.supply(state.deliveries_to(id)).refills
+  Support {
+    address: home.address,
+    allowance: balance.allowance,
+    allowance_in_normal_winter: allowance.for_season(house.terms, house.area, season, Weather {}),
+    remaining: balance.remaining(),
+    paid: balance.paid,
+    degree_days: house.winter.degree_days(days, house.terms),
+    days_with_readings: days.count(day => house.winter.means_c.has(day)),
+    refills: refills.filter_map(refill => refill_view(refill, today)),
+  }
 }
 
 data DailyHeat is Json { address: Text, days: List<DayOfHeat> }
