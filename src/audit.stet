@@ -28,6 +28,29 @@ pub spec fn State.cents_granted(self, home_id: Str, season: Season) -> Int {
   terms.base_dollars.units + (earned + 500_000).floor_div(1_000_000)
 }
 
+pub spec fn counts_for(bill: Invoice, home_id: Str, season: Season) -> Bool {
+  bill.cancellation is none
+    and bill.report.home_id == home_id
+    and bill.report.delivery.season() == season
+}
+
+// One payer's total for a home and season.
+pub spec fn State.cents_paid(
+  self,
+  home_id: Str,
+  season: Season,
+  share: fn(Shares) -> Dollars,
+) -> Int {
+  @invoices.entries()
+    .sum(row => if counts_for(row.1, home_id, season) { share(row.1.shares).units } else { 0 })
+}
+
+// This is negative if an allowance has fallen below what it had already paid.
+pub spec fn State.cents_left(self, home_id: Str, season: Season) -> Int {
+  opaque
+  @cents_granted(home_id, season) - @cents_paid(home_id, season, shares => shares.allowance)
+}
+
 // The stored reading and policy show that a delivery's day wasn't dangerously cold.
 pub spec fn State.is_known_safe(self, delivered: Delivery) -> Bool {
   invoice.is_known_safe(@policies.row(delivered.season()), @readings.row(delivered.date))

@@ -5,17 +5,24 @@ import time { Date }
 import ./allowance
 import ./calendar { Season }
 import ./invoice { Cancellation, Circumstances, Invoice, Report, Shares }
-import ./state { State }
+import ./state { State, counts_for }
 import ./units { Dollars }
 import ./weather { Reading, Weather }
 import ./policy { Policy }
 
 // In the order that they were reported.
 fn payable_invoices(state: State, home_id: Str, season: Season) -> List<(Text, Invoice)> {
-  state.invoices
+  spec counted = state.invoices.entries().filter(row => counts_for(row.1, home_id, season))
+  claim identical(result, counted)
+
+  found = state.invoices
     .all_with_key(it => it.home, (home_id, season))
     .to_list()
     .filter(((_, bill)) => bill.is_payable())
+  prove every row in found { counted.has(row) }
+  prove every row in counted { found.has(row) }
+  proof same_members_sorted(found, counted, (a, b) => a.0 < b.0)
+  found
 }
 
 // In the order that they were reported.
@@ -42,15 +49,23 @@ pub data Balance { allowance: Dollars, paid: Shares }
 // A mild spell can lower an allowance to less than it has already paid. Nothing is taken back.
 pub fn Balance.remaining(self) -> Dollars { max(@allowance - @paid.allowance, 0) }
 
+pub spec fn Balance.is_true_of(self, state: State, home_id: Str, season: Season) -> Bool {
+  @allowance.units == state.cents_granted(home_id, season)
+    and @paid.allowance.units == state.cents_paid(home_id, season, shares => shares.allowance)
+    and @paid.hardship_fund.units
+      == state.cents_paid(home_id, season, shares => shares.hardship_fund)
+    and @paid.household.units == state.cents_paid(home_id, season, shares => shares.household)
+}
+
 pub fn balance(state: State, home_id: Str, season: Season) -> Balance {
-  claim result.allowance.units == state.cents_granted(home_id, season)
+  claim result.is_true_of(state, home_id, season)
 
   balance_in(state, home_id, season, state.weather_in(season))
 }
 
 fn balance_in(state: State, home_id: Str, season: Season, winter: Weather) -> Balance {
   proved require state.has_weather(season, winter)
-  claim result.allowance.units == state.cents_granted(home_id, season)
+  claim result.is_true_of(state, home_id, season)
 
   shares = payable_invoices(state, home_id, season).map(((_, bill)) => bill.shares)
   Balance { allowance: granted(state, home_id, season, winter), paid: invoice.total(shares) }
@@ -118,6 +133,10 @@ pub fn charge(edit state: State, id: Str, report: Report) -> Invoice {
     )
   claim if may_be_in_danger { succeeds and result.shares.household == 0 }
   claim if succeeds { result.report == report and state.invoices.row(id) == result }
+  spec was_left = (old state).cents_left(report.home_id, report.delivery.season())
+  claim if succeeds {
+    result.shares.allowance.units == min(report.amount.units, max(was_left, 0))
+  }
 
   is_number_used = state.invoices.count_by(it => it.number, report.number_key()) > 0
   left = balance(state, report.home_id, report.delivery.season()).remaining()

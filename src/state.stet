@@ -8,8 +8,9 @@ import server/store
 import ./calendar { Season }
 import ./delivery { Delivery }
 import ./home { Home }
-import ./invoice { DeliveryKey, Invoice }
+import ./invoice { DeliveryKey, Invoice, Shares }
 import ./policy { Policy }
+import ./units { Dollars }
 import ./weather { Reading, Weather }
 
 // Ranks in server/members. An admin is staff who can also manage the other staff's accounts.

@@ -63,7 +63,10 @@ fn support_for(
   id: Str,
   today: Date,
 ) -> Support {
-  claim if succeeds { result.allowance.units == state.cents_granted(id, season) }
+  claim if succeeds {
+    ledger.Balance { allowance: result.allowance, paid: result.paid }.is_true_of(state, id, season)
+      and result.remaining.units == max(state.cents_left(id, season), 0)
+  }
 
   home = access.visible_home(state, caller, id)
   house = house_in(state, season, home)
