@@ -51,6 +51,15 @@ pub spec fn State.cents_left(self, home_id: Str, season: Season) -> Int {
   @cents_granted(home_id, season) - @cents_paid(home_id, season, shares => shares.allowance)
 }
 
+// The household owes nothing for the season, unless its allowance is spent.
+pub spec fn State.bills_only_if_spent(self, home_id: Str, season: Season) -> Bool {
+  @cents_left(home_id, season) <= 0 or every id: Text {
+    if @invoices.row(id) is some(bill) and counts_for(bill, home_id, season) {
+      bill.shares.household == 0
+    }
+  }
+}
+
 // The stored reading and policy show that a delivery's day wasn't dangerously cold.
 pub spec fn State.is_known_safe(self, delivered: Delivery) -> Bool {
   invoice.is_known_safe(@policies.row(delivered.season()), @readings.row(delivered.date))
@@ -86,4 +95,70 @@ pub spec fn State.differs_only_in_shares(self, was: State) -> Bool {
         @invoices.row(id) == was.invoices.row(id)
       }
     }
+}
+
+// How much more of an invoice one payer has than in `was`, which may not have had the invoice.
+pub spec fn State.cents_added(self, was: State, id: Str, share: fn(Shares) -> Dollars) -> Int {
+  now = @invoices.row(id) else return 0
+  earlier = was.invoices.row(id) else return share(now.shares).units
+  share(now.shares).units - share(earlier.shares).units
+}
+
+// Since `was`, the allowance has only paid more of this invoice if it had the money, and has taken
+// nothing back. Anyone else has only been charged more if the allowance is spent.
+pub spec fn State.is_fairly_drawn(self, was: State, id: Str) -> Bool {
+  opaque
+  bill = @invoices.row(id) else return true
+  left = @cents_left(bill.report.home_id, bill.report.delivery.season())
+  drawn = @cents_added(was, id, shares => shares.allowance)
+  is_billed = @cents_added(was, id, shares => shares.household) > 0
+    or @cents_added(was, id, shares => shares.hardship_fund) > 0
+  drawn >= 0 and (drawn == 0 or left >= 0) and (not is_billed or left <= 0)
+}
+
+// Invoices have only been divided again since `was`, each within what its allowance had left.
+pub spec fn State.is_redivided_from(self, was: State) -> Bool {
+  @differs_only_in_shares(was)
+    and every id: Text { @is_fairly_drawn(was, id) }
+    and every home_id: Text {
+      every season: Season {
+        min(was.cents_left(home_id, season), 0)
+          <= @cents_left(home_id, season)
+          <= was.cents_left(home_id, season)
+      }
+    }
+}
+
+pub proof fn redividing_twice(first: State, second: State, third: State) {
+  require second.is_redivided_from(first), third.is_redivided_from(second)
+  claim third.is_redivided_from(first)
+}
+
+pub proof fn invoices_change_no_grant(was: State, now: State, home_id: Str, season: Season) {
+  require identical(now, State { ..was, invoices: now.invoices })
+  claim now.cents_granted(home_id, season) == was.cents_granted(home_id, season)
+
+  if was.policies.row(season) is some(terms) {
+    prove now.degree_days(season, terms) == was.degree_days(season, terms)
+  }
+}
+
+// What one invoice takes from a home's allowance for a season.
+pub spec fn State.cents_drawn(self, id: Str, home_id: Str, season: Season) -> Int {
+  bill = @invoices.row(id) else return 0
+  if counts_for(bill, home_id, season) { bill.shares.allowance.units } else { 0 }
+}
+
+// Saving an invoice moves no money between homes or seasons.
+pub proof fn saving_one_invoice(was: State, now: State, id: Text) {
+  require identical(now, State { ..was, invoices: now.invoices })
+  require now.invoices.differs_only_at(was.invoices, id)
+  claim every home_id: Text {
+    every season: Season {
+      now.cents_left(home_id, season) + now.cents_drawn(id, home_id, season)
+        == was.cents_left(home_id, season) + was.cents_drawn(id, home_id, season)
+    }
+  } by {
+    invoices_change_no_grant(was, now, home_id, season)
+  }
 }

@@ -160,7 +160,8 @@ pub fn Invoice.review(edit self, known: Circumstances) {
 pub fn Invoice.relieve_household(edit self, allowance_left: Dollars) {
   require allowance_left >= 0
   claim @shares.household == max(old @shares.household - allowance_left, 0)
-  claim @report == old @report and @shares.hardship_fund == old @shares.hardship_fund
+  claim @report == old @report and @cancellation == old @cancellation
+  claim @shares.hardship_fund == old @shares.hardship_fund
 
   if @shares.household > 0 {
     @shares = divide(@report.amount, @shares.allowance + allowance_left, @urgency)

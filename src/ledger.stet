@@ -5,7 +5,7 @@ import time { Date }
 import ./allowance
 import ./calendar { Season }
 import ./invoice { Cancellation, Circumstances, Invoice, Report, Shares }
-import ./state { State, counts_for }
+import ./state { State, counts_for, redividing_twice, saving_one_invoice }
 import ./units { Dollars }
 import ./weather { Reading, Weather }
 import ./policy { Policy }
@@ -14,6 +14,16 @@ import ./policy { Policy }
 fn payable_invoices(state: State, home_id: Str, season: Season) -> List<(Text, Invoice)> {
   spec counted = state.invoices.entries().filter(row => counts_for(row.1, home_id, season))
   claim identical(result, counted)
+  claim result.strictly_sorted((a, b) => a.0 < b.0)
+  claim every (id, bill) in result {
+    state.invoices.row(id) == bill and counts_for(bill, home_id, season)
+  }
+
+  claim every id: Text {
+    if state.invoices.row(id) is some(bill) and counts_for(bill, home_id, season) {
+      result.map(row => row.0).has(id)
+    }
+  }
 
   found = state.invoices
     .all_with_key(it => it.home, (home_id, season))
@@ -138,17 +148,52 @@ pub fn charge(edit state: State, id: Str, report: Report) -> Invoice {
     result.shares.allowance.units == min(report.amount.units, max(was_left, 0))
   }
 
+  claim every key: Text { state.is_fairly_drawn(old state, key) }
+
   is_number_used = state.invoices.count_by(it => it.number, report.number_key()) > 0
   left = balance(state, report.home_id, report.delivery.season()).remaining()
   bill = invoice.accept(report, circumstances(state, report, left), is_number_used)
   state.invoices.insert(id, bill)
+  proof saving_one_invoice(old state, state, id)
   bill
+}
+
+// Saves a new division of a stored invoice, and takes what it draws from `left`.
+fn redivide(edit state: State, id: Str, was: Invoice, now: Invoice, edit left: Dollars) {
+  spec own = (was.report.home_id, was.report.delivery.season())
+  spec drawn = now.shares.allowance.units - was.shares.allowance.units
+  proved require state.invoices.row(id) == was and was.is_payable()
+  proved require now.report == was.report and now.is_payable()
+  proved require left.units == max(state.cents_left(own.0, own.1), 0)
+  proved require now == was
+    or now.shares.allowance.units
+      == min(was.report.amount.units, was.shares.allowance.units + left.units)
+  claim state.invoices.row(id) == now
+  claim every other: Text {
+    other == id or state.invoices.row(other) == (old state).invoices.row(other)
+  }
+
+  claim every home_id: Text {
+    every season: Season {
+      state.cents_left(home_id, season)
+        == (old state).cents_left(home_id, season)
+          - if counts_for(was, home_id, season) { drawn } else { 0 }
+    }
+  }
+
+  claim left.units == max(state.cents_left(own.0, own.1), 0)
+  claim state.is_redivided_from(old state)
+
+  left -= now.shares.allowance - was.shares.allowance
+  if now == was { return }
+  state.invoices.put(id, now)
+  proof saving_one_invoice(old state, state, id)
 }
 
 // Call this after changing one of the season's readings, or its policy. The emergencies draw on
 // their allowances in the order that they were reported.
 pub fn review_emergencies(edit state: State, season: Season) {
-  claim state.differs_only_in_shares(old state)
+  claim state.is_redivided_from(old state)
   claim every id: Text {
     if state.is_wrongly_billed(id) {
       (old state).is_wrongly_billed(id) and not state.is_in_season(id, season)
@@ -160,7 +205,17 @@ pub fn review_emergencies(edit state: State, season: Season) {
   // Other writers wait for this, so each home's balance is only added up once.
   var remaining = Map<Text, Dollars>()
   for done, (id, bill) in emergencies {
-    invariant state.differs_only_in_shares(old state)
+    invariant state.is_redivided_from(old state)
+    invariant every i in done..emergencies.size {
+      state.invoices.row(emergencies[i].0) == emergencies[i].1
+    }
+
+    invariant every home: Text {
+      if remaining.get(home) is some(known) {
+        known.units == max(state.cents_left(home, season), 0)
+      }
+    }
+
     invariant every key: Text {
       if state.is_wrongly_billed(key) { (old state).is_wrongly_billed(key) }
     }
@@ -172,10 +227,11 @@ pub fn review_emergencies(edit state: State, season: Season) {
       home_id,
       () => balance_in(state, home_id, season, winter).remaining(),
     )
-    var reviewed = bill
+    var reviewed = copy bill
     reviewed.review(circumstances(state, bill.report, left))
-    left -= reviewed.shares.allowance - bill.shares.allowance
-    if reviewed != bill { state.invoices.put(id, reviewed) }
+    spec so_far = state
+    redivide(edit state, id, bill, reviewed, edit left)
+    proof redividing_twice(old state, so_far, state)
   }
 }
 
@@ -185,7 +241,7 @@ pub fn record_readings(edit state: State, readings: Map<Date, Reading>) {
     state.readings.row(day) == (readings.get(day) else (old state).readings.row(day))
   }
 
-  claim state.differs_only_in_shares(State { ..old state, readings: state.readings })
+  claim state.is_redivided_from(State { ..old state, readings: state.readings })
   claim if (old state).protects_every_emergency() { state.protects_every_emergency() }
 
   for day, reading in readings { state.readings.put(day, reading) }
@@ -198,7 +254,7 @@ pub fn record_readings(edit state: State, readings: Map<Date, Reading>) {
   }
 
   for done, season in seasons {
-    invariant state.differs_only_in_shares(recorded)
+    invariant state.is_redivided_from(recorded)
     invariant every id: Text {
       if state.is_wrongly_billed(id) {
         recorded.is_wrongly_billed(id)
@@ -206,12 +262,37 @@ pub fn record_readings(edit state: State, readings: Map<Date, Reading>) {
       }
     }
 
+    spec so_far = state
     review_emergencies(edit state, season)
+    proof redividing_twice(recorded, so_far, state)
   }
 }
 
 // The allowance that this frees goes first to anything that the household was billed for.
 pub fn cancel(edit state: State, id: Str, cancellation: Cancellation) -> Invoice {
+  spec was = (old state).invoices.row(id)
+  claim succeeds == (was is some(stored) and stored.is_payable())
+  claim if succeeds {
+    state.invoices.row(id) == result
+      and result.cancellation == cancellation
+      and result.report == was?.report
+      and result.shares == was?.shares
+  }
+
+  claim if succeeds {
+    state.bills_only_if_spent(result.report.home_id, result.report.delivery.season())
+  }
+
+  claim every key: Text { state.is_fairly_drawn(old state, key) }
+  claim every key: Text {
+    state.cents_added(old state, key, shares => shares.household) <= 0
+  }
+
+  claim every other: Text {
+    other == id
+      or state.invoices.row(other)?.cancellation == (old state).invoices.row(other)?.cancellation
+  }
+
   var bill = error.found(state.invoices.get(id))
   if not bill.is_payable() {
     fail error.conflict("It's already cancelled.", code: "already_cancelled")
@@ -219,15 +300,35 @@ pub fn cancel(edit state: State, id: Str, cancellation: Cancellation) -> Invoice
 
   bill.cancellation = cancellation
   state.invoices.put(id, bill)
+  relieve_household(edit state, bill.report.home_id, bill.report.delivery.season())
+  bill
+}
 
-  (home_id, season) = (bill.report.home_id, bill.report.delivery.season())
-  var left = balance(state, home_id, season).remaining()
-  for (other_id, other) in payable_invoices(state, home_id, season) {
-    var relieved = other
-    relieved.relieve_household(left)
-    left -= relieved.shares.allowance - other.shares.allowance
-    if relieved != other { state.invoices.put(other_id, relieved) }
+fn relieve_household(edit state: State, home_id: Str, season: Season) {
+  claim state.is_redivided_from(old state)
+  claim state.bills_only_if_spent(home_id, season)
+  claim every id: Text {
+    state.cents_added(old state, id, shares => shares.household) <= 0
   }
 
-  bill
+  var left = balance(state, home_id, season).remaining()
+  bills = payable_invoices(state, home_id, season)
+  for done, (id, bill) in bills {
+    invariant state.is_redivided_from(old state)
+    invariant left.units == max(state.cents_left(home_id, season), 0)
+    invariant every key: Text {
+      state.cents_added(old state, key, shares => shares.household) <= 0
+    }
+
+    invariant every i in done..bills.size { state.invoices.row(bills[i].0) == bills[i].1 }
+    invariant every i in 0..done {
+      left == 0 or (state.invoices.row(bills[i].0) is some(paid) and paid.shares.household == 0)
+    }
+
+    var relieved = copy bill
+    relieved.relieve_household(left)
+    spec so_far = state
+    redivide(edit state, id, bill, relieved, edit left)
+    proof redividing_twice(old state, so_far, state)
+  }
 }

@@ -107,6 +107,8 @@ fn State.protects(self, bill: Invoice) -> Bool {
 }
 
 fn State.protects_emergencies_on(self, day: Date) -> Bool {
+  claim if @protects_every_emergency() { result }
+
   @invoices.all_with_key(it => it.emergency, day).values().all(bill => @protects(bill))
 }
 
@@ -162,10 +164,14 @@ pub State is saved_state.Stored {
 
     tx.guard_rule("no household pays for an emergency in dangerous cold", are_protected)
 
-    // That rule's proof relies on the earlier changes having kept it. Only tests skip proofs.
+    // Only tests skip proofs.
     if not tx.skips_proof {
+      // The last rule's proof relies on the earlier changes having kept it.
       proved require if before.protects_every_emergency() { after.protects_every_emergency() }
       proved require if before.protects_every_emergency() { are_protected }
+
+      // This one is only proved, since testing it would add up every balance that a change touches.
+      proved require every id: Text { after.is_fairly_drawn(before, id) }
     }
   }
 }
