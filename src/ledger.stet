@@ -131,6 +131,18 @@ fn circumstances(state: State, report: Report, allowance_left: Dollars) -> Circu
 
 // Returns the invoice for this delivery, if it has been reported before.
 pub fn earlier_invoice(state: State, report: Report) -> (Text, Invoice)? {
+  claim if result is some((id, bill)) {
+    state.invoices.row(id) == bill
+      and bill.is_payable()
+      and bill.report.delivery_key() == report.delivery_key()
+  } else {
+    every id: Text {
+      if state.invoices.row(id) is some(bill) and bill.is_payable() {
+        bill.report.delivery_key() != report.delivery_key()
+      }
+    }
+  }
+
   state.invoices.find(it => it.delivery, report.delivery_key())
 }
 
@@ -143,6 +155,12 @@ pub fn charge(edit state: State, id: Str, report: Report) -> Invoice {
     )
   claim if may_be_in_danger { succeeds and result.shares.household == 0 }
   claim if succeeds { result.report == report and state.invoices.row(id) == result }
+  claim if succeeds {
+    result.is_payable() and result.urgency.is_protected == may_be_in_danger
+  } else {
+    identical(state, old state)
+  }
+
   spec was_left = (old state).cents_left(report.home_id, report.delivery.season())
   claim if succeeds {
     result.shares.allowance.units == min(report.amount.units, max(was_left, 0))

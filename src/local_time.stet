@@ -14,8 +14,8 @@ pub fn zone_from_settings() -> Zone {
 pub fn date_at(now: Moment) -> Date { settings.Given<Zone>.get().to_local(now).date }
 
 // Checks the date of something that's said to have happened.
-pub fn check_past_date(day: Date, now: Moment) {
-  error.check(day <= date_at(now), "That date is in the future.", code: "future_date")
+pub fn check_past_date(day: Date, today: Date) {
+  error.check(day <= today, "That date is in the future.", code: "future_date")
   if calendar.season_of(day) is none {
     fail error.bad_request("That date is before July 2000.", code: "date_too_early")
   }

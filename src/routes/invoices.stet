@@ -2,7 +2,9 @@
 import error
 import json { Json }
 import time { Date }
+import unicode
 import server/http { Created, Reply, Request, Response, SignedIn, Staff }
+import server/saved_state { Tx }
 import server/verbs { Verbs }
 import /src/access
 import /src/calendar { Season }
@@ -12,7 +14,7 @@ import /src/invoice {
 }
 import /src/ledger
 import /src/local_time
-import /src/state { database }
+import /src/state { State, database }
 import /src/units { Amount }
 
 pub fn add_routes(edit router: http.Router<Text>) {
@@ -87,8 +89,8 @@ data DeliveryForm is Json {
   is_emergency: Bool = false,
 }
 
-fn DeliveryForm.checked_delivery(self, now: Moment) -> Delivery {
-  local_time.check_past_date(@date, now)
+fn DeliveryForm.checked_delivery(self, today: Date) -> Delivery {
+  local_time.check_past_date(@date, today)
   if not delivery.is_valid_period(@fuel, @period_start, @date) {
     fail error.bad_request(
       "Electricity needs a period_start within the year up to its date, and other fuels have none.",
@@ -99,28 +101,109 @@ fn DeliveryForm.checked_delivery(self, now: Moment) -> Delivery {
   Delivery { fuel: @fuel, quantity: @quantity, date: @date, period_start: @period_start }
 }
 
+// For claims: all that NOTES.md asks even of an emergency.
+spec fn DeliveryForm.is_valid(self, state: State, sender: Str, today: Date) -> Bool {
+  has_right_period = if @period_start is some(start) {
+    @fuel is :electricity and 0 <= time.days_between(start, @date) <= 365
+  } else {
+    @fuel is :oil | :wood
+  }
+
+  state.roles.row(sender) is some(:supplier(_))
+    and state.homes.row(@home_id) is not none
+    and @date <= today
+    and calendar.season_of(@date) is not none
+    and has_right_period
+}
+
+// For claims: NOTES.md counts this and the report as one delivery.
+spec fn DeliveryForm.is_same_delivery(self, sender: Str, report: Report) -> Bool {
+  report.supplier_id == sender
+    and unicode.name_key(report.number) == unicode.name_key(@invoice_number)
+    and report.home_id == @home_id
+    and report.delivery.fuel == @fuel
+    and report.delivery.date == @date
+}
+
+spec fn DeliveryForm.has_details_of(self, report: Report) -> Bool {
+  report.amount == @amount
+    and report.is_emergency == @is_emergency
+    and report.delivery.quantity == @quantity
+    and report.delivery.period_start == @period_start
+}
+
+spec fn DeliveryForm.is_new(self, state: State, sender: Str) -> Bool {
+  every id: Text {
+    if state.invoices.row(id) is some(bill) and bill.is_payable() {
+      not @is_same_delivery(sender, bill.report)
+    }
+  }
+}
+
+spec fn DeliveryForm.may_be_in_danger(self, state: State) -> Bool {
+  @is_emergency
+    and calendar.season_of(@date) is some(season)
+    and not invoice.is_known_safe(state.policies.row(season), state.readings.row(@date))
+}
+
+// Its claims leave every refusal to `take_report` and the store.
 fn report_delivery(caller: SignedIn<Text>, request: Request, form: DeliveryForm) -> Response {
+  claim if fails { saved_state.Database.write failed _ }
+  claim if succeeds {
+    any saved_state.Database<State>.write(_, _, _, _) returned reply { identical(result, reply) }
+  }
+
   database.write(request, caller, (state, tx) => {
-    report = Report {
-      supplier_id: tx.user_id,
-      business: access.supplier_business(state, tx),
-      number: form.invoice_number,
-      home_id: form.home_id,
-      delivery: form.checked_delivery(tx.now),
-      amount: form.amount,
-      is_emergency: form.is_emergency,
-    }
+    claim before take_report(_, _, taken, _) { taken == form }
+    claim if fails { take_report failed _ }
+    claim if succeeds { last take_report returned reply and identical(result, reply) }
 
-    error.check(state.homes.has(report.home_id), "There's no such home.", code: "unknown_home")
-    if ledger.earlier_invoice(state, report) is some((id, earlier)) {
-      return answer_repeat(id, earlier, report)
-    }
-
-    id = tx.new_id()
-    bill = ledger.charge(edit state, id, report) catch refusal { fail refused(refusal) }
-    if bill.urgency.is_protected { tx.allow_when_full() }
-    Created(view(id, bill)).respond()
+    take_report(edit state, edit tx, form, local_time.date_at(tx.now))
   })
+}
+
+fn take_report(edit state: State, edit tx: Tx, form: DeliveryForm, today: Date) -> Response {
+  spec sender = old tx.user_id
+  spec is_new = form.is_new(old state, sender)
+  spec may_be_in_danger = form.may_be_in_danger(old state)
+
+  // An emergency is never refused, and may use the store's reserve.
+  claim if form.is_valid(old state, sender, today) and is_new and may_be_in_danger {
+    succeeds and result.status == 201 and Tx.allow_when_full called
+  }
+
+  // What's accepted is on record as it was sent.
+  claim if succeeds {
+    form.is_valid(old state, sender, today) and any id: Text {
+      state.invoices.row(id) is some(bill)
+        and bill.is_payable()
+        and form.is_same_delivery(sender, bill.report)
+        and form.has_details_of(bill.report)
+    }
+  }
+
+  // A repeat or a refusal changes nothing.
+  claim if fails or not is_new { identical(state, old state) }
+
+  report = Report {
+    supplier_id: tx.user_id,
+    business: access.supplier_business(state, tx),
+    number: form.invoice_number,
+    home_id: form.home_id,
+    delivery: form.checked_delivery(today),
+    amount: form.amount,
+    is_emergency: form.is_emergency,
+  }
+
+  error.check(state.homes.has(report.home_id), "There's no such home.", code: "unknown_home")
+  if ledger.earlier_invoice(state, report) is some((id, earlier)) {
+    return answer_repeat(id, earlier, report)
+  }
+
+  id = tx.new_id()
+  bill = ledger.charge(edit state, id, report) catch refusal { fail refused(refusal) }
+  if bill.urgency.is_protected { tx.allow_when_full() }
+  Created(view(id, bill)).respond()
 }
 
 // A supplier who got no reply sends the report again, and is shown the first invoice.

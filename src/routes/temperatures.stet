@@ -34,7 +34,8 @@ fn record(staff: Staff<Text>, request: Request, sent: Days) -> Response {
   readings = Map.of(sent.days, day => (day.date, Reading { mean_c: day.mean_c, low_c: day.low_c }))
   error.check(readings.size == sent.days.size, "A day is listed twice.", code: "repeated_date")
   database.write(request, staff, (state, tx) => {
-    for day in sent.days { local_time.check_past_date(day.date, tx.now) }
+    today = local_time.date_at(tx.now)
+    for day in sent.days { local_time.check_past_date(day.date, today) }
     ledger.record_readings(edit state, readings)
     http.empty(204)
   })
