@@ -4,6 +4,7 @@ import json { Json }
 import time { Date }
 import unicode
 import server/http { Created, Reply, Request, Response, SignedIn, Staff }
+import server/rules
 import server/saved_state { Tx }
 import server/verbs { Verbs }
 import /src/access
@@ -153,7 +154,11 @@ fn report_delivery(caller: SignedIn<Text>, request: Request, form: DeliveryForm)
     any saved_state.Database<State>.write(_, _, _, _) returned reply { identical(result, reply) }
   }
 
-  database.write(request, caller, (state, tx) => {
+  // The store refuses an idempotency key that's been used, or that it has no room to keep. An
+  // emergency can do without one, since `take_report` knows a repeat.
+  sender = rules.caller(caller)
+  author = if form.is_emergency { sender.ignore_idempotency_key() } else { sender }
+  database.write(request, author, (state, tx) => {
     claim before take_report(_, _, taken, _) { taken == form }
     claim if fails { take_report failed _ }
     claim if succeeds { last take_report returned reply and identical(result, reply) }

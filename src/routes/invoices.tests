@@ -1,5 +1,5 @@
 import tasks
-import server/scenarios { TestClient }
+import server/scenarios { TestClient, main_host, power_loss, set_disk_fault, start, wait }
 import /src/policy { Policy }
 import /src/samples { date, plain_policy }
 import /src/scenes {
@@ -31,6 +31,50 @@ test "an emergency in dangerous cold goes through when the allowance and the fun
     record_day(town.office, "2027-01-05", -42)
     expect shares(town.report(town.emergency("1", 6_000))) == "4020.00 1980.00 0.00"
     expect shares(town.report(town.emergency("2", 300))) == "0.00 300.00 0.00"
+  })
+}
+
+test "an emergency is saved in the store's reserve when the disk has no space left" {
+  is_cold_known = each(true, false)
+  with_server(() => {
+    town = set_up()
+    if is_cold_known { record_day(town.office, "2027-01-05", -42) }
+    main_host().edit_disk(disk => { disk.free_bytes = 0 })
+    var accepted = 0
+    while town.report(town.slip("{accepted}", 0)).status() == 201 { accepted += 1 }
+    expect town.report(town.slip("routine", 100)).status() == 507
+    for number in ["a", "b", "c"] {
+      expect town.report(town.emergency(number, 100)).status() == 201
+    }
+
+    power_loss()
+    start([])
+    expect town.support("paid.allowance") == "300.00"
+  })
+}
+
+test "an emergency that can't be saved at all isn't acknowledged, and can be sent again" {
+  with_server(() => {
+    town = set_up()
+    set_disk_fault(:full)  // Every write fails, even one to the reserve.
+    expect town.report(town.emergency("1", 4_500)).status() == 507
+
+    set_disk_fault(:ok)
+    wait(1s)  // as its retry-after says
+    expect town.report(town.emergency("1", 4_500)).status() == 201
+    expect town.support("paid") == `{"allowance":4000.00,"hardship_fund":500.00,"household":0.00}`
+  })
+}
+
+test "a reused idempotency key doesn't stop an emergency" {
+  with_server(() => {
+    var town = set_up()
+    town.supplier = town.supplier.with_header("idempotency-key", "the same each time")
+    expect town.report(town.slip("1", 100)).status() == 201
+    expect town.report(town.slip("2", 100)).contains("key_reused")
+    expect town.report(town.emergency("3", 100)).status() == 201
+    expect town.report(town.emergency("3", 100)).status() == 200
+    expect numbers_listed(town.office) == "1 3"
   })
 }
 
