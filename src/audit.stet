@@ -84,6 +84,37 @@ pub spec fn State.protects_every_emergency(self) -> Bool {
 
 pub proof fn new_state_protects_every_emergency() { claim State {}.protects_every_emergency() }
 
+// No payable invoice is for this delivery, except perhaps the one with this id.
+pub spec fn State.has_no_other_invoice(self, report: Report, id: Str) -> Bool {
+  opaque
+  every other: Text {
+    if other != id and @invoices.row(other) is some(bill) and bill.is_payable() {
+      if bill.report.delivery_key() returns stored and report.delivery_key() returns reported {
+        stored != reported
+      }
+    }
+  }
+}
+
+pub spec fn State.is_number_free(self, supplier_id: Str, number: InvoiceNumber) -> Bool {
+  every id: Text {
+    if @invoices.row(id) is some(bill)
+        and bill.is_payable()
+        and bill.report.supplier_id == supplier_id {
+      unicode.name_key(bill.report.number) != unicode.name_key(number)
+    }
+  }
+}
+
+// No invoice has been added since `was` for a delivery that has another.
+pub spec fn State.repeats_no_delivery(self, was: State) -> Bool {
+  every id: Text {
+    if was.invoices.row(id) is none and @invoices.row(id) is some(bill) {
+      @has_no_other_invoice(bill.report, id)
+    }
+  }
+}
+
 // Nothing has changed since `was`, except how some payable invoices are divided.
 pub spec fn State.differs_only_in_shares(self, was: State) -> Bool {
   identical(self, State { ..was, invoices: @invoices })

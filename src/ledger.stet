@@ -146,6 +146,18 @@ pub fn earlier_invoice(state: State, report: Report) -> (Text, Invoice)? {
   state.invoices.find(it => it.delivery, report.delivery_key())
 }
 
+fn is_number_used(state: State, report: Report) -> Bool {
+  claim result == not state.is_number_free(report.supplier_id, report.number)
+
+  spec rows = state.invoices.rows_with(it => it.number, report.number_key())
+  prove if rows.size() > 0 { rows.has(rows.keys()[0]) }
+  prove if rows.size() == 0 {
+    every id: Text { not rows.has(id) }
+  }
+
+  state.invoices.count_by(it => it.number, report.number_key()) > 0
+}
+
 // Saves a new delivery's invoice under `id`, or fails with an invoice.Refusal.
 pub fn charge(edit state: State, id: Str, report: Report) -> Invoice {
   spec may_be_in_danger = report.is_emergency
@@ -154,6 +166,11 @@ pub fn charge(edit state: State, id: Str, report: Report) -> Invoice {
       (old state).readings.row(report.delivery.date),
     )
   claim if may_be_in_danger { succeeds and result.shares.household == 0 }
+  claim if (old state).policies.row(report.delivery.season()) is not none
+      and (old state).is_number_free(report.supplier_id, report.number) {
+    succeeds
+  }
+
   claim if succeeds { result.report == report and state.invoices.row(id) == result }
   claim if succeeds {
     result.is_payable() and result.urgency.is_protected == may_be_in_danger
@@ -167,10 +184,10 @@ pub fn charge(edit state: State, id: Str, report: Report) -> Invoice {
   }
 
   claim every key: Text { state.is_fairly_drawn(old state, key) }
+  claim if (old state).has_no_other_invoice(report, id) { state.repeats_no_delivery(old state) }
 
-  is_number_used = state.invoices.count_by(it => it.number, report.number_key()) > 0
   left = balance(state, report.home_id, report.delivery.season()).remaining()
-  bill = invoice.accept(report, circumstances(state, report, left), is_number_used)
+  bill = invoice.accept(report, circumstances(state, report, left), is_number_used(state, report))
   state.invoices.insert(id, bill)
   proof saving_one_invoice(old state, state, id)
   bill
@@ -306,6 +323,7 @@ pub fn cancel(edit state: State, id: Str, cancellation: Cancellation) -> Invoice
     state.cents_added(old state, key, shares => shares.household) <= 0
   }
 
+  claim state.repeats_no_delivery(old state)
   claim every other: Text {
     other == id
       or state.invoices.row(other)?.cancellation == (old state).invoices.row(other)?.cancellation

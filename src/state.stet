@@ -3,12 +3,13 @@ part audit
 
 import error
 import time { Date }
+import unicode
 import server/saved_state { Tx }
 import server/store
 import ./calendar { Season }
 import ./delivery { Delivery }
 import ./home { Home }
-import ./invoice { DeliveryKey, Invoice, Shares }
+import ./invoice { DeliveryKey, Invoice, InvoiceNumber, Report, Shares }
 import ./policy { Policy }
 import ./units { Dollars }
 import ./weather { Reading, Weather }
@@ -170,8 +171,12 @@ pub State is saved_state.Stored {
       proved require if before.protects_every_emergency() { after.protects_every_emergency() }
       proved require if before.protects_every_emergency() { are_protected }
 
-      // This one is only proved, since testing it would add up every balance that a change touches.
+      // So the unique index never has to refuse a change.
+      proved require after.repeats_no_delivery(before)
+
+      // Nothing tests these two as the service runs.
       proved require every id: Text { after.is_fairly_drawn(before, id) }
+      proved require every id: Text { before.homes.row(id) is none or homes.row(id) is not none }
     }
   }
 }

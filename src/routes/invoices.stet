@@ -177,6 +177,14 @@ fn take_report(edit state: State, edit tx: Tx, form: DeliveryForm, today: Date) 
     succeeds and result.status == 201 and Tx.allow_when_full called
   }
 
+  // Any other delivery also needs a policy, and a number of its own.
+  claim if form.is_valid(old state, sender, today)
+      and calendar.season_of(form.date) is some(season)
+      and (old state).policies.row(season) is not none
+      and (old state).is_number_free(sender, form.invoice_number) {
+    succeeds and result.status == 201
+  }
+
   // What's accepted is on record as it was sent.
   claim if succeeds {
     form.is_valid(old state, sender, today) and any id: Text {
@@ -189,6 +197,7 @@ fn take_report(edit state: State, edit tx: Tx, form: DeliveryForm, today: Date) 
 
   // A repeat or a refusal changes nothing.
   claim if fails or not is_new { identical(state, old state) }
+  claim state.repeats_no_delivery(old state)
 
   report = Report {
     supplier_id: tx.user_id,
