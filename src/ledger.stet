@@ -73,7 +73,8 @@ pub fn balance(state: State, home_id: Str, season: Season) -> Balance {
   balance_in(state, home_id, season, state.weather_in(season))
 }
 
-fn balance_in(state: State, home_id: Str, season: Season, winter: Weather) -> Balance {
+// For a caller that has already read the weather.
+pub fn balance_in(state: State, home_id: Str, season: Season, winter: Weather) -> Balance {
   proved require state.has_weather(season, winter)
   claim result.is_true_of(state, home_id, season)
 

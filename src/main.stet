@@ -10,6 +10,7 @@ import server/http
 import server/members
 import server/saved_state
 import ./local_time
+import ./privacy
 import ./routes/accounts
 import ./routes/homes
 import ./routes/invoices

@@ -91,13 +91,39 @@ pub fn State.weather_in(self, season: Season) -> Weather {
 }
 
 pub fn State.all_weather(self) -> Weather {
+  claim every day: Date { result.means_c.get(day) == @readings.row(day)?.mean_c }
+
   Weather { means_c: Map.of(@readings.all().to_list(), ((day, reading)) => (day, reading.mean_c)) }
+}
+
+// From every season, in the order that they were reported.
+pub fn State.invoice_ids_of(self, home_id: Str) -> List<Text> {
+  claim result.strictly_sorted((a, b) => a < b)
+  claim every id: Text {
+    result.has(id) == (@invoices.row(id) is some(bill) and bill.report.home_id == home_id)
+  }
+
+  ids = @invoices.all_by(it => it.home).under(home_id).keys()
+  prove every id: Text {
+    ids.has(id) == (@invoices.row(id) is some(bill) and bill.report.home_id == home_id)
+  }
+
+  // No id comes twice, but a proof can't tell that from the index.
+  var in_order = ids.sorted()
+  in_order.dedup()
+  in_order
+}
+
+pub fn State.invoices_of(self, home_id: Str) -> List<Invoice> {
+  spec ids = @invoice_ids_of(home_id)
+  claim result.size == ids.size and every i, id in ids { @invoices.row(id) == result[i] }
+
+  @invoice_ids_of(home_id).map(id => @invoices.get(id) else panic("the index has just found it"))
 }
 
 // From every season, leaving out those that were cancelled.
 pub fn State.deliveries_to(self, home_id: Str) -> List<Delivery> {
-  bills = @invoices.all_by(it => it.home).under(home_id).values()
-  bills.filter(bill => bill.is_payable()).map(bill => bill.report.delivery)
+  @invoices_of(home_id).filter(bill => bill.is_payable()).map(bill => bill.report.delivery)
 }
 
 fn State.protects(self, bill: Invoice) -> Bool {

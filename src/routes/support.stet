@@ -22,7 +22,7 @@ pub fn add_routes(edit router: http.Router<Text>) {
   router.read("GET /seasons/:season/homes/:id/heat", show_heat)
 }
 
-data Support is Json {
+pub data Support is Json {
   address: Text,
   allowance: Dollars,
   allowance_in_normal_winter: Dollars,
@@ -34,7 +34,7 @@ data Support is Json {
 }
 
 // The deliveries behind this date are from any season, so it's always the refill that comes next.
-data RefillView { fuel: Fuel, likely_date: Date?, is_overdue: Bool }
+pub data RefillView { fuel: Fuel, likely_date: Date?, is_overdue: Bool }
 
 // A fuel that ran out over a year ago is one that the home has stopped using.
 fn refill_view(refill: Refill, today: Date) -> RefillView? {
@@ -56,7 +56,7 @@ fn show_support(caller: SignedIn<Text>, request: Request, season: Season, id: St
   database.read(request, state => support_for(state, caller, season, id, today))
 }
 
-fn support_for(
+pub fn support_for(
   state: State,
   caller: SignedIn<Text>,
   season: Season,
@@ -70,7 +70,7 @@ fn support_for(
 
   home = access.visible_home(state, caller, id)
   house = house_in(state, season, home)
-  (balance, days) = (ledger.balance(state, id, season), calendar.days(season))
+  (balance, days) = (ledger.balance_in(state, id, season, house.winter), calendar.days(season))
   refills = house.supply(state.deliveries_to(id)).refills
   Support {
     address: home.address,
@@ -84,12 +84,14 @@ fn support_for(
   }
 }
 
-data DailyHeat is Json { address: Text, days: List<DayOfHeat> }
+pub data DailyHeat is Json { address: Text, days: List<DayOfHeat> }
 
 fn show_heat(caller: SignedIn<Text>, request: Request, season: Season, id: Str) -> DailyHeat {
-  database.read(request, state => {
-    home = access.visible_home(state, caller, id)
-    house = house_in(state, season, home)
-    DailyHeat { address: home.address, days: usage.by_day(house, state.deliveries_to(id), season) }
-  })
+  database.read(request, state => heat_for(state, caller, season, id))
+}
+
+pub fn heat_for(state: State, caller: SignedIn<Text>, season: Season, id: Str) -> DailyHeat {
+  home = access.visible_home(state, caller, id)
+  house = house_in(state, season, home)
+  DailyHeat { address: home.address, days: usage.by_day(house, state.deliveries_to(id), season) }
 }

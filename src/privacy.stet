@@ -1,0 +1,132 @@
+// Proves that replies don't depend on records that their caller may not see. Each proof makes the
+// same request of two states, which may differ in any way but those it lists. Nothing runs this.
+import error
+import time { Date }
+import server/http { SignedIn }
+import ./calendar { Season }
+import ./invoice { Shares }
+import ./ledger
+import ./routes/support
+import ./state { State, counts_for, staff_rank }
+import ./units { Dollars }
+
+// A refusal can give something away too, so it's compared along with a reply.
+type Outcome<T> = replied(T) | refused(error.Error)
+
+fn outcome<T>(answer: fn() -> T fails error.Error) -> Outcome<T> {
+  :replied(answer() catch refusal { return :refused(refusal) })
+}
+
+// Each of the home's invoices in `a` is in `b` too.
+spec fn has_invoices_of_home(a: State, b: State, home_id: Str) -> Bool {
+  every id: Text {
+    if a.invoices.row(id) is some(bill) and bill.report.home_id == home_id {
+      b.invoices.row(id) == bill
+    }
+  }
+}
+
+// The caller is this home's household in both states. They agree on the home, its invoices, and the
+// policies and readings, which anyone may see.
+spec fn agree_for_household(a: State, b: State, caller: SignedIn<Text>, own: Text) -> Bool {
+  caller.role < staff_rank
+    and a.roles.row(caller.id) == some(:household(own))
+    and b.roles.row(caller.id) == some(:household(own))
+    and a.homes.row(own) == b.homes.row(own)
+    and has_invoices_of_home(a, b, own)
+    and has_invoices_of_home(b, a, own)
+    and identical(a.policies, b.policies)
+    and identical(a.readings, b.readings)
+}
+
+pub fn support_hides_other_homes(
+  a: State,
+  b: State,
+  caller: SignedIn<Text>,
+  own: Text,
+  season: Season,
+  asked: Str,
+  today: Date,
+) -> ProofOnly<Bool> fails nothing {
+  proved require agree_for_household(a, b, caller, own)
+  claim result
+
+  proof same_balance(a, b, own, season)
+  first = outcome(() => support.support_for(a, caller, season, asked, today))
+  second = outcome(() => support.support_for(b, caller, season, asked, today))
+  proof same_deliveries(a, b, own)
+  proof_only(identical(first, second))
+}
+
+pub fn heat_hides_other_homes(
+  a: State,
+  b: State,
+  caller: SignedIn<Text>,
+  own: Text,
+  season: Season,
+  asked: Str,
+) -> ProofOnly<Bool> fails nothing {
+  proved require agree_for_household(a, b, caller, own)
+  claim result
+
+  first = outcome(() => support.heat_for(a, caller, season, asked))
+  second = outcome(() => support.heat_for(b, caller, season, asked))
+  proof same_deliveries(a, b, own)
+  proof_only(identical(first, second))
+}
+
+proof fn same_deliveries(a: State, b: State, own: Str) {
+  require has_invoices_of_home(a, b, own), has_invoices_of_home(b, a, own)
+  claim if a.deliveries_to(own) returns first and b.deliveries_to(own) returns second {
+    identical(first, second)
+  }
+
+  if a.invoice_ids_of(own) returns first and b.invoice_ids_of(own) returns second {
+    same_members_sorted(first, second, (x, y) => x < y)
+    prove every id in first { a.invoices.row(id) == b.invoices.row(id) }
+  }
+
+  if a.invoices_of(own) returns first and b.invoices_of(own) returns second {
+    prove first.size == second.size and every i in 0..first.size { identical(first[i], second[i]) }
+    prove identical(first, second)
+  }
+}
+
+proof fn same_balance(a: State, b: State, own: Str, season: Season) {
+  require has_invoices_of_home(a, b, own), has_invoices_of_home(b, a, own)
+  require a.homes.row(own) == b.homes.row(own),
+    identical(a.policies, b.policies),
+    identical(a.readings, b.readings)
+  claim every balance: ledger.Balance {
+    balance.is_true_of(a, own, season) == balance.is_true_of(b, own, season)
+  }
+
+  if a.policies.row(season) is some(terms) {
+    prove a.degree_days(season, terms) == b.degree_days(season, terms)
+  }
+
+  same_total(a, b, own, season, shares => shares.allowance)
+  same_total(a, b, own, season, shares => shares.hardship_fund)
+  same_total(a, b, own, season, shares => shares.household)
+}
+
+proof fn same_total(a: State, b: State, own: Str, season: Season, share: fn(Shares) -> Dollars) {
+  require has_invoices_of_home(a, b, own), has_invoices_of_home(b, a, own)
+  claim a.cents_paid(own, season, share) == b.cents_paid(own, season, share)
+
+  first = a.invoices.entries().filter(row => counts_for(row.1, own, season))
+  second = b.invoices.entries().filter(row => counts_for(row.1, own, season))
+  prove every row in first { second.has(row) }
+  prove every row in second { first.has(row) }
+  same_members_sorted(first, second, (x, y) => x.0 < y.0)
+  filter_sum(
+    a.invoices.entries(),
+    row => counts_for(row.1, own, season),
+    row => share(row.1.shares).units,
+  )
+  filter_sum(
+    b.invoices.entries(),
+    row => counts_for(row.1, own, season),
+    row => share(row.1.shares).units,
+  )
+}
