@@ -136,6 +136,7 @@ pub fn earlier_invoice(state: State, report: Report) -> (Text, Invoice)? {
     state.invoices.row(id) == bill
       and bill.is_payable()
       and bill.report.delivery_key() == report.delivery_key()
+      and state.has_no_other_invoice(report, id)
   } else {
     every id: Text {
       if state.invoices.row(id) is some(bill) and bill.is_payable() {

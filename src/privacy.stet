@@ -3,9 +3,12 @@
 import error
 import time { Date }
 import server/http { SignedIn }
+import server/saved_state { Tx }
 import ./calendar { Season }
 import ./invoice { Shares }
 import ./ledger
+import ./routes/homes
+import ./routes/invoices { DeliveryForm }
 import ./routes/support
 import ./state { State, counts_for, staff_rank }
 import ./units { Dollars }
@@ -72,6 +75,73 @@ pub fn heat_hides_other_homes(
   first = outcome(() => support.heat_for(a, caller, season, asked))
   second = outcome(() => support.heat_for(b, caller, season, asked))
   proof same_deliveries(a, b, own)
+  proof_only(identical(first, second))
+}
+
+pub fn list_hides_other_homes(a: State, b: State, caller: SignedIn<Text>, own: Text) -> Bool
+    fails nothing {
+  proved require agree_for_household(a, b, caller, own)
+  claim result
+
+  homes.list_for(a, caller) == homes.list_for(b, caller)
+}
+
+// Each of the supplier's invoices in `a` is in `b` too.
+spec fn has_invoices_of_supplier(a: State, b: State, supplier_id: Str) -> Bool {
+  every id: Text {
+    if a.invoices.row(id) is some(bill) and bill.report.supplier_id == supplier_id {
+      b.invoices.row(id) == bill
+    }
+  }
+}
+
+// The states differ only in other suppliers' invoices.
+spec fn agree_for_supplier(a: State, b: State, supplier_id: Str) -> Bool {
+  a.roles.row(supplier_id) is some(:supplier(_))
+    and identical(b, State { ..a, invoices: b.invoices })
+    and has_invoices_of_supplier(a, b, supplier_id)
+    and has_invoices_of_supplier(b, a, supplier_id)
+}
+
+pub fn homes_hide_other_suppliers(
+  a: State,
+  b: State,
+  caller: SignedIn<Text>,
+  season: Season,
+  asked: Str,
+  today: Date,
+) -> ProofOnly<Bool> fails nothing {
+  proved require caller.role < staff_rank and agree_for_supplier(a, b, caller.id)
+  claim result
+
+  first = (
+    homes.list_for(a, caller),
+    outcome(() => support.support_for(a, caller, season, asked, today)),
+    outcome(() => support.heat_for(a, caller, season, asked)),
+  )
+  second = (
+    homes.list_for(b, caller),
+    outcome(() => support.support_for(b, caller, season, asked, today)),
+    outcome(() => support.heat_for(b, caller, season, asked)),
+  )
+  proof_only(identical(first, second))
+}
+
+// A report gets the same refusal or the same status. The body of a 201 isn't compared, since its
+// shares do depend on what other suppliers left of the allowance.
+pub fn refusals_hide_other_suppliers(
+  edit a: State,
+  edit b: State,
+  edit a_tx: Tx,
+  edit b_tx: Tx,
+  form: DeliveryForm,
+  today: Date,
+) -> ProofOnly<Bool> fails nothing {
+  proved require a_tx.user_id == b_tx.user_id and agree_for_supplier(a, b, a_tx.user_id)
+  claim result
+
+  first = outcome(() => invoices.take_report(edit a, edit a_tx, form, today).status)
+  second = outcome(() => invoices.take_report(edit b, edit b_tx, form, today).status)
   proof_only(identical(first, second))
 }
 

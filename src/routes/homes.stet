@@ -5,7 +5,7 @@ import server/http { Created, Reply, Request, Response, SignedIn, Staff }
 import server/verbs { Verbs }
 import /src/access
 import /src/home { Address, FloorArea, Home }
-import /src/state { database }
+import /src/state { State, database, staff_rank }
 
 pub fn add_routes(edit router: http.Router<Text>) {
   router.read("GET /homes", list)
@@ -14,8 +14,8 @@ pub fn add_routes(edit router: http.Router<Text>) {
 }
 
 data HomeForm is Json { address: Address, floor_area_m2: FloorArea }
-data HomeView is Json { id: Text, address: Text, floor_area_m2: FloorArea? }
-data Homes is Json { homes: List<HomeView> }
+pub data HomeView is Json { id: Text, address: Text, floor_area_m2: FloorArea? }
+pub data Homes is Json { homes: List<HomeView> }
 
 fn HomeForm.home(self) -> Home { Home { address: @address, floor_area_m2: @floor_area_m2 } }
 
@@ -24,18 +24,41 @@ fn view(id: Str, home: Home) -> HomeView {
 }
 
 fn list(caller: SignedIn<Text>, request: Request) -> Homes {
-  database.read(request, state => {
-    var homes = List<HomeView>()
-    for (id, home) in state.homes.all().to_list() {
-      if access.may_see_home(state, caller, id) {
-        homes.push(view(id, home))
-      } else if access.may_see_address(state, caller, id) {
-        homes.push(HomeView { id, address: home.address, floor_area_m2: none })
+  database.read(request, state => list_for(state, caller))
+}
+
+pub fn list_for(state: State, caller: SignedIn<Text>) -> Homes {
+  claim if caller.role < staff_rank and state.roles.row(caller.id) is some(:household(own)) {
+    is_just(result.homes, own, state.homes.row(own))
+  }
+
+  var homes = List<HomeView>()
+  rows = state.homes.all().to_list()
+  for done, (id, home) in rows {
+    invariant if caller.role < staff_rank and state.roles.row(caller.id) is some(:household(own)) {
+      if any i in 0..done { rows[i].0 == own } {
+        is_just(homes, own, state.homes.row(own))
+      } else {
+        homes.is_empty()
       }
     }
 
-    Homes { homes }
-  })
+    if access.may_see_home(state, caller, id) {
+      homes.push(view(id, home))
+    } else if access.may_see_address(state, caller, id) {
+      homes.push(HomeView { id, address: home.address, floor_area_m2: none })
+    }
+  }
+
+  Homes { homes }
+}
+
+spec fn is_just(listed: [HomeView], id: Str, stored: Home?) -> Bool {
+  home = stored else return listed.size == 0
+  listed is [only]
+    and only.id == id
+    and only.address == home.address
+    and only.floor_area_m2 == home.floor_area_m2
 }
 
 fn create(staff: Staff<Text>, request: Request, form: HomeForm) -> Response {

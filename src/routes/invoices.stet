@@ -15,7 +15,7 @@ import /src/invoice {
 }
 import /src/ledger
 import /src/local_time
-import /src/state { State, database }
+import /src/state { State, database, staff_rank }
 import /src/units { Amount }
 
 pub fn add_routes(edit router: http.Router<Text>) {
@@ -63,23 +63,39 @@ data Paging is http.Query { from: Text = "", limit: PageSize = 100 }
 data Invoices is Json { invoices: List<InvoiceView>, next: Text? }
 
 fn list(caller: SignedIn<Text>, request: Request, season: Season, paging: Paging) -> Invoices {
-  database.read(request, state => {
-    // The index only saves a search. `may_see_invoice` decides what's shown.
-    rows = match state.roles.get(caller.id) {
-      some(:household(home_id)) => state.invoices.all_with_key(it => it.home, (home_id, season))
-      some(:supplier(_)) => state.invoices.all_with_key(it => it.supplier, (caller.id, season))
-      none => state.invoices.all_with_key(it => it.season, season)
-    }
-
-    page = rows.page(paging.from, paging.limit, (id, bill) => {
-      if access.may_see_invoice(state, caller, bill) { some(view(id, bill)) } else { none }
-    })
-
-    Invoices { invoices: page.items, next: page.next }
-  })
+  database.read(request, state => page_for(state, caller, season, paging))
 }
 
-data DeliveryForm is Json {
+// For claims: this account reported the invoice, or is the household that it's for.
+spec fn is_own(state: State, account_id: Str, bill: Invoice) -> Bool {
+  bill.report.supplier_id == account_id
+    or state.roles.row(account_id) == some(:household(bill.report.home_id))
+}
+
+fn page_for(state: State, caller: SignedIn<Text>, season: Season, paging: Paging) -> Invoices {
+  claim if caller.role < staff_rank {
+    every shown in result.invoices {
+      state.invoices.row(shown.id) is some(bill)
+        and is_own(state, caller.id, bill)
+        and shown == view(shown.id, bill)
+    }
+  }
+
+  // The index only saves a search. `may_see_invoice` decides what's shown.
+  rows = match state.roles.get(caller.id) {
+    some(:household(home_id)) => state.invoices.all_with_key(it => it.home, (home_id, season))
+    some(:supplier(_)) => state.invoices.all_with_key(it => it.supplier, (caller.id, season))
+    none => state.invoices.all_with_key(it => it.season, season)
+  }
+
+  page = rows.page(paging.from, paging.limit, (id, bill) => {
+    if access.may_see_invoice(state, caller, bill) { some(view(id, bill)) } else { none }
+  })
+
+  Invoices { invoices: page.items, next: page.next }
+}
+
+pub data DeliveryForm is Json {
   invoice_number: InvoiceNumber,
   home_id: Text,
   fuel: Fuel,
@@ -167,7 +183,7 @@ fn report_delivery(caller: SignedIn<Text>, request: Request, form: DeliveryForm)
   })
 }
 
-fn take_report(edit state: State, edit tx: Tx, form: DeliveryForm, today: Date) -> Response {
+pub fn take_report(edit state: State, edit tx: Tx, form: DeliveryForm, today: Date) -> Response {
   spec sender = old tx.user_id
   spec is_new = form.is_new(old state, sender)
   spec may_be_in_danger = form.may_be_in_danger(old state)
