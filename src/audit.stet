@@ -168,10 +168,6 @@ pub proof fn redividing_twice(first: State, second: State, third: State) {
 pub proof fn invoices_change_no_grant(was: State, now: State, home_id: Str, season: Season) {
   require identical(now, State { ..was, invoices: now.invoices })
   claim now.cents_granted(home_id, season) == was.cents_granted(home_id, season)
-
-  if was.policies.row(season) is some(terms) {
-    prove now.degree_days(season, terms) == was.degree_days(season, terms)
-  }
 }
 
 // What one invoice takes from a home's allowance for a season.

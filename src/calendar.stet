@@ -12,16 +12,6 @@ pub fn days(season: Season) -> List<Date> {
   claim every day: Date { result.has(day) == (season_of(day) == some(season)) }
   claim result.all_distinct(day => day)
 
-  prove every day: Date {
-    (time.epoch_day(first_day(season)) <= time.epoch_day(day) <= time.epoch_day(last_day(season)))
-      == (first_day(season) <= day <= last_day(season))
-  } by {
-    time.epoch_day_is_monotonic(day, first_day(season))
-    time.epoch_day_is_monotonic(first_day(season), day)
-    time.epoch_day_is_monotonic(day, last_day(season))
-    time.epoch_day_is_monotonic(last_day(season), day)
-  }
-
   first_day(season).through(last_day(season))
 }
 

@@ -118,8 +118,6 @@ pub proof fn colder_readings_never_lower_it(
   claim if is_colder_each_day or is_colder_in_all {
     cold.cents_granted(home_id, season) >= mild.cents_granted(home_id, season)
   }
-
-  prove if is_colder_each_day { is_colder_in_all }
 }
 
 fn circumstances(state: State, report: Report, allowance_left: Dollars) -> Circumstances {
@@ -352,7 +350,6 @@ fn relieve_household(edit state: State, home_id: Str, season: Season) {
   var left = balance(state, home_id, season).remaining()
   bills = payable_invoices(state, home_id, season)
   for done, (id, bill) in bills {
-    invariant state.is_redivided_from(old state)
     invariant left.units == max(state.cents_left(home_id, season), 0)
     invariant every key: Text {
       state.cents_added(old state, key, shares => shares.household) <= 0

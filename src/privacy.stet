@@ -153,12 +153,6 @@ proof fn same_deliveries(a: State, b: State, own: Str) {
 
   if a.invoice_ids_of(own) returns first and b.invoice_ids_of(own) returns second {
     same_members_sorted(first, second, (x, y) => x < y)
-    prove every id in first { a.invoices.row(id) == b.invoices.row(id) }
-  }
-
-  if a.invoices_of(own) returns first and b.invoices_of(own) returns second {
-    prove first.size == second.size and every i in 0..first.size { identical(first[i], second[i]) }
-    prove identical(first, second)
   }
 }
 
@@ -169,10 +163,6 @@ proof fn same_balance(a: State, b: State, own: Str, season: Season) {
     identical(a.readings, b.readings)
   claim every balance: ledger.Balance {
     balance.is_true_of(a, own, season) == balance.is_true_of(b, own, season)
-  }
-
-  if a.policies.row(season) is some(terms) {
-    prove a.degree_days(season, terms) == b.degree_days(season, terms)
   }
 
   same_total(a, b, own, season, shares => shares.allowance)
@@ -189,13 +179,10 @@ proof fn same_total(a: State, b: State, own: Str, season: Season, share: fn(Shar
   prove every row in first { second.has(row) }
   prove every row in second { first.has(row) }
   same_members_sorted(first, second, (x, y) => x.0 < y.0)
+
+  // Each total is the sum of that one list.
   filter_sum(
     a.invoices.entries(),
-    row => counts_for(row.1, own, season),
-    row => share(row.1.shares).units,
-  )
-  filter_sum(
-    b.invoices.entries(),
     row => counts_for(row.1, own, season),
     row => share(row.1.shares).units,
   )
