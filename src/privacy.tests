@@ -17,6 +17,7 @@ fn count_pages(client: TestClient) -> Int {
   while page.contains(`"next"`) {
     page = client.get("/seasons/2026/invoices?limit=1&from={page.text_at("next")}")
     count += 1
+    expect count <= 10  // or the cursors are going round in a circle
   }
 
   count

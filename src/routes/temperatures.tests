@@ -1,5 +1,5 @@
 import server/scenarios { wait }
-import /src/scenes { log_in, record_day, with_server }
+import /src/scenes { log_in, record_day, set_up, shares, with_server }
 
 with scenarios
 
@@ -11,6 +11,16 @@ test "a reading is listed under its season, and can be corrected" {
     record_day(office, "2027-01-05", -33)
     expect office.get("/seasons/2026/temperatures").json_at("days")
       == `[{"date":"2027-01-05","mean_c":-33.0,"low_c":-33.0}]`
+  })
+}
+
+test "a day's mean sets the allowance, and its low says whether it was dangerous" {
+  with_server(() => {
+    town = set_up()
+    day = `{"days":[{"date":"2027-01-05","mean_c":-22.0,"low_c":-31.0}]}`
+    expect town.office.post("/temperatures", day).status() == 204
+    expect town.office.get("/seasons/2026/temperatures").body == day
+    expect shares(town.report(town.emergency("1", 4_500))) == "4010.00 490.00 0.00"
   })
 }
 
