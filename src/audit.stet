@@ -128,6 +128,16 @@ pub spec fn State.differs_only_in_shares(self, was: State) -> Bool {
     }
 }
 
+// Every invoice of another home or season is as it was.
+pub spec fn State.differs_only_for(self, was: State, home_id: Str, season: Season) -> Bool {
+  opaque
+  every id: Text {
+    if was.invoices.row(id) is some(bill) and not counts_for(bill, home_id, season) {
+      @invoices.row(id) == bill
+    }
+  }
+}
+
 // How much more of an invoice one payer has than in `was`, which may not have had the invoice.
 pub spec fn State.cents_added(self, was: State, id: Str, share: fn(Shares) -> Dollars) -> Int {
   now = @invoices.row(id) else return 0

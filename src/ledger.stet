@@ -184,6 +184,7 @@ pub fn charge(edit state: State, id: Str, report: Report) -> Invoice {
   }
 
   claim every key: Text { state.is_fairly_drawn(old state, key) }
+  claim state.differs_only_for(old state, report.home_id, report.delivery.season())
   claim if (old state).has_no_other_invoice(report, id) { state.repeats_no_delivery(old state) }
 
   left = balance(state, report.home_id, report.delivery.season()).remaining()
@@ -324,6 +325,10 @@ pub fn cancel(edit state: State, id: Str, cancellation: Cancellation) -> Invoice
   }
 
   claim state.repeats_no_delivery(old state)
+  claim if succeeds {
+    state.differs_only_for(old state, result.report.home_id, result.report.delivery.season())
+  }
+
   claim every other: Text {
     other == id
       or state.invoices.row(other)?.cancellation == (old state).invoices.row(other)?.cancellation
@@ -343,6 +348,7 @@ pub fn cancel(edit state: State, id: Str, cancellation: Cancellation) -> Invoice
 fn relieve_household(edit state: State, home_id: Str, season: Season) {
   claim state.is_redivided_from(old state)
   claim state.bills_only_if_spent(home_id, season)
+  claim state.differs_only_for(old state, home_id, season)
   claim every id: Text {
     state.cents_added(old state, id, shares => shares.household) <= 0
   }
@@ -351,6 +357,7 @@ fn relieve_household(edit state: State, home_id: Str, season: Season) {
   bills = payable_invoices(state, home_id, season)
   for done, (id, bill) in bills {
     invariant left.units == max(state.cents_left(home_id, season), 0)
+    invariant state.differs_only_for(old state, home_id, season)
     invariant every key: Text {
       state.cents_added(old state, key, shares => shares.household) <= 0
     }
