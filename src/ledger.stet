@@ -166,9 +166,11 @@ pub fn charge(edit state: State, id: Str, report: Report) -> Invoice {
       (old state).readings.row(report.delivery.date),
     )
   claim if may_be_in_danger { succeeds and result.shares.household == 0 }
-  claim if (old state).policies.row(report.delivery.season()) is not none
-      and (old state).is_number_free(report.supplier_id, report.number) {
-    succeeds
+  spec has_policy = (old state).policies.row(report.delivery.season()) is not none
+  spec is_number_free = (old state).is_number_free(report.supplier_id, report.number)
+  claim succeeds == (may_be_in_danger or (has_policy and is_number_free))
+  claim if fails {
+    if has_policy { fails :invoice_number_used } else { fails :no_policy }
   }
 
   claim if succeeds { result.report == report and state.invoices.row(id) == result }

@@ -140,6 +140,9 @@ pub fn refusals_hide_other_suppliers(
   proved require a_tx.user_id == b_tx.user_id and agree_for_supplier(a, b, a_tx.user_id)
   claim result
 
+  // An invoice number only has to be new to its own supplier.
+  prove a.is_number_free(a_tx.user_id, form.invoice_number)
+    == b.is_number_free(b_tx.user_id, form.invoice_number)
   first = outcome(() => invoices.take_report(edit a, edit a_tx, form, today).status)
   second = outcome(() => invoices.take_report(edit b, edit b_tx, form, today).status)
   proof_only(identical(first, second))
