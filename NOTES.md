@@ -4,6 +4,14 @@
 
 Each says what the service does until the council decides otherwise.
 
+- **May a supplier learn what's left of a home's allowance?** They see their own invoices' shares,
+  so that they know whom to bill. An invoice for more than is left thus tells them the balance, and
+  they can report one for any home.
+- **What if an emergency can't be saved?** It gets 507 once the store and its reserve are full, or
+  if the disk takes no write, and has to be sent again. Accepting it unsaved would break rule 5.
+- **What if an emergency repeats a recorded delivery, with other details?** It gets 409, so as not
+  to be paid twice. A second load that day needs its own invoice number, and a delivery that was
+  wrongly reported as routine has to be cancelled first.
 - **Should a mild winter lower an allowance?** It does. A day counts as normal for its month until
   it has a reading, so the figure moves both ways. It never falls below the base amount, and what
   it has already paid isn't taken back.

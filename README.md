@@ -73,7 +73,7 @@ like `{"error": "no_policy", "message": "…"}`. A delivery gets 409 `already_re
 record with other details. Unless it's an emergency in dangerous or still unknown cold, it also gets
 409 for `no_policy` or `invoice_number_used`. An invoice's `urgency` is `routine`, or for an
 emergency, `awaiting_weather`, `dangerous_cold` or `safe_weather`. Cold is dangerous if the day's low
-is at or below `dangerous_cold_c`.
+is at or below `dangerous_cold_c`. An emergency's `idempotency-key` header is ignored.
 
 A policy may also set these. The defaults are rough, so check them against local houses and fuels.
 
@@ -86,25 +86,55 @@ A policy may also set these. The defaults are rough, so check them against local
 
 ## What's proved, and what isn't
 
-**Proved,** for every calculation that finishes:
+The numbers are those of the rules in NOTES.md. Proofs are about requests that finish, so they don't
+rule out a panic, or running out of time or room. They take Stet's store and sign-in on trust, and
+reading and writing JSON is only tested. "Every route" includes any that's added later.
 
-- Under one policy and floor area, a winter never gets a lower allowance than one with fewer degree
-  days, or one that's as warm or warmer on every day. No allowance is below the base amount.
-- Every invoice's three shares add up to its amount, and none is negative.
-- Charging a new emergency succeeds, and bills the household nothing, unless the stored reading and
-  policy show that its day was safe. The fund pays nothing for a routine delivery. The checks that
-  come before charging (sign-in, a well-formed report, a repeat) are only tested.
-- The allowance's share of a new invoice is the whole amount or all that's left, whichever is less.
-  Adding up what's left is only tested.
-- A delivery's daily shares of heat add up to the heat that was spread, and none is negative.
-  Converting the fuel, choosing the days and weighting them by cold are only tested.
+1. **Cold.** The allowance that a household is shown and charged against is the formula above, to the
+   nearest cent, for the stored home, policy and readings from July 1 to June 30. With the same
+   policy and floor area, it's no lower in a winter that's as cold or colder on every day, or has
+   more degree days in all. It's never below the base amount. That the routes store the figures that
+   staff sent is only tested.
+2. **Emergencies.** `POST /deliveries` accepts a supplier's new, well-formed emergency for a known
+   home, unless the stored reading and policy show that its day was safe. Once the request reaches
+   the handler, only the store can refuse it (see below). Working out today's date is only tested.
+   No route leaves a household paying for an emergency whose day isn't known to have been safe, if
+   none was paying before. The fund pays nothing of a routine delivery.
+3. **Shares.** Every invoice's three shares add up to its amount, and none is negative.
+4. **Balances.** What a home is shown as paid and remaining adds up just its own uncancelled invoices
+   of that season. On every route, an allowance pays more only out of what it has left, and takes
+   nothing back, and a household or the fund is charged more only if the allowance is spent. A
+   delivery or a cancellation changes no invoice of another home or season. A cancellation bills
+   no household more, and its own then owes nothing for the season unless the allowance is spent.
+   Which of several invoices draws first is only tested. A bill does stand if the allowance rises
+   afterward.
+5. **Repeats.** No route adds a second payable invoice for a delivery, or alters or removes a report.
+   An accepted report is on record with the details that were sent, and a repeat or a refusal changes
+   no record. A well-formed report with an unused number is accepted if its season has a policy.
+   Surviving crashes, retries and races is only tested.
+6. **Heat.** A delivery's daily shares of heat add up to the heat that was spread, and none is
+   negative. Converting the fuel, choosing the days, weighting them by cold and adding up a season's
+   days are only tested.
+7. **Privacy.** A household's support, heat and list of homes, refusals included, depend only on its
+   own home and invoices, the policies and the readings. A supplier's don't depend on other
+   suppliers' invoices, and nor does the status or the refusal that a report gets. But a supplier's
+   own `shares` do show what others left of an allowance. A page of invoices has only the caller's
+   own, unless they're staff. Where pages end, their cursors, the other routes, and that each
+   handler passes on its real caller are only tested. Nothing checks how long a reply takes, or what
+   an invoice's id tells of the order in which reports arrived.
 
-**Checked on every change, as the service runs:** only staff change the office's records or cancel
-an invoice; only its supplier reports a delivery; a report is never altered or removed; no delivery
-has two payable invoices; and no household is left paying for an emergency whose day isn't known to
-have been safe.
+**Proved for every route, and also checked as the service runs:** only staff change the office's
+records or cancel an invoice, a cancellation is final, and only its supplier reports a delivery. The
+parts of rules 2 and 5 that begin "No route" are checked as it runs too. It's also proved that no
+route removes a home.
 
-**Only tested:** who can see what, on every route; that deliveries survive crashes, retries and
-races; refill dates; the repair list; and the fund's totals. test/run.stet runs the built server
-with 1,000 homes. Tried by hand with 3,000 homes and 185,000 invoices, it used about 180 MB and
-listed repairs in under a second. Staff open every account, so there are no storage quotas.
+**When the store is full,** routine deliveries get 507, and emergencies go on into a small reserve.
+That's tested for memory and for the disk. Tried by hand with a memory limit of 64 MB, the reserve
+held about 1,600. Once it's used up, or if the disk takes no write at all, an emergency gets 507 too.
+With a memory limit under 112 MB, logins can fail while memory is full. Staff open every account,
+so there are no storage quotas.
+
+**Only tested:** refill dates, the repair list and the fund's totals. src/books.tests compares the
+server with a plain version of the books, for two homes and two seasons. test/run.stet runs the built
+server with 1,000 homes. Tried by hand with 3,000 homes and 185,000 invoices, an earlier version used
+about 180 MB and listed repairs in under a second.
