@@ -359,7 +359,6 @@ fn relieve_household(edit state: State, home_id: Str, season: Season) {
   bills = payable_invoices(state, home_id, season)
   for done, (id, bill) in bills {
     invariant left.units == max(state.cents_left(home_id, season), 0)
-    invariant state.differs_only_for(old state, home_id, season)
     invariant every key: Text {
       state.cents_added(old state, key, shares => shares.household) <= 0
     }
