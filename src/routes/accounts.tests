@@ -1,4 +1,4 @@
-import server/scenarios { anonymous }
+import server/scenarios { TestClient, anonymous, start }
 import /src/scenes { add_home, add_household, add_supplier, log_in, open_account, with_server }
 
 with scenarios
@@ -47,5 +47,25 @@ test "people replace the password that staff gave them" {
       == 200
     expect anonymous().post("/login", `{"name":"north","password":"north passphrase"}`).status()
       == 401
+  })
+}
+
+fn restart_with_admin(name: Str) -> TestClient {
+  start(["ADMIN_NAME={name}", "ADMIN_PASSWORD={name} passphrase"])
+  log_in(name)
+}
+
+test "an admin who leaves can be shut out, even the first one" {
+  with_server(() => {
+    first = log_in("admin")
+    id = open_account(first, "deputy", `{"role":"admin"}`).text_at("id")
+    (deputy, first_id) = (log_in("deputy"), first.get("/accounts").text_at("accounts.0.id"))
+    expect deputy.delete("/accounts/{first_id}").status() == 403
+    expect first.delete("/accounts/{id}").status() == 204
+    expect deputy.get("/homes").status() == 401
+
+    expect first.delete("/accounts/{first_id}").status() == 403  // That would leave no admin.
+    expect restart_with_admin("successor").delete("/accounts/{first_id}").status() == 204
+    expect first.get("/homes").status() == 401
   })
 }
