@@ -69,3 +69,36 @@ test "an admin who leaves can be shut out, even the first one" {
     expect first.get("/homes").status() == 401
   })
 }
+
+type Arrival = household | supplier | staff | admin | admin_from_settings
+type Arrivals = List<Arrival> where it.size <= 5
+
+test "however accounts came to be, a new admin from the settings can close them all" (
+  arrivals: Arrivals,
+) {
+  set_time_limit(120s)
+  with_server(() => {
+    var office = log_in("admin")
+    var people: List<TestClient> = [office]
+    for number, arrival in arrivals {
+      name = "person{number}"
+      match arrival {
+        :household => _ = add_household(office, name, add_home(office, "1 River Road"))
+        :supplier => _ = add_supplier(office, name)
+        :staff | :admin =>
+          _ = open_account(office, name, json.object().put("role", arrival.name).finish())
+        :admin_from_settings => office = restart_with_admin(name)
+      }
+
+      people.push(log_in(name))
+    }
+
+    successor = restart_with_admin("successor")
+    for account in json.decode<Accounts>(successor.get("/accounts").body).accounts {
+      if account.name == "successor" { continue }
+      expect successor.delete("/accounts/{account.id}").status() == 204
+    }
+
+    for person in people { expect person.get("/homes").status() == 401 }
+  })
+}
