@@ -44,6 +44,10 @@ log_in ann 'her first passphrase'
 api GET /seasons/2026/homes/$home/support
 ```
 
+The admin from the settings outranks the admins that are added through the API, and can close their
+accounts. To replace that admin, or if their password is lost, restart with an `ADMIN_NAME` that's
+never been used. The new admin outranks everyone so far.
+
 ## Routes
 
 | Route | Who | What |

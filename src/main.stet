@@ -37,6 +37,13 @@ fn sign_in(request: http.SignInRequest) -> auth.SignIn<Text> {
   members.identify_caller(request, database.members())
 }
 
+// Only a higher rank can close an account, so a new name in the settings outranks everyone so far.
+fn add_admin() {
+  highest = database.members().list().items.map(member => member.role).max() else 0
+  role = max(highest, admin_rank) + 1
+  members.add_admin_from_env("ADMIN_NAME", "ADMIN_PASSWORD", database, role)
+}
+
 pub fn main() {
   system.private_file_modes()  // so that this machine's other users can't read what it saves
   host = settings.host("HOST") else "127.0.0.1"
@@ -47,7 +54,7 @@ pub fn main() {
   // Check the settings first, since opening the data may upgrade it, and that can't be undone.
   http_config.validate(host)
   with saved_state.Store = database.open(), settings.Given = settings.give(time_zone) {
-    members.add_admin_from_env("ADMIN_NAME", "ADMIN_PASSWORD", database, role: admin_rank)
+    add_admin()
     cores.each(config.core_count(port), _ => {
       http.serve(
         host,

@@ -14,7 +14,8 @@ import ./policy { Policy }
 import ./units { Dollars }
 import ./weather { Reading, Weather }
 
-// Ranks in server/members. An admin is staff who can also manage the other staff's accounts.
+// Ranks in server/members. An admin is staff who can also manage the other staff's accounts. One
+// who was added from the settings ranks higher still.
 pub const staff_rank = 1
 pub const admin_rank = 2
 
