@@ -1,3 +1,4 @@
+import tasks
 import server/scenarios { TestClient, anonymous, start }
 import /src/scenes { add_home, add_household, add_supplier, log_in, open_account, with_server }
 
@@ -100,5 +101,18 @@ test "however accounts came to be, a new admin from the settings can close them 
     }
 
     for person in people { expect person.get("/homes").status() == 401 }
+  })
+}
+
+test "a supplier isn't listed as staff while their account is being opened" {
+  with_server(() => {
+    office = log_in("admin")
+    _ = simulate(only: [], () => tasks.map_index(2, i => {
+      if i == 0 {
+        _ = open_account(office, "north", `{"role":"supplier","business":"North"}`)
+      } else {
+        for _ in 0..10 { expect not office.get("/accounts").contains("staff") }
+      }
+    }))
   })
 }
