@@ -24,6 +24,8 @@ data AccountView is Json { id: Text, name: Text, access: Access }
 data Accounts is Json { accounts: List<AccountView> }
 
 fn view(state: State, member: Member) -> AccountView {
+  claim if result.access is :admin | :staff { member.role >= staff_rank }
+
   access: Access = match state.roles.get(member.id) {
     some(:household(home_id)) => :household(OfHome { home_id })
     some(:supplier(business)) => :supplier(OfBusiness { business })
