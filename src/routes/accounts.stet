@@ -23,13 +23,16 @@ Access is Json { tag = :member("role") }
 data AccountView is Json { id: Text, name: Text, access: Access }
 data Accounts is Json { accounts: List<AccountView> }
 
-fn view(state: State, member: Member) -> AccountView {
-  claim if result.access is :admin | :staff { member.role >= staff_rank }
+// Returns none for an account that was opened after `state` was read.
+fn view(state: State, member: Member) -> AccountView? {
+  claim if result?.access is some(:admin | :staff) { member.role >= staff_rank }
 
   access: Access = match state.roles.get(member.id) {
     some(:household(home_id)) => :household(OfHome { home_id })
     some(:supplier(business)) => :supplier(OfBusiness { business })
-    none => if member.role >= admin_rank { :admin } else { :staff }
+    none if member.role >= admin_rank => :admin
+    none if member.role >= staff_rank => :staff
+    none => return none
   }
 
   AccountView { id: member.id, name: member.name, access }
@@ -37,7 +40,7 @@ fn view(state: State, member: Member) -> AccountView {
 
 fn list(_: Staff<Text>) -> Accounts {
   (state, everyone) = (database.state(), database.members().list().items)
-  Accounts { accounts: everyone.map(member => view(state, member)) }
+  Accounts { accounts: everyone.filter_map(member => view(state, member)) }
 }
 
 data NewAccount is Json { name: Text, password: Text, access: Access }
