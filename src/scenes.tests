@@ -58,7 +58,12 @@ pub fn add_household(office: TestClient, name: Str, home_id: Str) -> TestClient 
 }
 
 pub fn add_supplier(office: TestClient, name: Str) -> TestClient {
-  access = json.object().put("role", "supplier").put("business", "{name} fuels").finish()
+  add_driver(office, name, business: "{name} fuels")
+}
+
+// Opens one more account for a business.
+pub fn add_driver(office: TestClient, name: Str, business: Str) -> TestClient {
+  access = json.object().put("role", "supplier").put("business", business).finish()
   expect open_account(office, name, access).status() == 201
   log_in(name)
 }

@@ -3,7 +3,8 @@ import server/scenarios { TestClient, main_host, power_loss, set_disk_fault, sta
 import /src/policy { Policy }
 import /src/samples { date, plain_policy }
 import /src/scenes {
-  Slip, Town, add_home, add_supplier, record_day, set_policy, set_up, shares, with_server,
+  Slip, Town, add_driver, add_home, add_supplier, record_day, set_policy, set_up, shares,
+  with_server,
 }
 
 with scenarios
@@ -89,6 +90,21 @@ test "a delivery that's reported again is paid for once" {
     next_day = Slip { ..town.slip("A-1", 500), date: date("2027-01-06") }
     expect town.report(next_day).contains("invoice_number_used")
     expect town.support("remaining") == "3500.00"
+  })
+}
+
+test "a delivery is paid for once when a supplier's driver and office both report it" {
+  with_server(() => {
+    town = set_up()
+    truck = Town { ..town, supplier: add_driver(town.office, "driver", business: "North Fuels") }
+    first = truck.report(town.slip("A-1", 3_000))
+    again = town.report(town.slip("A-1", 3_000))
+    expect town.support("paid") == `{"allowance":3000.00,"hardship_fund":0.00,"household":0.00}`
+    expect first.status() == 201 and again.status() == 200 and again.body == first.body
+    expect town.report(town.slip("A-1", 600)).contains("already_recorded")
+
+    next_day = Slip { ..town.slip("A-1", 3_000), date: date("2027-01-06") }
+    expect town.report(next_day).contains("invoice_number_used")
   })
 }
 
