@@ -84,14 +84,21 @@ pub spec fn State.protects_every_emergency(self) -> Bool {
 
 pub proof fn new_state_protects_every_emergency() { claim State {}.protects_every_emergency() }
 
+// A delivery is known by what's on its invoice, whoever sent that in.
+spec fn is_same_delivery(one: Report, other: Report) -> Bool {
+  unicode.name_key(one.business) == unicode.name_key(other.business)
+    and unicode.name_key(one.number) == unicode.name_key(other.number)
+    and one.home_id == other.home_id
+    and one.delivery.fuel == other.delivery.fuel
+    and one.delivery.date == other.delivery.date
+}
+
 // No payable invoice is for this delivery, except perhaps the one with this id.
 pub spec fn State.has_no_other_invoice(self, report: Report, id: Str) -> Bool {
   opaque
   every other: Text {
     if other != id and @invoices.row(other) is some(bill) and bill.is_payable() {
-      if bill.report.delivery_key() returns stored and report.delivery_key() returns reported {
-        stored != reported
-      }
+      not is_same_delivery(bill.report, report)
     }
   }
 }
