@@ -44,8 +44,10 @@ Each says what the service does until the council decides otherwise.
 
 - An invoice belongs to the season of its `date`, which for electricity is the last day billed.
   Invoices draw on the allowance in the order that they're reported.
-- Reports are about the same delivery if they have the same supplier's account, invoice number,
-  home, fuel and date. A number's case and outer spaces are ignored.
+- Accounts with the same `business` are one supplier, with one set of invoice numbers. Each account
+  lists only the invoices that it reported.
+- Reports are about the same delivery if they have the same supplier, invoice number, home, fuel and
+  date. Case and outer spaces are ignored, in a number and in a business's name.
 - Even an emergency has to be well formed, be for a known home and not be dated in the future.
 - A corrected reading or policy that makes a day dangerous moves its emergencies' excess to the
   fund. One that makes a dangerous day safe doesn't move it back.

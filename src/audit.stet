@@ -84,13 +84,21 @@ pub spec fn State.protects_every_emergency(self) -> Bool {
 
 pub proof fn new_state_protects_every_emergency() { claim State {}.protects_every_emergency() }
 
+pub spec fn is_from(report: Report, business: Text) -> Bool {
+  unicode.name_key(report.business) == unicode.name_key(business)
+}
+
 // A delivery is known by what's on its invoice, whoever sent that in.
-spec fn is_same_delivery(one: Report, other: Report) -> Bool {
-  unicode.name_key(one.business) == unicode.name_key(other.business)
+pub spec fn is_same_delivery(one: Report, other: Report) -> Bool {
+  is_from(one, other.business)
     and unicode.name_key(one.number) == unicode.name_key(other.number)
     and one.home_id == other.home_id
     and one.delivery.fuel == other.delivery.fuel
     and one.delivery.date == other.delivery.date
+}
+
+pub proof fn keys_tell_deliveries_apart(one: Report, other: Report) {
+  claim (one.delivery_key() == other.delivery_key()) == is_same_delivery(one, other)
 }
 
 // No payable invoice is for this delivery, except perhaps the one with this id.
@@ -98,16 +106,22 @@ pub spec fn State.has_no_other_invoice(self, report: Report, id: Str) -> Bool {
   opaque
   every other: Text {
     if other != id and @invoices.row(other) is some(bill) and bill.is_payable() {
-      not is_same_delivery(bill.report, report)
+      if bill.report.delivery_key() returns stored and report.delivery_key() returns reported {
+        stored != reported
+      }
     }
   }
 }
 
-pub spec fn State.is_number_free(self, supplier_id: Str, number: InvoiceNumber) -> Bool {
+// This is "" for an account that isn't a supplier's.
+pub spec fn State.business_of(self, account_id: Str) -> Text {
+  some(:supplier(business)) = @roles.row(account_id) else return ""
+  business
+}
+
+pub spec fn State.is_number_free(self, business: Text, number: InvoiceNumber) -> Bool {
   every id: Text {
-    if @invoices.row(id) is some(bill)
-        and bill.is_payable()
-        and bill.report.supplier_id == supplier_id {
+    if @invoices.row(id) is some(bill) and bill.is_payable() and is_from(bill.report, business) {
       unicode.name_key(bill.report.number) != unicode.name_key(number)
     }
   }

@@ -20,7 +20,10 @@ pub data Report {
   is_emergency: Bool,
 }
 
-pub fn Report.number_key(self) -> (Text, Text) { (@supplier_id, unicode.name_key(@number)) }
+// A business may have several accounts, and its invoice numbers are the same from any of them.
+pub fn Report.number_key(self) -> (Text, Text) {
+  (unicode.name_key(@business), unicode.name_key(@number))
+}
 
 // Two reports with the same key are about the same delivery, even if their amounts differ.
 pub data DeliveryKey is Ordered { number: (Text, Text), home_id: Text, fuel: Text, date: Date }
@@ -32,6 +35,11 @@ pub fn Report.delivery_key(self) -> DeliveryKey {
     fuel: @delivery.fuel.name,
     date: @delivery.date,
   }
+}
+
+// For two reports of one delivery, which may differ in who sent them and how names were typed.
+pub fn Report.has_details_of(self, other: Report) -> Bool {
+  self == (Report { ..other, supplier_id: @supplier_id, business: @business, number: @number })
 }
 
 // The last three are emergencies.

@@ -5,7 +5,7 @@ import time { Date }
 import ./allowance
 import ./calendar { Season }
 import ./invoice { Cancellation, Circumstances, Invoice, Report, Shares }
-import ./state { State, counts_for, redividing_twice, saving_one_invoice }
+import ./state { State, counts_for, is_same_delivery, redividing_twice, saving_one_invoice }
 import ./units { Dollars }
 import ./weather { Reading, Weather }
 import ./policy { Policy }
@@ -128,26 +128,28 @@ fn circumstances(state: State, report: Report, allowance_left: Dollars) -> Circu
   }
 }
 
-// Returns the invoice for this delivery, if it has been reported before.
+// Returns the invoice for this delivery, if it has been reported before. Data from an earlier build
+// can have several, so this prefers one that has the report's details.
 pub fn earlier_invoice(state: State, report: Report) -> (Text, Invoice)? {
   claim if result is some((id, bill)) {
-    state.invoices.row(id) == bill
-      and bill.is_payable()
-      and bill.report.delivery_key() == report.delivery_key()
-      and state.has_no_other_invoice(report, id)
-  } else {
-    every id: Text {
-      if state.invoices.row(id) is some(bill) and bill.is_payable() {
-        bill.report.delivery_key() != report.delivery_key()
-      }
+    state.invoices.row(id) == bill and bill.is_payable() and is_same_delivery(bill.report, report)
+  }
+
+  claim every id: Text {
+    if state.invoices.row(id) is some(bill)
+        and bill.is_payable()
+        and is_same_delivery(bill.report, report) {
+      result is some((_, found))
+        and (found.report.has_details_of(report) or not bill.report.has_details_of(report))
     }
   }
 
-  state.invoices.find(it => it.delivery, report.delivery_key())
+  earlier = state.invoices.all_with_key(it => it.delivery, report.delivery_key()).to_list()
+  earlier.first_where(row => row.1.report.has_details_of(report)) else earlier.first()
 }
 
 fn is_number_used(state: State, report: Report) -> Bool {
-  claim result == not state.is_number_free(report.supplier_id, report.number)
+  claim result == not state.is_number_free(report.business, report.number)
 
   spec rows = state.invoices.rows_with(it => it.number, report.number_key())
   prove if rows.size() > 0 { rows.has(rows.keys()[0]) }
@@ -167,7 +169,7 @@ pub fn charge(edit state: State, id: Str, report: Report) -> Invoice {
     )
   claim if may_be_in_danger { succeeds and result.shares.household == 0 }
   spec has_policy = (old state).policies.row(report.delivery.season()) is not none
-  spec is_number_free = (old state).is_number_free(report.supplier_id, report.number)
+  spec is_number_free = (old state).is_number_free(report.business, report.number)
   claim succeeds == (may_be_in_danger or (has_policy and is_number_free))
   claim if fails {
     if has_policy { fails :invoice_number_used } else { fails :no_policy }

@@ -10,7 +10,7 @@ import ./ledger
 import ./routes/homes
 import ./routes/invoices { DeliveryForm }
 import ./routes/support
-import ./state { State, counts_for, staff_rank }
+import ./state { State, counts_for, is_from, staff_rank }
 import ./units { Dollars }
 
 // A refusal can give something away too, so it's compared along with a reply.
@@ -86,21 +86,19 @@ pub fn list_hides_other_homes(a: State, b: State, caller: SignedIn<Text>, own: T
   homes.list_for(a, caller) == homes.list_for(b, caller)
 }
 
-// Each of the supplier's invoices in `a` is in `b` too.
-spec fn has_invoices_of_supplier(a: State, b: State, supplier_id: Str) -> Bool {
+// Each of the business's invoices in `a` is in `b` too.
+spec fn has_invoices_of_business(a: State, b: State, business: Text) -> Bool {
   every id: Text {
-    if a.invoices.row(id) is some(bill) and bill.report.supplier_id == supplier_id {
+    if a.invoices.row(id) is some(bill) and is_from(bill.report, business) {
       b.invoices.row(id) == bill
     }
   }
 }
 
-// The states differ only in other suppliers' invoices.
+// The account is a supplier's, and the states differ only in their invoices.
 spec fn agree_for_supplier(a: State, b: State, supplier_id: Str) -> Bool {
   a.roles.row(supplier_id) is some(:supplier(_))
     and identical(b, State { ..a, invoices: b.invoices })
-    and has_invoices_of_supplier(a, b, supplier_id)
-    and has_invoices_of_supplier(b, a, supplier_id)
 }
 
 pub fn homes_hide_other_suppliers(
@@ -138,11 +136,13 @@ pub fn refusals_hide_other_suppliers(
   today: Date,
 ) -> ProofOnly<Bool> fails nothing {
   proved require a_tx.user_id == b_tx.user_id and agree_for_supplier(a, b, a_tx.user_id)
+  proved require has_invoices_of_business(a, b, a.business_of(a_tx.user_id))
+  proved require has_invoices_of_business(b, a, a.business_of(a_tx.user_id))
   claim result
 
   // An invoice number only has to be new to its own supplier.
-  prove a.is_number_free(a_tx.user_id, form.invoice_number)
-    == b.is_number_free(b_tx.user_id, form.invoice_number)
+  prove a.is_number_free(a.business_of(a_tx.user_id), form.invoice_number)
+    == b.is_number_free(b.business_of(b_tx.user_id), form.invoice_number)
   first = outcome(() => invoices.take_report(edit a, edit a_tx, form, today).status)
   second = outcome(() => invoices.take_report(edit b, edit b_tx, form, today).status)
   proof_only(identical(first, second))

@@ -49,7 +49,9 @@ pub InvoiceIndexes is store.Indexes<Text, Invoice> {
     }
 
     @number.add(report.number_key())
-    @delivery.add_unique(report.delivery_key())
+
+    // The rules refuse a second invoice. A unique key would stop older data from opening.
+    @delivery.add(report.delivery_key())
   }
 }
 
@@ -127,6 +129,12 @@ pub fn State.deliveries_to(self, home_id: Str) -> List<Delivery> {
   @invoices_of(home_id).filter(bill => bill.is_payable()).map(bill => bill.report.delivery)
 }
 
+fn State.is_only_invoice(self, report: Report, id: Str) -> Bool {
+  claim if @has_no_other_invoice(report, id) { result }
+
+  @invoices.all_with_key(it => it.delivery, report.delivery_key()).keys().all(key => key == id)
+}
+
 fn State.protects(self, bill: Invoice) -> Bool {
   if not bill.report.is_emergency or bill.shares.household == 0 { return true }
   delivered = bill.report.delivery
@@ -178,6 +186,12 @@ pub State is saved_state.Stored {
     kept_by_its_supplier = tx.keeps_rule("only its supplier reports a delivery", by_its_supplier)
     proved require kept_by_its_supplier
 
+    is_paid_once = invoices.all_changes(before.invoices, (id, was, now) => {
+      was is not none or (now is some(bill) and after.is_only_invoice(bill.report, id))
+    })
+
+    tx.guard_rule("no delivery is paid for twice", is_paid_once)
+
     // A new reading or policy can break this, as well as a change to an invoice.
     are_protected = readings.all_changes(
       before.readings,
@@ -198,8 +212,9 @@ pub State is saved_state.Stored {
       proved require if before.protects_every_emergency() { after.protects_every_emergency() }
       proved require if before.protects_every_emergency() { are_protected }
 
-      // So the unique index never has to refuse a change.
+      // So the rule against paying twice never has to refuse a change.
       proved require after.repeats_no_delivery(before)
+      proved require is_paid_once
 
       // Nothing tests these two as the service runs.
       proved require every id: Text { after.is_fairly_drawn(before, id) }

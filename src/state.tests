@@ -49,6 +49,21 @@ test "only its supplier reports a delivery" {
     == "only its supplier reports a delivery"
 }
 
+test "no delivery is paid for twice, but a duplicate that's already stored can be cancelled" {
+  var before = with_an_invoice(), second = oil_invoice(9)
+  expect broken_rule(before, "north", state => state.invoices.put("2", second))
+    == "no delivery is paid for twice"
+
+  before.invoices.put("2", second)
+  second.cancellation = invoice.Cancellation {
+    reason: "twice",
+    staff_id: "clerk",
+    at: Moment.epoch(),
+  }
+
+  expect broken_rule(before, "clerk", state => state.invoices.put("2", second)) is none
+}
+
 test "no household pays for an emergency in dangerous cold" {
   rule = "no household pays for an emergency in dangerous cold"
   report = Report { ..oil_report(500), is_emergency: true }

@@ -15,7 +15,7 @@ import /src/invoice {
 }
 import /src/ledger
 import /src/local_time
-import /src/state { State, database, staff_rank }
+import /src/state { State, database, is_from, staff_rank }
 import /src/units { Amount }
 
 pub fn add_routes(edit router: http.Router<Text>) {
@@ -134,8 +134,8 @@ spec fn DeliveryForm.is_valid(self, state: State, sender: Str, today: Date) -> B
 }
 
 // For claims: NOTES.md counts this and the report as one delivery.
-spec fn DeliveryForm.is_same_delivery(self, sender: Str, report: Report) -> Bool {
-  report.supplier_id == sender
+spec fn DeliveryForm.is_same_delivery(self, business: Text, report: Report) -> Bool {
+  is_from(report, business)
     and unicode.name_key(report.number) == unicode.name_key(@invoice_number)
     and report.home_id == @home_id
     and report.delivery.fuel == @fuel
@@ -149,10 +149,10 @@ spec fn DeliveryForm.has_details_of(self, report: Report) -> Bool {
     and report.delivery.period_start == @period_start
 }
 
-spec fn DeliveryForm.is_new(self, state: State, sender: Str) -> Bool {
+spec fn DeliveryForm.is_new(self, state: State, business: Text) -> Bool {
   every id: Text {
     if state.invoices.row(id) is some(bill) and bill.is_payable() {
-      not @is_same_delivery(sender, bill.report)
+      not @is_same_delivery(business, bill.report)
     }
   }
 }
@@ -185,7 +185,8 @@ fn report_delivery(caller: SignedIn<Text>, request: Request, form: DeliveryForm)
 
 pub fn take_report(edit state: State, edit tx: Tx, form: DeliveryForm, today: Date) -> Response {
   spec sender = old tx.user_id
-  spec is_new = form.is_new(old state, sender)
+  spec business = (old state).business_of(sender)
+  spec is_new = form.is_new(old state, business)
   spec may_be_in_danger = form.may_be_in_danger(old state)
 
   // An emergency is never refused, and may use the store's reserve.
@@ -197,7 +198,7 @@ pub fn take_report(edit state: State, edit tx: Tx, form: DeliveryForm, today: Da
   claim if form.is_valid(old state, sender, today)
       and calendar.season_of(form.date) is some(season)
       and (old state).policies.row(season) is not none
-      and (old state).is_number_free(sender, form.invoice_number) {
+      and (old state).is_number_free(business, form.invoice_number) {
     succeeds and result.status == 201
   }
 
@@ -206,7 +207,7 @@ pub fn take_report(edit state: State, edit tx: Tx, form: DeliveryForm, today: Da
     form.is_valid(old state, sender, today) and any id: Text {
       state.invoices.row(id) is some(bill)
         and bill.is_payable()
-        and form.is_same_delivery(sender, bill.report)
+        and form.is_same_delivery(business, bill.report)
         and form.has_details_of(bill.report)
     }
   }
@@ -238,7 +239,7 @@ pub fn take_report(edit state: State, edit tx: Tx, form: DeliveryForm, today: Da
 
 // A supplier who got no reply sends the report again, and is shown the first invoice.
 fn answer_repeat(id: Str, earlier: Invoice, report: Report) -> Response {
-  if earlier.report != (Report { ..report, number: earlier.report.number }) {
+  if not earlier.report.has_details_of(report) {
     fail error.conflict(
       "That delivery is already recorded with other details.",
       code: "already_recorded",
