@@ -1,6 +1,7 @@
 import server/scenarios
-import /src/samples { date }
-import /src/scenes { Slip, add_home, add_household, record_day, set_up, with_server }
+import /src/policy { Policy }
+import /src/samples { date, plain_policy }
+import /src/scenes { Slip, Town, add_home, add_household, record_day, set_up, with_server }
 
 with scenarios
 
@@ -72,5 +73,24 @@ test "a colder day takes more of each fuel's heat" {
     expect days.size == 365
     expect days[..3].map(day => day.oil_kwh) == [100, 300, 100]
     expect days[..3].map(day => day.electricity_kwh) == [20, 60, 0]
+  })
+}
+
+fn set_policy_for(town: Town, season: Season, terms: Policy) {
+  expect town.office.put("/seasons/{season}/policy", json.encode(terms)).status() == 200
+}
+
+fn heat_in(town: Town, season: Season) -> List<DayOfHeat> {
+  reply = town.household.get("/seasons/{season}/homes/{town.home_id}/heat")
+  json.decode<DailyHeat>(reply.body).days
+}
+
+test "a new season's policy loses none of the heat that was delivered in June" {
+  with_server(() => {
+    town = set_up()
+    set_policy_for(town, 2025, plain_policy)
+    set_policy_for(town, 2026, Policy { ..plain_policy, kwh_per_m2_degree_day: 0.1 })
+    _ = town.report(Slip { ..town.slip("1", 900), date: date("2026-06-21") })
+    expect (heat_in(town, 2025) + heat_in(town, 2026)).sum(day => day.oil_kwh) == 4_000
   })
 }
