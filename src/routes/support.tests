@@ -1,5 +1,6 @@
 import server/scenarios
 import /src/policy { Policy }
+import /src/units { Kwh }
 import /src/samples { date, plain_policy }
 import /src/scenes { Slip, Town, add_home, add_household, record_day, set_up, with_server }
 
@@ -92,5 +93,36 @@ test "a new season's policy loses none of the heat that was delivered in June" {
     set_policy_for(town, 2026, Policy { ..plain_policy, kwh_per_m2_degree_day: 0.1 })
     _ = town.report(Slip { ..town.slip("1", 900), date: date("2026-06-21") })
     expect (heat_in(town, 2025) + heat_in(town, 2026)).sum(day => day.oil_kwh) == 4_000
+  })
+}
+
+type DayOffset = Int where 0 <= it < 365
+type Loads = List<(Fuel, DayOffset)> where 1 <= it.size <= 4
+
+test "whatever their policies, the seasons share out a delivery's heat and agree on its refill" (
+  policies: [Policy; 3],
+  loads: Loads,
+) {
+  set_time_limit(120s)
+  with_server(() => {
+    town = set_up()
+    seasons: [Season; 3] = [2024, 2025, 2026]
+    for at, season in seasons { set_policy_for(town, season, policies[at]) }
+
+    var delivered = Kwh(0)
+    for number, (fuel, offset) in loads {
+      day = calendar.days(2025)[offset]
+      period_start = if fuel is :electricity { day.plus_days(-200) } else { none }
+      slip = Slip { ..town.slip("{number}", 900), fuel, quantity: 100, date: day, period_start }
+      expect town.report(slip).status() == 201
+      value = [policies[1].oil, policies[1].wood, policies[1].electricity][Int(fuel)]
+      delivered += value.kwh_per_unit * value.efficiency_percent
+    }
+
+    expect seasons.sum(season => heat_in(town, season).sum(day => day.total())) == delivered
+    for season in seasons {
+      expect town.household.get("/seasons/{season}/homes/{town.home_id}/support").json_at("refills")
+        == town.support("refills")
+    }
   })
 }
