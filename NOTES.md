@@ -69,8 +69,8 @@ Each says what the service does until the council decides otherwise.
   under 300 degree days of history, it supposes that the fuel heats the whole house.
 - A refill has no `likely_date` if the stock should last over a year, and isn't listed once it's
   over a year overdue.
-- A season's heat and refills use that season's policy for every delivery. So if the policy changes,
-  the two seasons' parts of a delivery that spans July 1 may not add up to it exactly.
+- A delivery's heat goes by the policy of its date's season, and a day's cold by that day's. For this,
+  a season with no policy takes the latest one before it, or else the first.
 - A home is judged for repairs on days that have a reading, at least 10 degree days and some known
   heat, and needs 30 of them. The latest stock of oil or wood is only an estimate, so its heat isn't
   counted, and nor are its days unless the other heat already exceeds what's expected. A home that

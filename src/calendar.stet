@@ -21,5 +21,10 @@ pub fn season_of(day: Date) -> Season? {
     (result == some(season)) == (first_day(season) <= day <= last_day(season))
   }
 
-  Season.of(if day.month >= 7 { day.year } else { day.year - 1 })
+  Season.of(starting_year(day))
+}
+
+// The year of the latest July 1, on or before `day`.
+pub fn starting_year(day: Date) -> Int {
+  if day.month >= 7 { day.year } else { day.year - 1 }
 }

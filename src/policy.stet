@@ -1,5 +1,7 @@
 // The council's policy for one season. It's no secret, so it's stored and sent in the same form.
 import json { Json }
+import time { Date }
+import ./calendar
 import ./units { Amount, Celsius, Kwh }
 
 pub type Rate = Decimal(6)
@@ -34,3 +36,13 @@ pub data Policy {
 }
 
 pub Policy is Json
+
+// Each season that has a policy, oldest first.
+pub data Policies { by_season: List<(Int, Policy)> } where not by_season.is_empty()
+
+// For heat, a policy stays in force until the next, and the first also covers the days before it.
+pub fn Policies.on(self, day: Date) -> read Policy {
+  year = calendar.starting_year(day)
+  begun = @by_season.partition_point(row => row.0 <= year)
+  @by_season[max(begun - 1, 0)].1
+}

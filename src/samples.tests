@@ -2,7 +2,7 @@
 import time { Date }
 import ./delivery { Delivery, Fuel, Quantity }
 import ./invoice { Report }
-import ./policy { Policy }
+import ./policy { Policies, Policy }
 import ./supply { House }
 import ./units { Amount }
 import ./weather { Weather }
@@ -36,7 +36,8 @@ pub fn oil_report(amount: Amount) -> Report {
 }
 
 pub fn plain_house(winter: Weather = Weather {}) -> House {
-  House { area: 100, terms: plain_policy, winter: Frozen.of(winter) }
+  policies = Frozen.of(Policies { by_season: [(2026, plain_policy)] })
+  House { area: 100, policies, winter: Frozen.of(winter) }
 }
 
 pub fn stocked(fuel: Fuel, quantity: Quantity, day: Str) -> Delivery {

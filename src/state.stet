@@ -10,7 +10,7 @@ import ./calendar { Season }
 import ./delivery { Delivery }
 import ./home { Home }
 import ./invoice { DeliveryKey, Invoice, InvoiceNumber, Report, Shares }
-import ./policy { Policy }
+import ./policy { Policies, Policy }
 import ./units { Dollars }
 import ./weather { Reading, Weather }
 
@@ -71,6 +71,9 @@ pub fn State.policy_for(self, season: Season) -> Policy {
   @policies.get(season)
     else fail error.conflict("That season has no policy yet.", code: "no_policy")
 }
+
+// Some season has to have a policy, so call `policy_for` first.
+pub fn State.all_policies(self) -> Policies { Policies { by_season: @policies.all().to_list() } }
 
 pub fn State.weather_in(self, season: Season) -> Weather {
   claim @has_weather(season, result)

@@ -4,7 +4,7 @@ import time { Date }
 import ./delivery { Delivery, Fuel }
 import ./heat
 import ./home { FloorArea }
-import ./policy { Policy }
+import ./policy { Policies }
 import ./units { DegreeDays, Kwh }
 import ./weather { Weather }
 
@@ -20,10 +20,25 @@ const max_stockpiling: DegreeDays = 1_000
 // A home's own rate of burning is used once its deliveries have spanned this much cold.
 const min_history: DegreeDays = 300
 
-pub data House { area: FloorArea, terms: Policy, winter: Frozen<Weather> }
+// Each day goes by its own season's policy, so a delivery is spread the same way whichever season
+// is asked about.
+pub data House { area: FloorArea, policies: Frozen<Policies>, winter: Frozen<Weather> }
+
+pub fn House.cold_on(self, day: Date) -> DegreeDays {
+  @winter.degree_days_on(day, @policies.on(day))
+}
 
 fn House.cold(self, first: Date, last: Date) -> DegreeDays {
-  @winter.degree_days(first.through(last), @terms)
+  first.through(last).sum(day => @cold_on(day))
+}
+
+// For so much cold, by the policy that's in force on `day`.
+pub fn House.expected_heat(self, cold: DegreeDays, day: Date) -> Kwh {
+  heat.expected(@area, cold, @policies.on(day))
+}
+
+fn House.useful_heat(self, delivered: Delivery) -> Kwh {
+  heat.useful(delivered, @policies.on(delivered.date))
 }
 
 // The days that one delivery served. It's an estimate until a later delivery shows that it's gone.
@@ -41,7 +56,7 @@ pub fn House.supply(self, deliveries: [Delivery]) -> Supply {
   var found = Supply {}
   for billed in deliveries {
     first = billed.period_start else continue
-    used = heat.useful(billed, @terms)
+    used = @useful_heat(billed)
     found.spans.push(Span {
       fuel: billed.fuel,
       heat: used,
@@ -57,8 +72,8 @@ pub fn House.supply(self, deliveries: [Delivery]) -> Supply {
     date = @runs_out(current, @burn_rate(stocks, current.first()))
     if date is some(empty) { current.end_before(empty) }
 
-    for used in stocks { found.spans.append(used.spans(@terms, is_estimate: false)) }
-    found.spans.append(current.spans(@terms, is_estimate: true))
+    for used in stocks { found.spans.append(used.spans(self, is_estimate: false)) }
+    found.spans.append(current.spans(self, is_estimate: true))
     found.refills.push(Refill { fuel, date })
   }
 
@@ -79,15 +94,9 @@ fn Stock.end_before(edit self, day: Date) {
   }
 }
 
-fn Stock.spans(self, terms: Policy, is_estimate: Bool) -> List<Span> {
+fn Stock.spans(self, house: House, is_estimate: Bool) -> List<Span> {
   @deliveries.map(one => {
-    Span {
-      fuel: one.fuel,
-      heat: heat.useful(one, terms),
-      first: one.date,
-      last: @last,
-      is_estimate,
-    }
+    Span { fuel: one.fuel, heat: house.useful_heat(one), first: one.date, last: @last, is_estimate }
   })
 }
 
@@ -95,7 +104,7 @@ fn Stock.spans(self, terms: Policy, is_estimate: Bool) -> List<Span> {
 fn House.stocks(self, deliveries: [Delivery]) -> List<Stock> {
   var stocks = List<Stock>()
   for one in deliveries {
-    (added, last) = (heat.useful(one, @terms), shifted(one.date, max_days_served - 1))
+    (added, last) = (@useful_heat(one), shifted(one.date, max_days_served - 1))
     if not stocks.is_empty() {
       edit stock = stocks[stocks.size - 1]
       if @is_top_up(stock, one.date) {
@@ -118,7 +127,7 @@ fn House.is_top_up(self, stock: Stock, day: Date) -> Bool {
   if day == stock.latest() { return true }
   if time.days_between(stock.first(), day) >= max_days_served { return false }
   cold = @cold(stock.first(), shifted(day, -1))
-  cold < max_stockpiling and heat.expected(@area, cold, @terms) * implausible_burn < stock.heat
+  cold < max_stockpiling and @expected_heat(cold, stock.first()) * implausible_burn < stock.heat
 }
 
 // The heat taken from one fuel for each degree day, judged by the stocks that were used up in the
@@ -127,7 +136,7 @@ fn House.is_top_up(self, stock: Stock, day: Date) -> Bool {
 fn House.burn_rate(self, used: [Stock], day: Date) -> Kwh {
   recent = used.filter(stock => time.days_between(stock.last, day) <= 365)
   cold = recent.sum(stock => @cold(stock.first(), stock.last))
-  if cold < min_history { return heat.expected(@area, 1, @terms) }
+  if cold < min_history { return @expected_heat(1, day) }
   (recent.sum(stock => stock.heat) * DegreeDays(1).units).div(cold.units, :half_up)
 }
 
@@ -135,11 +144,11 @@ fn House.runs_out(self, stock: Stock, burn_rate: Kwh) -> Date? {
   var left = Kwh(0), arrived = 0
   for day in stock.first().through(stock.last) {
     while stock.deliveries.get(arrived) is some(one) and one.date == day {
-      left += heat.useful(one, @terms)
+      left += @useful_heat(one)
       arrived += 1
     }
 
-    cold = @winter.degree_days_on(day, @terms)
+    cold = @cold_on(day)
     need = (burn_rate * cold.units).div(DegreeDays(1).units, :half_up)
     if need > left and arrived == stock.deliveries.size { return day }
     left -= min(need, left)

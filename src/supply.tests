@@ -1,5 +1,5 @@
 import ./delivery { Quantity }
-import ./samples { date, plain_house, stocked }
+import ./samples { date, plain_house, plain_policy, stocked }
 
 fn described(found: Supply) -> List<Text> {
   found.spans.map(span => "{span.first} to {span.last}{if span.is_estimate { "?" } else { "" }}")
@@ -73,7 +73,7 @@ test "every delivery has one span, which starts on its day and has all of its he
 
   found = house.supply(deliveries)
   expect found.spans.map(span => (span.first, span.heat)).sorted()
-    == deliveries.map(one => (one.date, heat.useful(one, house.terms))).sorted()
+    == deliveries.map(one => (one.date, heat.useful(one, plain_policy))).sorted()
   expect found.refills == house.supply(deliveries.reversed()).refills
   if found.refills.first()?.date is some(empty) { expect deliveries.all(one => one.date <= empty) }
 }

@@ -33,16 +33,15 @@ fn DayOfHeat.add(edit self, span: Span, share: Kwh) {
 // `deliveries` are from every season, since spring's fuel is still being burned in the fall.
 pub fn by_day(house: House, deliveries: [Delivery], season: Season) -> List<DayOfHeat> {
   var days = calendar.days(season).map(date => {
-    degree_days = house.winter.degree_days_on(date, house.terms)
-    expected_kwh = heat.expected(house.area, degree_days, house.terms)
+    degree_days = house.cold_on(date)
+    expected_kwh = house.expected_heat(degree_days, date)
     DayOfHeat { date, degree_days, has_reading: house.winter.means_c.has(date), expected_kwh }
   })
 
   (first, last) = (calendar.first_day(season), calendar.last_day(season))
   for span in house.supply(deliveries).spans {
     if span.last < first or span.first > last { continue }
-    cold = span.first.through(span.last)
-      .map(date => DegreeDays(house.winter.degree_days_on(date, house.terms)))
+    cold = span.first.through(span.last).map(date => house.cold_on(date))
     start = time.days_between(first, span.first)
     for offset, share in heat.spread(span.heat, cold) {
       if 0 <= start + offset < days.size { days[start + offset].add(span, share) }

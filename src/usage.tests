@@ -1,5 +1,5 @@
 import ./delivery { Fuel, Quantity }
-import ./samples { date, plain_house, stocked }
+import ./samples { date, plain_house, plain_policy, stocked }
 import ./units { Celsius }
 import ./weather { Weather }
 
@@ -30,7 +30,7 @@ test "over all the seasons, each fuel's days add up to the heat that was deliver
     + by_day(house, deliveries, 2026)
     + by_day(house, deliveries, 2027)
   delivered = Fuel.all.map(fuel => {
-    deliveries.filter(one => one.fuel == fuel).sum(one => heat.useful(one, house.terms))
+    deliveries.filter(one => one.fuel == fuel).sum(one => heat.useful(one, plain_policy))
   })
 
   expect delivered == [

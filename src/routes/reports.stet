@@ -41,10 +41,11 @@ data Repairs is Json { to_check: List<HomeToCheck> = [], not_assessed: List<Unas
 
 fn list_repairs(_: Staff<Text>, request: Request, season: Season) -> Repairs {
   database.read(request, state => {
-    (terms, winter) = (state.policy_for(season), Frozen.of(state.all_weather()))
+    terms = state.policy_for(season)
+    (policies, winter) = (Frozen.of(state.all_policies()), Frozen.of(state.all_weather()))
     var listed = Repairs {}
     for (home_id, home) in state.homes.all().to_list() {
-      (address, house) = (home.address, House { area: home.floor_area_m2, terms, winter })
+      (address, house) = (home.address, House { area: home.floor_area_m2, policies, winter })
       match repairs.assess(usage.by_day(house, state.deliveries_to(home_id), season)) {
         none => listed.not_assessed.push(UnassessedHome { home_id, address })
         some(evidence) => if evidence.needs_check(terms) {

@@ -43,10 +43,10 @@ fn refill_view(refill: Refill, today: Date) -> RefillView? {
   RefillView { fuel: refill.fuel, likely_date: refill.date, is_overdue: days_overdue > 0 }
 }
 
-fn house_in(state: State, season: Season, home: Home) -> House {
+fn house_in(state: State, home: Home) -> House {
   House {
     area: home.floor_area_m2,
-    terms: state.policy_for(season),
+    policies: Frozen.of(state.all_policies()),
     winter: Frozen.of(state.all_weather()),
   }
 }
@@ -69,16 +69,17 @@ pub fn support_for(
   }
 
   home = access.visible_home(state, caller, id)
-  house = house_in(state, season, home)
+  terms = state.policy_for(season)
+  house = house_in(state, home)
   (balance, days) = (ledger.balance_in(state, id, season, house.winter), calendar.days(season))
   refills = house.supply(state.deliveries_to(id)).refills
   Support {
     address: home.address,
     allowance: balance.allowance,
-    allowance_in_normal_winter: allowance.for_season(house.terms, house.area, season, Weather {}),
+    allowance_in_normal_winter: allowance.for_season(terms, house.area, season, Weather {}),
     remaining: balance.remaining(),
     paid: balance.paid,
-    degree_days: house.winter.degree_days(days, house.terms),
+    degree_days: house.winter.degree_days(days, terms),
     days_with_readings: days.count(day => house.winter.means_c.has(day)),
     refills: refills.filter_map(refill => refill_view(refill, today)),
   }
@@ -92,6 +93,7 @@ fn show_heat(caller: SignedIn<Text>, request: Request, season: Season, id: Str) 
 
 pub fn heat_for(state: State, caller: SignedIn<Text>, season: Season, id: Str) -> DailyHeat {
   home = access.visible_home(state, caller, id)
-  house = house_in(state, season, home)
+  _ = state.policy_for(season)  // This fails if the season has none of its own.
+  house = house_in(state, home)
   DailyHeat { address: home.address, days: usage.by_day(house, state.deliveries_to(id), season) }
 }
