@@ -54,3 +54,10 @@ test "thousands of the largest deliveries don't overflow the comparison" {
   absurd = Assessment { days: 365, used_kwh: 100_000_000_000_000, expected_kwh: 1_000 }
   expect absurd.needs_check(plain_policy) and absurd.percent_of_expected() == 10_000_000_000_000
 }
+
+test "a bill for the lights doesn't hide a home that burns twice the oil it should" {
+  oil = ["2026-12-01", "2027-01-10"].map(day => stocked(:oil, 1_000, day))
+  lights = Delivery { ..power(600), period_start: date("2026-10-01") }
+  expect percent(oil) == 200
+  expect percent(oil + [lights]) == 200
+}
