@@ -1,5 +1,5 @@
 import ./calendar
-import ./delivery { Delivery, Quantity }
+import ./delivery { Delivery, Fuel, Quantity }
 import ./samples { date, plain_house, plain_policy, stocked }
 import ./units { Celsius }
 import ./weather { Weather }
@@ -60,4 +60,33 @@ test "a bill for the lights doesn't hide a home that burns twice the oil it shou
   lights = Delivery { ..power(600), period_start: date("2026-10-01") }
   expect percent(oil) == 200
   expect percent(oil + [lights]) == 200
+}
+
+// Enough for so many tenths of the heat that's expected in a month of 30 days.
+fn load(fuel: Fuel, month: Int, tenths: Int) -> Delivery {
+  day = calendar.days(2026)[month * 30]
+  tenth: Quantity = match fuel {
+    :oil => 37.5
+    :wood => 0.1
+    :electricity => 300
+  }
+
+  period_start = if fuel is :electricity { day.plus_days(-29) } else { none }
+  Delivery { fuel, quantity: tenth * tenths, date: day, period_start }
+}
+
+type Month = Int where 0 <= it <= 11
+type Tenths = Int where 1 <= it <= 30
+type TooManyTenths = Int where 14 <= it <= 30
+
+test "a home that uses too much of one fuel for a month is listed, whatever else it uses" (
+  fuel: Fuel,
+  month: Month,
+  tenths: TooManyTenths,
+  others: List<(Fuel, Month, Tenths)>,
+) {
+  var deliveries =
+    others.filter(other => other.0 != fuel).map(other => load(other.0, other.1, other.2))
+  deliveries.extend([load(fuel, month, tenths), load(fuel, month + 1, tenths)])
+  expect assessed(deliveries, steady(-2))?.needs_check(plain_policy) == true
 }
