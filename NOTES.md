@@ -75,3 +75,5 @@ Each says what the service does until the council decides otherwise.
   heat, and needs 30 of them. The latest stock of oil or wood is only an estimate, so its heat isn't
   counted, and nor are its days unless the other heat already exceeds what's expected. A home that
   takes one load of wood a year can thus only be judged after the next load.
+- A home is also listed if it's over the threshold on just the days for which one fuel is known, given
+  30 of them. The worst finding is shown.

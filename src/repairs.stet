@@ -1,4 +1,5 @@
 // Spots the homes that use much more heat than their size and the cold explain.
+import ./delivery { Fuel }
 import ./policy { Policy }
 import ./units { DegreeDays, Kwh }
 import ./usage { DayOfHeat }
@@ -12,15 +13,26 @@ pub data Assessment { days: Int, used_kwh: Kwh, expected_kwh: Kwh } where expect
 fn known_heat(day: DayOfHeat) -> Kwh { day.total() - day.estimated_kwh }
 
 // An estimate is never held against a home. But leaving it out makes the day look thrifty, so such
-// a day only counts if the rest of its heat is already too much.
+// a day only counts toward the whole season if the rest of its heat is already too much.
 fn is_evidence(day: DayOfHeat) -> Bool {
-  floor = if day.estimated_kwh > 0 { day.expected_kwh } else { 0 }
-  day.has_reading and day.degree_days >= min_cold and known_heat(day) > floor
+  day.estimated_kwh == 0 or known_heat(day) > day.expected_kwh
 }
 
 // Returns none if too little is known to judge the home.
-pub fn assess(days: [DayOfHeat]) -> Assessment? {
-  evidence = days.filter(is_evidence)
+pub fn assess(days: [DayOfHeat], terms: Policy) -> Assessment? {
+  heated =
+    days.filter(day => day.has_reading and day.degree_days >= min_cold and known_heat(day) > 0)
+  whole_season = add_up(heated.filter(is_evidence))
+
+  // A day on which one of its fuels went unreported looks thrifty too. So that those can't hide a
+  // home, each fuel's days are also judged by themselves.
+  var findings = Fuel.all.filter_map(fuel => add_up(heated.filter(day => day.knows(fuel))))
+  if whole_season is some(found) { findings.push(found) }
+  too_high = findings.filter(found => found.needs_check(terms))
+  too_high.max_by(found => found.percent_of_expected()) else whole_season
+}
+
+fn add_up(evidence: [DayOfHeat]) -> Assessment? {
   if evidence.size < min_days { return none }
   Assessment {
     days: evidence.size,

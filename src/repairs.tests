@@ -9,7 +9,7 @@ fn steady(mean: Celsius) -> Weather {
 }
 
 fn assessed(deliveries: [Delivery], winter: Weather) -> Assessment? {
-  assess(usage.by_day(plain_house(winter), deliveries, 2026))
+  assess(usage.by_day(plain_house(winter), deliveries, 2026), plain_policy)
 }
 
 fn percent(deliveries: [Delivery]) -> Int? {

@@ -1,7 +1,8 @@
 // A home's useful heat on each day, from all of its fuels.
+import json { Json }
 import time { Date }
 import ./calendar { Season }
-import ./delivery { Delivery }
+import ./delivery { Delivery, Fuel }
 import ./heat
 import ./supply { House, Span }
 import ./units { DegreeDays, Kwh }
@@ -16,7 +17,13 @@ pub data DayOfHeat {
   electricity_kwh: Kwh = 0,
   // The part of the oil and wood that's from a stock which isn't yet known to be used up.
   estimated_kwh: Kwh = 0,
+  // For each Fuel, whether a bill or a stock that's been used up covers the day.
+  is_known: [Bool; 3] = [false; 3],
 }
+
+pub DayOfHeat is Json { skip is_known }
+
+pub fn DayOfHeat.knows(self, fuel: Fuel) -> Bool { @is_known[Int(fuel)] }
 
 pub fn DayOfHeat.total(self) -> Kwh { @oil_kwh + @wood_kwh + @electricity_kwh }
 
@@ -27,7 +34,7 @@ fn DayOfHeat.add(edit self, span: Span, share: Kwh) {
     :electricity => @electricity_kwh += share
   }
 
-  if span.is_estimate { @estimated_kwh += share }
+  if span.is_estimate { @estimated_kwh += share } else { @is_known[Int(span.fuel)] = true }
 }
 
 // `deliveries` are from every season, since spring's fuel is still being burned in the fall.
