@@ -9,19 +9,32 @@ Each says what the service does until the council decides otherwise.
   they can report one for any home.
 - **What if an emergency can't be saved?** It gets 507 once the store and its reserve are full, or
   if the disk takes no write, and has to be sent again. Accepting it unsaved would break rule 5.
+- **Should one supplier's reports be limited?** They aren't, since a limit could refuse a real
+  emergency. But a faulty or stolen account can fill the store in minutes, which stops everyone's
+  emergencies and the entry of temperatures. Cancelling keeps the rows, so the cure is more memory.
 - **What if an emergency repeats a recorded delivery, with other details?** It gets 409, so as not
   to be paid twice. A second load that day needs its own invoice number, and a delivery that was
   wrongly reported as routine has to be cancelled first.
+- **What if an emergency reuses an invoice number, with another date, home or fuel?** It's paid as a
+  new delivery, so a supplier who resends one to correct its date is paid twice. If the day was safe,
+  the household can get that bill. Nothing points it out to staff, who would have to cancel it.
+- **Should a cancelled invoice that's sent again unchanged be paid?** It is, as a new one, so a
+  supplier's retry can undo a cancellation. Refusing it would make a mistaken cancellation permanent.
+- **Should a cancellation repay the hardship fund?** It doesn't, once the cold is known to have been
+  dangerous. The fund then keeps paying an excess that only the cancelled invoice caused.
+- **May electricity bills cover the same days?** They may, and each is paid and counted as heat.
 - **Should a mild winter lower an allowance?** It does. A day counts as normal for its month until
   it has a reading, so the figure moves both ways. It never falls below the base amount, and what
   it has already paid isn't taken back.
-- **Should later cold refund an earlier bill?** It doesn't. An allowance that rises is there for the
-  next invoice, and what's left on June 30 doesn't carry over.
+- **Should an allowance that rises refund an earlier bill?** It doesn't, even if it rose because staff
+  entered past cold late, or corrected a home's size or the policy. The money is there for the next
+  invoice, and what's left on June 30 doesn't carry over.
 - **Who pays for an emergency before its day's temperature is entered?** The hardship fund covers
   the excess for now. If the day turns out to have been safe, the excess goes to the household.
 - **What if the hardship fund runs out?** It's overdrawn, and staff see a negative balance.
 - **Who says that a delivery is an emergency?** The supplier, at any quantity or price. Staff can
-  cancel the invoice afterward.
+  cancel the invoice afterward. One that's dated in a season with no policy, as by a mistyped year, is
+  paid wholly by the fund, and shows only under that season.
 - **Should a household that moves in see the home's earlier invoices?** It does, and inherits what's
   left of the allowance, since both belong to the home.
 - **May staff know people's passwords?** There's no mail, so staff set first and forgotten

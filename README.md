@@ -77,7 +77,8 @@ like `{"error": "no_policy", "message": "…"}`. A delivery gets 409 `already_re
 record with other details. Unless it's an emergency in dangerous or still unknown cold, it also gets
 409 for `no_policy` or `invoice_number_used`. An invoice's `urgency` is `routine`, or for an
 emergency, `awaiting_weather`, `dangerous_cold` or `safe_weather`. Cold is dangerous if the day's low
-is at or below `dangerous_cold_c`. An emergency's `idempotency-key` header is ignored.
+is at or below `dangerous_cold_c`. An emergency's `idempotency-key` header is ignored. Any other report
+that repeats its key within a day gets the first reply, even if that invoice has been cancelled.
 
 A policy may also set these. The defaults are rough, so check them against local houses and fuels.
 
@@ -113,19 +114,22 @@ reading and writing JSON is only tested. "Every route" includes any that's added
    Which of several invoices draws first is only tested. A bill does stand if the allowance rises
    afterward.
 5. **Repeats.** No route adds a second payable invoice for a delivery, or alters or removes a report.
-   An accepted report is on record with the details that were sent, and a repeat or a refusal changes
-   no record. A well-formed report with an unused number is accepted if its season has a policy.
-   Surviving crashes, retries and races is only tested.
+   A delivery is known by its business, invoice number, home, fuel and date, so the same fuel under
+   another number is paid again. An accepted report is on record with the details that were sent, and
+   a repeat or a refusal changes no record. A well-formed report with a number that its business
+   hasn't used is accepted if its season has a policy. Surviving crashes, retries and races is only
+   tested.
 6. **Heat.** A delivery's daily shares of heat add up to the heat that was spread, and none is
    negative. Converting the fuel, choosing the days, weighting them by cold and adding up a season's
    days are only tested.
 7. **Privacy.** A household's support, heat and list of homes, refusals included, depend only on its
    own home and invoices, the policies and the readings. A supplier's don't depend on other
-   suppliers' invoices, and nor does the status or the refusal that a report gets. But a supplier's
+   businesses' invoices, and nor does the status or the refusal that a report gets. But a supplier's
    own `shares` do show what others left of an allowance. A page of invoices has only the caller's
-   own, unless they're staff. Where pages end, their cursors, the other routes, and that each
-   handler passes on its real caller are only tested. Nothing checks how long a reply takes, or what
-   an invoice's id tells of the order in which reports arrived.
+   own, unless they're staff. That pages leave none out, their cursors, that a supplier sees only
+   addresses, the other routes, and that each handler passes on its real caller are only tested.
+   Nothing checks how long a reply takes, or what an invoice's id tells of the order in which reports
+   arrived.
 
 **Proved for every route, and also checked as the service runs:** only staff change the office's
 records or cancel an invoice, a cancellation is final, and only its supplier reports a delivery. The
@@ -138,7 +142,8 @@ held about 1,600. Once it's used up, or if the disk takes no write at all, an em
 With a memory limit under 112 MB, logins can fail while memory is full. Staff open every account,
 so there are no storage quotas.
 
-**Only tested:** refill dates, the repair list and the fund's totals. src/books.tests compares the
+**Only tested:** refill dates, the repair list, the fund's totals, closing accounts, and that a safe
+reading moves a waiting emergency's excess to the household. src/books.tests compares the
 server with a plain version of the books, for two homes and two seasons. test/run.stet runs the built
 server with 1,000 homes. Tried by hand with 3,000 homes and 185,000 invoices, an earlier version used
 about 180 MB and listed repairs in under a second.
