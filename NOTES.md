@@ -4,17 +4,6 @@
 
 Each says what the service does until the council decides otherwise.
 
-- **May a supplier learn what's left of a home's allowance?** They see their own invoices' shares,
-  so that they know whom to bill. An invoice for more than is left thus tells them the balance, and
-  they can report one for any home.
-- **What if an emergency can't be saved?** It gets 507 once the store and its reserve are full, or
-  if the disk takes no write, and has to be sent again. Accepting it unsaved would break rule 5.
-- **Should one supplier's reports be limited?** They aren't, since a limit could refuse a real
-  emergency. But a faulty or stolen account can fill the store in minutes, which stops everyone's
-  emergencies and the entry of temperatures. Cancelling keeps the rows, so the cure is more memory.
-- **What if an emergency repeats a recorded delivery, with other details?** It gets 409, so as not
-  to be paid twice. A second load that day needs its own invoice number, and a delivery that was
-  wrongly reported as routine has to be cancelled first.
 - **What if an emergency reuses an invoice number, with another date, home or fuel?** It's paid as a
   new delivery, so a supplier who resends one to correct its date is paid twice. If the day was safe,
   the household can get that bill. Nothing points it out to staff, who would have to cancel it.
@@ -23,22 +12,9 @@ Each says what the service does until the council decides otherwise.
 - **Should a cancellation repay the hardship fund?** It doesn't, once the cold is known to have been
   dangerous. The fund then keeps paying an excess that only the cancelled invoice caused.
 - **May electricity bills cover the same days?** They may, and each is paid and counted as heat.
-- **Should a mild winter lower an allowance?** It does. A day counts as normal for its month until
-  it has a reading, so the figure moves both ways. It never falls below the base amount, and what
-  it has already paid isn't taken back.
 - **Should an allowance that rises refund an earlier bill?** It doesn't, even if it rose because staff
   entered past cold late, or corrected a home's size or the policy. The money is there for the next
   invoice, and what's left on June 30 doesn't carry over.
-- **Who pays for an emergency before its day's temperature is entered?** The hardship fund covers
-  the excess for now. If the day turns out to have been safe, the excess goes to the household.
-- **What if the hardship fund runs out?** It's overdrawn, and staff see a negative balance.
-- **Who says that a delivery is an emergency?** The supplier, at any quantity or price. Staff can
-  cancel the invoice afterward. One that's dated in a season with no policy, as by a mistyped year, is
-  paid wholly by the fund, and shows only under that season.
-- **Should a household that moves in see the home's earlier invoices?** It does, and inherits what's
-  left of the allowance, since both belong to the home.
-- **May staff know people's passwords?** There's no mail, so staff set first and forgotten
-  passwords, and so could sign in as a household or a supplier.
 
 ## Rules that must always hold
 
@@ -53,6 +29,14 @@ Each says what the service does until the council decides otherwise.
 
 ## Other rules
 
+### Allowances
+
+- A day counts as normal for its month until it has a reading, so a mild winter lowers an allowance.
+  It never falls below the base amount, and what it has already paid is never taken back.
+- What's left on June 30 doesn't carry over.
+- A change to a home's size applies to every season's allowance, but divides no invoice again.
+  Homes are never removed.
+
 ### Invoices
 
 - An invoice belongs to the season of its `date`, which for electricity is the last day billed.
@@ -61,15 +45,34 @@ Each says what the service does until the council decides otherwise.
   lists only the invoices that it reported.
 - Reports are about the same delivery if they have the same supplier, invoice number, home, fuel and
   date. Case and outer spaces are ignored, in a number and in a business's name.
-- Even an emergency has to be well formed, be for a known home and not be dated in the future.
-- A corrected reading or policy that makes a day dangerous moves its emergencies' excess to the
-  fund. One that makes a dangerous day safe doesn't move it back.
-- An emergency that's awaiting its weather is divided afresh whenever the season's readings or
-  policy change, and takes what the allowance then has left.
+- A supplier's reports are unlimited, since a limit could refuse a real emergency.
 - A cancelled invoice stays in the lists with its reason and its last shares, but counts toward no
   total and no heat. The allowance that it frees goes first to the household's other bills.
-- A change to a home's size applies to every season's allowance, but divides no invoice again.
-  Homes are never removed.
+
+### Emergencies
+
+- The supplier says whether a delivery is an emergency, at any quantity or price. Staff can cancel
+  the invoice afterward.
+- Even an emergency has to be well formed, be for a known home and not be dated in the future.
+- An emergency that repeats a recorded delivery with other details gets 409. So a second load that
+  day needs its own number, and one that was wrongly reported as routine has to be cancelled first.
+- An emergency that can't be saved gets 507, and has to be sent again.
+- The hardship fund covers the excess until the day's reading and the season's policy are entered,
+  which is the whole invoice if there's no policy. If the day was safe, the excess then goes to the
+  household.
+- An emergency that's awaiting its weather is divided afresh whenever the season's readings or
+  policy change, and takes what the allowance then has left.
+- A corrected reading or policy that makes a day dangerous moves its emergencies' excess to the
+  fund. One that makes a dangerous day safe doesn't move it back.
+- A fund that runs out is overdrawn, and staff see a negative balance.
+
+### Who sees what
+
+- A supplier sees its own invoices' shares, so as to know whom to bill. It can report for any home,
+  and so can learn what's left of any allowance.
+- A household that moves in sees the home's earlier invoices, and inherits what's left of its
+  allowance.
+- Staff set first and forgotten passwords, and so could sign in as a household or a supplier.
 
 ### Heat, refills and repairs
 
