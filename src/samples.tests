@@ -23,6 +23,14 @@ pub const plain_policy = Policy {
   wood: policy.HeatValue { kwh_per_unit: 5_000, efficiency_percent: 60 },
 }
 
+// Every home gets $1,000, whatever its size and the weather.
+pub const flat_policy = Policy {
+  ..plain_policy,
+  base_dollars: 1_000,
+  dollars_per_m2_degree_day: 0,
+  hardship_budget: 5_000,
+}
+
 pub fn oil_report(amount: Amount) -> Report {
   Report {
     supplier_id: "north",

@@ -6,7 +6,7 @@ import server/scenarios { Reply, TestClient, anonymous, as_user }
 import ./delivery { Fuel, Quantity }
 import ./main
 import ./policy { Policy }
-import ./samples { plain_policy }
+import ./samples { flat_policy, plain_policy }
 import ./units { Amount }
 
 pub fn with_server(scene: fn()) {
@@ -77,6 +77,21 @@ pub fn set_up() -> Town {
   home_id = add_home(office, "1 River Road")
   (supplier, household) = (add_supplier(office, "north"), add_household(office, "ann", home_id))
   Town { office, supplier, household, home_id }
+}
+
+// The home has $1,000 and the fund $5,000. January 4 and 5 were dangerously cold, and the 6th
+// wasn't.
+pub fn set_up_cold_snap() -> Town {
+  town = set_up()
+  set_policy(town.office, flat_policy)
+  days = [
+    `{"date":"2027-01-04","mean_c":-38,"low_c":-42}`,
+    `{"date":"2027-01-05","mean_c":-35,"low_c":-40}`,
+    `{"date":"2027-01-06","mean_c":-10,"low_c":-15}`,
+  ]
+  batch = `{"days":[DAYS]}`.replace("DAYS", days.join(","))
+  expect town.office.post("/temperatures", batch).status() == 204
+  town
 }
 
 // One field of what the household sees, as JSON.

@@ -3,8 +3,8 @@ import server/scenarios { TestClient, main_host, power_loss, set_disk_fault, sta
 import /src/policy { Policy }
 import /src/samples { date, plain_policy }
 import /src/scenes {
-  Slip, Town, add_driver, add_home, add_supplier, record_day, set_policy, set_up, shares,
-  with_server,
+  Slip, Town, add_driver, add_home, add_supplier, record_day, set_policy, set_up, set_up_cold_snap,
+  shares, with_server,
 }
 
 with scenarios
@@ -257,5 +257,28 @@ test "cancelling a mistake frees the allowance, first for what the household was
 
     expect town.report(town.slip("1", 90)).status() == 201
     expect town.support("paid") == `{"allowance":4000.00,"hardship_fund":0.00,"household":1090.00}`
+  })
+}
+
+test "a cancellation repays the hardship fund" {
+  with_server(() => {
+    town = set_up_cold_snap()
+    mistake = town.report(town.slip("A", 1_000))
+    expect shares(town.report(town.emergency("B", 800))) == "0.00 800.00 0.00"
+    expect town.cancel(mistake).status() == 200
+    expect current_shares(town, 1) == "800.00 0.00 0.00" and town.support("remaining") == "200.00"
+  })
+}
+
+test "a cancellation repays the household before the fund, even for a later invoice" {
+  with_server(() => {
+    town = set_up_cold_snap()
+    mistake = town.report(town.slip("A", 1_000))
+    for slip in [town.emergency("B", 800), town.slip("C", 300)] { _ = town.report(slip) }
+    expect town.cancel(mistake).status() == 200
+    expect current_shares(town, 2) == "300.00 0.00 0.00"
+    expect current_shares(town, 1) == "700.00 100.00 0.00"
+    expect town.support("remaining") == "0.00"
+    expect town.office.get("/seasons/2026/hardship-fund").json_at("remaining") == "4900.00"
   })
 }
