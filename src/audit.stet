@@ -51,11 +51,11 @@ pub spec fn State.cents_left(self, home_id: Str, season: Season) -> Int {
   @cents_granted(home_id, season) - @cents_paid(home_id, season, shares => shares.allowance)
 }
 
-// The household owes nothing for the season, unless its allowance is spent.
+// Neither the household nor the fund pays anything of the season, unless the allowance is spent.
 pub spec fn State.bills_only_if_spent(self, home_id: Str, season: Season) -> Bool {
   @cents_left(home_id, season) <= 0 or every id: Text {
     if @invoices.row(id) is some(bill) and counts_for(bill, home_id, season) {
-      bill.shares.household == 0
+      bill.shares.household == 0 and bill.shares.hardship_fund == 0
     }
   }
 }
@@ -164,6 +164,14 @@ pub spec fn State.cents_added(self, was: State, id: Str, share: fn(Shares) -> Do
   now = @invoices.row(id) else return 0
   earlier = was.invoices.row(id) else return share(now.shares).units
   share(now.shares).units - share(earlier.shares).units
+}
+
+// No household pays more of any invoice than it did in `was`, and nor does the fund.
+pub spec fn State.bills_nobody_more(self, was: State) -> Bool {
+  every id: Text {
+    @cents_added(was, id, shares => shares.household) <= 0
+      and @cents_added(was, id, shares => shares.hardship_fund) <= 0
+  }
 }
 
 // Since `was`, the allowance has only paid more of this invoice if it had the money, and has taken

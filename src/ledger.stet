@@ -324,10 +324,7 @@ pub fn cancel(edit state: State, id: Str, cancellation: Cancellation) -> Invoice
   }
 
   claim every key: Text { state.is_fairly_drawn(old state, key) }
-  claim every key: Text {
-    state.cents_added(old state, key, shares => shares.household) <= 0
-  }
-
+  claim state.bills_nobody_more(old state)
   claim state.repeats_no_delivery(old state)
   claim if succeeds {
     state.differs_only_for(old state, result.report.home_id, result.report.delivery.season())

@@ -140,6 +140,15 @@ fn Books.review(edit self, winter: Winter) {
   }
 }
 
+// What's left pays the household's shares and then the fund's, each in the order reported.
+fn Books.settle(edit self, place: Place, winter: Winter) {
+  for payer in [2, 1] {
+    for at, entry in copy @entries {
+      if entry.counts_for(place, winter) and entry.shares()[payer] > 0 { @draw_on_allowance(at) }
+    }
+  }
+}
+
 // `new_id` is for the invoice that the step adds, if it adds one.
 pub fn Books.apply(edit self, step: Step, new_id: Str) {
   match step {
@@ -164,9 +173,7 @@ pub fn Books.apply(edit self, step: Step, new_id: Str) {
       chosen = @chosen(choice) else return
       @entries[chosen].is_cancelled = true
       Load { place, day, .. } = @entries[chosen].load
-      for at, entry in copy @entries {
-        if entry.counts_for(place, day.winter) and entry.shares()[2] > 0 { @draw_on_allowance(at) }
-      }
+      @settle(place, day.winter)
     }
   }
 }
@@ -197,6 +204,10 @@ pub fn busy_years() -> List<Step> {
     :record_all(:warm),
     :resize(:river, :large),
     :record_all(:bitter),
+    :cancel(0),
+    :cancel(1),
+    :cancel(1),
+    :cancel(11),
   ]
 
   deliveries + office_work + deliveries + corrections
