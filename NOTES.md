@@ -9,8 +9,6 @@ Each says what the service does until the council decides otherwise.
   the household can get that bill. Nothing points it out to staff, who would have to cancel it.
 - **Should a cancelled invoice that's sent again unchanged be paid?** It is, as a new one, so a
   supplier's retry can undo a cancellation. Refusing it would make a mistaken cancellation permanent.
-- **Should a cancellation repay the hardship fund?** It doesn't, once the cold is known to have been
-  dangerous. The fund then keeps paying an excess that only the cancelled invoice caused.
 - **May electricity bills cover the same days?** They may, and each is paid and counted as heat.
 - **Should an allowance that rises refund an earlier bill?** It doesn't, even if it rose because staff
   entered past cold late, or corrected a home's size or the policy. The money is there for the next
@@ -26,6 +24,8 @@ Each says what the service does until the council decides otherwise.
 5. No delivery is paid for twice, and none that was accepted is lost.
 6. Spreading a delivery over its days neither adds heat nor loses any.
 7. Other households can't see my home's support, deliveries or heat.
+8. Once a cancellation has dealt with my home, neither I nor the fund pays anything of that season
+   while my allowance has money left, and neither pays more than before.
 
 ## Other rules
 
@@ -47,7 +47,9 @@ Each says what the service does until the council decides otherwise.
   date. Case and outer spaces are ignored, in a number and in a business's name.
 - A supplier's reports are unlimited, since a limit could refuse a real emergency.
 - A cancelled invoice stays in the lists with its reason and its last shares, but counts toward no
-  total and no heat. The allowance that it frees goes first to the household's other bills.
+  total and no heat.
+- After a cancellation, what that home has left for the season pays the household's shares first and
+  then the fund's, each in the order reported.
 
 ### Emergencies
 

@@ -109,8 +109,7 @@ reading and writing JSON is only tested. "Every route" includes any that's added
 4. **Balances.** What a home is shown as paid and remaining adds up just its own uncancelled invoices
    of that season. On every route, an allowance pays more only out of what it has left, and takes
    nothing back, and a household or the fund is charged more only if the allowance is spent. A
-   delivery or a cancellation changes no invoice of another home or season. A cancellation bills
-   no household more, and its own then owes nothing for the season unless the allowance is spent.
+   delivery or a cancellation changes no invoice of another home or season.
    Which of several invoices draws first is only tested. A bill does stand if the allowance rises
    afterward.
 5. **Repeats.** No route adds a second payable invoice for a delivery, or alters or removes a report.
@@ -130,6 +129,9 @@ reading and writing JSON is only tested. "Every route" includes any that's added
    addresses, the other routes, and that each handler passes on its real caller are only tested.
    Nothing checks how long a reply takes, or what an invoice's id tells of the order in which reports
    arrived.
+8. **Giving back.** After a cancellation, neither the household nor the fund pays anything of that
+   home's season unless its allowance is spent, and neither pays more of any invoice than before. The
+   order in which they're repaid is only tested.
 
 **Proved for every route, and also checked as the service runs:** only staff change the office's
 records or cancel an invoice, a cancellation is final, and only its supplier reports a delivery. The

@@ -59,6 +59,16 @@ pub fn emergency_urgency(terms: Policy?, reading: Reading?) -> Urgency {
 
 pub data Shares { allowance: Dollars, hardship_fund: Dollars, household: Dollars }
 
+// Who pays what the allowance doesn't.
+pub type Payer = household | hardship_fund
+
+pub fn Shares.of(self, payer: Payer) -> Dollars {
+  match payer {
+    :household => @household
+    :hardship_fund => @hardship_fund
+  }
+}
+
 pub fn total(all: [Shares]) -> Shares {
   Shares {
     allowance: all.sum(shares => shares.allowance),
@@ -164,14 +174,12 @@ pub fn Invoice.review(edit self, known: Circumstances) {
   @shares = divide(@report.amount, @shares.allowance + known.allowance_left, latest)
 }
 
-// Moves as much of the household's share to the allowance as there's now room for.
-pub fn Invoice.relieve_household(edit self, allowance_left: Dollars) {
+// Moves as much of the household's or the fund's share to the allowance as there's now room for.
+pub fn Invoice.draw_more(edit self, allowance_left: Dollars) {
   require allowance_left >= 0
   claim @shares.household == max(old @shares.household - allowance_left, 0)
+  claim @shares.hardship_fund == max(old @shares.hardship_fund - allowance_left, 0)
   claim @report == old @report and @cancellation == old @cancellation
-  claim @shares.hardship_fund == old @shares.hardship_fund
 
-  if @shares.household > 0 {
-    @shares = divide(@report.amount, @shares.allowance + allowance_left, @urgency)
-  }
+  @shares = divide(@report.amount, @shares.allowance + allowance_left, @urgency)
 }

@@ -4,7 +4,7 @@ import error
 import time { Date }
 import ./allowance
 import ./calendar { Season }
-import ./invoice { Cancellation, Circumstances, Invoice, Report, Shares }
+import ./invoice { Cancellation, Circumstances, Invoice, Payer, Report, Shares }
 import ./state { State, counts_for, is_same_delivery, redividing_twice, saving_one_invoice }
 import ./units { Dollars }
 import ./weather { Reading, Weather }
@@ -308,7 +308,7 @@ pub fn record_readings(edit state: State, readings: Map<Date, Reading>) {
   }
 }
 
-// The allowance that this frees goes first to anything that the household was billed for.
+// The home's season is then settled, with the allowance that this frees.
 pub fn cancel(edit state: State, id: Str, cancellation: Cancellation) -> Invoice {
   spec was = (old state).invoices.row(id)
   claim succeeds == (was is some(stored) and stored.is_payable())
@@ -342,35 +342,52 @@ pub fn cancel(edit state: State, id: Str, cancellation: Cancellation) -> Invoice
 
   bill.cancellation = cancellation
   state.invoices.put(id, bill)
-  relieve_household(edit state, bill.report.home_id, bill.report.delivery.season())
+  settle_home(edit state, bill.report.home_id, bill.report.delivery.season())
   bill
 }
 
-fn relieve_household(edit state: State, home_id: Str, season: Season) {
+// What's left of the home's allowance pays the household's shares first, and then the fund's.
+fn settle_home(edit state: State, home_id: Str, season: Season) {
   claim state.is_redivided_from(old state)
   claim state.bills_only_if_spent(home_id, season)
   claim state.differs_only_for(old state, home_id, season)
-  claim every id: Text {
-    state.cents_added(old state, id, shares => shares.household) <= 0
-  }
+  claim state.bills_nobody_more(old state)
 
   var left = balance(state, home_id, season).remaining()
+  repay(edit state, :household, home_id, season, edit left)
+  spec so_far = state
+  repay(edit state, :hardship_fund, home_id, season, edit left)
+  proof redividing_twice(old state, so_far, state)
+}
+
+// Pays one payer's shares out of `left`, in the order that they were reported.
+fn repay(edit state: State, payer: Payer, home_id: Str, season: Season, edit left: Dollars) {
+  proved require left.units == max(state.cents_left(home_id, season), 0)
+  claim left.units == max(state.cents_left(home_id, season), 0)
+  claim state.is_redivided_from(old state)
+  claim state.differs_only_for(old state, home_id, season)
+  claim state.bills_nobody_more(old state)
+  claim left == 0 or every id: Text {
+    if state.invoices.row(id) is some(bill) and counts_for(bill, home_id, season) {
+      bill.shares.of(payer) == 0
+    }
+  }
+
+  if left == 0 { return }
   bills = payable_invoices(state, home_id, season)
   for done, (id, bill) in bills {
     invariant left.units == max(state.cents_left(home_id, season), 0)
-    invariant every key: Text {
-      state.cents_added(old state, key, shares => shares.household) <= 0
-    }
-
+    invariant state.bills_nobody_more(old state)
     invariant every i in done..bills.size { state.invoices.row(bills[i].0) == bills[i].1 }
     invariant every i in 0..done {
-      left == 0 or (state.invoices.row(bills[i].0) is some(paid) and paid.shares.household == 0)
+      left == 0 or (state.invoices.row(bills[i].0) is some(paid) and paid.shares.of(payer) == 0)
     }
 
-    var relieved = copy bill
-    relieved.relieve_household(left)
+    if bill.shares.of(payer) == 0 { continue }
+    var repaid = copy bill
+    repaid.draw_more(left)
     spec so_far = state
-    redivide(edit state, id, bill, relieved, edit left)
+    redivide(edit state, id, bill, repaid, edit left)
     proof redividing_twice(old state, so_far, state)
   }
 }
