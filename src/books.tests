@@ -40,9 +40,26 @@ fn Server.apply(self, number: Int, step: Step, books: Books) -> Text? {
       id = books.entries[try books.chosen(choice)].id
       expect @office.post("/invoices/{id}/cancel", `{"reason":"a mistake"}`).status() == 200
     }
+    :settle(winter) => @expect_settlement(books, winter)
   }
 
   none
+}
+
+data Moved { invoice_id: Text, home_id: Text, from_household: Dollars, from_hardship_fund: Dollars }
+data Settlement is Json { moved: List<Moved> }
+
+fn Server.expect_settlement(self, books: Books, winter: Winter) {
+  reply = @office.post("/seasons/{winter.season}/settle", "")
+  expect reply.status() == if books.thresholds.has(winter) { 200 } else { 409 }
+  if reply.status() == 409 { return }
+  expect json.decode<Settlement>(reply.body).moved
+    == books.refunds(winter).map(((entry, household, fund)) => Moved {
+      invoice_id: entry.id,
+      home_id: @home_ids[Int(entry.load.place)],
+      from_household: Dollars.units(household),
+      from_hardship_fund: Dollars.units(fund),
+    })
 }
 
 data Listed { id: Text, shares: Shares, cancelled_because: Text? }

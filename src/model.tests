@@ -49,6 +49,7 @@ pub type Step =
   | set_policy(winter: Winter, threshold: Cold)
   | resize(place: Place, area: Area)
   | cancel(choice: u8)
+  | settle(Winter)
 
 pub fn Cold.degrees(self) -> Celsius { Degrees(@celsius) }
 
@@ -175,7 +176,20 @@ pub fn Books.apply(edit self, step: Step, new_id: Str) {
       Load { place, day, .. } = @entries[chosen].load
       @settle(place, day.winter)
     }
+    :settle(winter) => for place in Place.all { @settle(place, winter) }
   }
+}
+
+// Each invoice that settling would change, with what it saves the household and the fund.
+pub fn Books.refunds(self, winter: Winter) -> List<(Entry, Int, Int)> {
+  var settled = copy self, refunds = List<(Entry, Int, Int)>()
+  settled.apply(:settle(winter), "")
+  for at, entry in @entries {
+    (was, now) = (entry.shares(), settled.entries[at].shares())
+    if was != now { refunds.push((entry, was[2] - now[2], was[1] - now[1])) }
+  }
+
+  refunds
 }
 
 // Both homes overspend on either side of July 1, before and after their policies and readings.
@@ -191,6 +205,7 @@ pub fn busy_years() -> List<Step> {
 
   office_work: List<Step> = [
     :resize(:hill, :small),
+    :settle(:leap),
     :record(:last_of_leap, :chilly),
     :set_policy(:leap, :bitter),
     :set_policy(:next, :chilly),
@@ -204,10 +219,16 @@ pub fn busy_years() -> List<Step> {
     :record_all(:warm),
     :resize(:river, :large),
     :record_all(:bitter),
+    :settle(:next),
     :cancel(0),
     :cancel(1),
     :cancel(1),
     :cancel(11),
+    :resize(:hill, :large),
+    :settle(:leap),
+    :settle(:next),
+    :resize(:river, :small),
+    :settle(:leap),
   ]
 
   deliveries + office_work + deliveries + corrections
