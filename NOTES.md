@@ -10,9 +10,6 @@ Each says what the service does until the council decides otherwise.
 - **Should a cancelled invoice that's sent again unchanged be paid?** It is, as a new one, so a
   supplier's retry can undo a cancellation. Refusing it would make a mistaken cancellation permanent.
 - **May electricity bills cover the same days?** They may, and each is paid and counted as heat.
-- **Should an allowance that rises refund an earlier bill?** It doesn't, even if it rose because staff
-  entered past cold late, or corrected a home's size or the policy. The money is there for the next
-  invoice, and what's left on June 30 doesn't carry over.
 
 ## Rules that must always hold
 
@@ -24,8 +21,8 @@ Each says what the service does until the council decides otherwise.
 5. No delivery is paid for twice, and none that was accepted is lost.
 6. Spreading a delivery over its days neither adds heat nor loses any.
 7. Other households can't see my home's support, deliveries or heat.
-8. Once a cancellation has dealt with my home, neither I nor the fund pays anything of that season
-   while my allowance has money left, and neither pays more than before.
+8. Once a cancellation or a settlement has dealt with my home, neither I nor the fund pays anything of
+   that season while my allowance has money left, and neither pays more than before.
 
 ## Other rules
 
@@ -33,6 +30,7 @@ Each says what the service does until the council decides otherwise.
 
 - A day counts as normal for its month until it has a reading, so a mild winter lowers an allowance.
   It never falls below the base amount, and what it has already paid is never taken back.
+- A rise alone refunds nothing, so that a typing slip can be corrected before staff settle.
 - What's left on June 30 doesn't carry over.
 - A change to a home's size applies to every season's allowance, but divides no invoice again.
   Homes are never removed.
@@ -49,7 +47,7 @@ Each says what the service does until the council decides otherwise.
 - A cancelled invoice stays in the lists with its reason and its last shares, but counts toward no
   total and no heat.
 - After a cancellation, what that home has left for the season pays the household's shares first and
-  then the fund's, each in the order reported.
+  then the fund's, each in the order reported. Settling a season does that for every home.
 
 ### Emergencies
 

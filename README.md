@@ -10,7 +10,8 @@ A season runs from July 1 to June 30, and is named by the year that it starts in
 
 where a day's degree days are how far its mean was below 18 °C. The allowance pays each invoice until
 it runs out, and the household pays the rest. For an emergency in dangerous cold, the hardship fund
-pays the rest instead. NOTES.md has the finer rules, and some questions for the council.
+pays the rest instead. If an allowance rises later, staff settle the season to give back what's owed.
+NOTES.md has the finer rules.
 
 ## Running it
 
@@ -64,6 +65,7 @@ never been used. The new admin outranks everyone so far.
 | `POST /deliveries` | suppliers | Returns the invoice and its `shares` |
 | `GET /seasons/:season/invoices` | signed in | One's own, or all for staff. Pass a page's `next` as `?from=` |
 | `POST /invoices/:id/cancel` | staff | Takes a `reason`. The supplier can then report it again, corrected |
+| `POST /seasons/:season/settle` | staff | Has what each allowance has left repay its household, and then the fund |
 | `GET /seasons/:season/homes/:id/support` | its household, staff | The allowance, what's paid and remaining, and refill dates |
 | `GET /seasons/:season/homes/:id/heat` | its household, staff | Each day's useful heat, by fuel |
 | `GET /seasons/:season/hardship-fund` | staff | Its budget, what it has paid, and what remains |
@@ -79,6 +81,10 @@ record with other details. Unless it's an emergency in dangerous or still unknow
 emergency, `awaiting_weather`, `dangerous_cold` or `safe_weather`. Cold is dangerous if the day's low
 is at or below `dangerous_cold_c`. An emergency's `idempotency-key` header is ignored. Any other report
 that repeats its key within a day gets the first reply, even if that invoice has been cancelled.
+
+A settlement answers `{"moved": […]}`, with an entry for each invoice that it changed, in the order
+reported: `invoice_id`, `home_id`, `from_household` and `from_hardship_fund`. It can't be undone, so
+check the policy, sizes and readings first. A season without a policy gets 409 `no_policy`.
 
 A policy may also set these. The defaults are rough, so check them against local houses and fuels.
 
@@ -110,8 +116,8 @@ reading and writing JSON is only tested. "Every route" includes any that's added
    of that season. On every route, an allowance pays more only out of what it has left, and takes
    nothing back, and a household or the fund is charged more only if the allowance is spent. A
    delivery or a cancellation changes no invoice of another home or season.
-   Which of several invoices draws first is only tested. A bill does stand if the allowance rises
-   afterward.
+   Which of several invoices draws first is only tested. If the allowance rises afterward, a bill
+   stands until staff settle.
 5. **Repeats.** No route adds a second payable invoice for a delivery, or alters or removes a report.
    A delivery is known by its business, invoice number, home, fuel and date, so the same fuel under
    another number is paid again. An accepted report is on record with the details that were sent, and
@@ -130,8 +136,10 @@ reading and writing JSON is only tested. "Every route" includes any that's added
    Nothing checks how long a reply takes, or what an invoice's id tells of the order in which reports
    arrived.
 8. **Giving back.** After a cancellation, neither the household nor the fund pays anything of that
-   home's season unless its allowance is spent, and neither pays more of any invoice than before. The
-   order in which they're repaid is only tested.
+   home's season unless its allowance is spent, and neither pays more of any invoice than before. A
+   settlement does the same for every home, and changes no other season. Each entry of `moved` is
+   what its invoice's shares fell by. The order of repayment, and that `moved` is complete and in
+   order, are only tested.
 
 **Proved for every route, and also checked as the service runs:** only staff change the office's
 records or cancel an invoice, a cancellation is final, and only its supplier reports a delivery. The

@@ -17,6 +17,7 @@ import ./routes/invoices
 import ./routes/policies
 import ./routes/reports
 import ./routes/sessions
+import ./routes/settlements
 import ./routes/support
 import ./routes/temperatures
 import ./state { admin_rank, database, staff_rank }
@@ -29,6 +30,7 @@ fn add_routes(edit router: http.Router<Text>) {
   accounts.add_routes(edit router)
   support.add_routes(edit router)
   invoices.add_routes(edit router)
+  settlements.add_routes(edit router)
   reports.add_routes(edit router)
   router.health("/healthz", () => true)
 }

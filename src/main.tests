@@ -40,6 +40,7 @@ fn set_up_customer(name: Str) -> Customer {
       "/temperatures",
       "/deliveries",
       "/invoices/*",
+      "/seasons/:season/settle",
       "/seasons/:season/hardship-fund",
       "/seasons/:season/repairs",
     ],

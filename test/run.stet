@@ -4,7 +4,7 @@ import json
 import settings
 import time { Date }
 import web
-import ./steps { add_home, log_in, post, set_up_season, start }
+import ./steps { add_home, log_in, post, set_policy, set_up_season, start }
 
 const home_count = 1_000
 
@@ -35,6 +35,7 @@ fn record_bitter_nights(office: web.Client) {
 type Dollars = Decimal(2)
 data Fund is json.Json { paid: Dollars, awaiting_weather: Dollars }
 data Repairs is json.Json { to_check: List<json.RawJson> }
+data Settlement is json.Json { moved: List<json.RawJson> }
 
 fn main() {
   url = settings.url("URL") else panic("URL isn't set")
@@ -59,5 +60,13 @@ fn main() {
 
   repairs = office.get_json<Repairs>("/seasons/2025/repairs")
   if repairs.to_check.size != home_count { panic("the repair list is wrong") }
+
+  set_policy(office, base_dollars: 500)
+  settled = post(office, "/seasons/2025/settle", json.object().finish()).root().decode<Settlement>()
+  repaid = office.get_json<Fund>("/seasons/2025/hardship-fund")
+  if settled.moved.size != home_count or repaid.paid != Dollars(50) * home_count {
+    panic("the settlement is wrong")
+  }
+
   if exec.stop(server, :term, 10s) is not :exited(0) { panic("the server didn't stop cleanly") }
 }

@@ -5,7 +5,7 @@ import json
 import settings
 import web
 
-const policy = `{"base_dollars":350,"dollars_per_m2_degree_day":0.005,"hardship_budget":1000,"dangerous_cold_c":-30,"normal_means_c":[-2,-2,-2,-2,-2,-2,-2,-2,-2,-2,-2,-2]}`
+const policy = `{"base_dollars":BASE,"dollars_per_m2_degree_day":0.005,"hardship_budget":1000,"dangerous_cold_c":-30,"normal_means_c":[-2,-2,-2,-2,-2,-2,-2,-2,-2,-2,-2,-2]}`
 
 // `memory` is the server's memory limit, such as "112M".
 pub fn start(memory: Setting? = none) -> exec.Child {
@@ -39,9 +39,14 @@ pub fn log_in(url: Url, name: Str) -> web.Client {
   client
 }
 
+pub fn set_policy(office: web.Client, base_dollars: Int) {
+  terms = policy.replace("BASE", "{base_dollars}")
+  _ = office.request("/seasons/2025/policy", web.Request { method: "PUT", body: :json(terms) })
+}
+
 // Sets a policy for 2025, and opens an account for the supplier "north".
 pub fn set_up_season(office: web.Client) {
-  _ = office.request("/seasons/2025/policy", web.Request { method: "PUT", body: :json(policy) })
+  set_policy(office, base_dollars: 350)
   _ = post(
     office,
     "/accounts",

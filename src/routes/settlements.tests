@@ -1,3 +1,4 @@
+import tasks
 import server/scenarios { Reply, anonymous }
 import /src/policy { Policy }
 import /src/samples { flat_policy }
@@ -81,5 +82,21 @@ test "only staff settle, and only a season that has a policy" {
     expect anonymous().post("/seasons/2026/settle", "").status() == 401
     refusal = town.office.post("/seasons/2025/settle", "")
     expect refusal.status() == 409 and refusal.text_at("error") == "no_policy"
+  })
+}
+
+test "settlements, a cancellation and a delivery that arrive together spend each dollar once" {
+  with_server(() => {
+    town = set_up_cold_snap()
+    mistake = town.report(town.slip("A", 200))
+    for slip in [town.slip("B", 1_300), town.emergency("C", 600)] { _ = town.report(slip) }
+    set_base(town, 1_500)
+    _ = simulate(only: [], () => tasks.map_index(4, i => match i {
+      0 => expect town.cancel(mistake).status() == 200
+      1 => expect town.report(town.emergency("D", 100)).status() == 201
+      else => _ = settle(town)
+    }))
+
+    expect town.support("paid") == `{"allowance":1500.00,"hardship_fund":500.00,"household":0.00}`
   })
 }
