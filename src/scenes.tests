@@ -6,7 +6,7 @@ import server/scenarios { Reply, TestClient, anonymous, as_user }
 import ./delivery { Fuel, Quantity }
 import ./main
 import ./policy { Policy }
-import ./samples { flat_policy, plain_policy }
+import ./samples { date, flat_policy, plain_policy }
 import ./units { Amount }
 
 pub fn with_server(scene: fn()) {
@@ -117,6 +117,22 @@ pub fn Town.slip(self, invoice_number: Str, amount: Amount) -> Slip {
 
 pub fn Town.emergency(self, invoice_number: Str, amount: Amount) -> Slip {
   Slip { ..@slip(invoice_number, amount), is_emergency: true }
+}
+
+// An electricity bill of $100.
+pub fn Town.bill(self, invoice_number: Str, first_day: Str, last_day: Str) -> Slip {
+  (period_start, fuel) = (date(first_day), Fuel.electricity)
+  Slip { ..@slip(invoice_number, 100), fuel, period_start, date: date(last_day) }
+}
+
+// The status of the reply to a report, and its error if it has one.
+pub fn Town.outcome(self, slip: Slip) -> Text {
+  reply = @report(slip)
+  if reply.status() < 400 {
+    "{reply.status()}"
+  } else {
+    "{reply.status()} {reply.text_at("error")}"
+  }
 }
 
 pub fn Town.report(self, slip: Slip) -> Reply { @supplier.post("/deliveries", json.encode(slip)) }

@@ -282,3 +282,26 @@ test "a cancellation repays the household before the fund, even for a later invo
     expect town.office.get("/seasons/2026/hardship-fund").json_at("remaining") == "4900.00"
   })
 }
+
+test "the same days' electricity is paid for once, but bills may share the day of a meter reading" {
+  with_server(() => {
+    town = set_up_cold_snap()
+    expect town.outcome(town.bill("A", "2026-11-05", "2026-12-05")) == "201"
+    expect town.outcome(town.bill("B", "2026-11-05", "2026-12-05")) == "409 period_overlaps"
+    expect town.outcome(town.bill("C", "2026-12-04", "2027-01-05")) == "409 period_overlaps"
+    expect town.outcome(town.bill("D", "2026-12-05", "2027-01-05")) == "201"
+    urgent = Slip { ..town.bill("E", "2026-12-20", "2027-01-05"), is_emergency: true }
+    expect town.outcome(urgent) == "201"
+    expect numbers_listed(town.office) == "A D E" and town.support("remaining") == "700.00"
+  })
+}
+
+test "overlapping bills are refused across seasons, and when they arrive together" {
+  with_server(() => {
+    town = set_up_cold_snap()
+    expect town.office.put("/seasons/2025/policy", json.encode(plain_policy)).status() == 200
+    bills = [town.bill("A", "2026-05-30", "2026-06-30"), town.bill("B", "2026-06-29", "2026-07-29")]
+    outcomes = simulate(only: [], () => tasks.map_index(2, i => town.outcome(bills[i])))
+    expect outcomes.sorted() == ["201", "409 period_overlaps"]
+  })
+}
