@@ -136,6 +136,42 @@ pub spec fn State.repeats_no_delivery(self, was: State) -> Bool {
   }
 }
 
+// Both are electricity bills that cover the later of their first days, and the day after it.
+pub spec fn share_two_days(one: Delivery, other: Delivery) -> Bool {
+  one.period_start is some(start)
+    and other.period_start is some(other_start)
+    and start < one.date
+    and start < other.date
+    and other_start < one.date
+    and other_start < other.date
+}
+
+pub spec fn is_overlap(one: Report, other: Report) -> Bool {
+  is_from(one, other.business)
+    and one.home_id == other.home_id
+    and share_two_days(one.delivery, other.delivery)
+}
+
+// This invoice has been added since `was`, and isn't an emergency that may have been in danger.
+pub spec fn State.was_refusable(self, was: State, id: Str) -> Bool {
+  was.invoices.row(id) is none
+    and @invoices.row(id) is some(bill)
+    and (not bill.report.is_emergency or @is_known_safe(bill.report.delivery))
+}
+
+// Only an emergency has been added since `was` for days that another payable bill covers.
+pub spec fn State.bills_no_days_twice(self, was: State) -> Bool {
+  every id: Text {
+    if @was_refusable(was, id) and @invoices.row(id) is some(added) {
+      every other: Text {
+        if other != id and @invoices.row(other) is some(bill) and bill.is_payable() {
+          not is_overlap(bill.report, added.report)
+        }
+      }
+    }
+  }
+}
+
 // Nothing has changed since `was`, except how some payable invoices are divided.
 pub spec fn State.differs_only_in_shares(self, was: State) -> Bool {
   identical(self, State { ..was, invoices: @invoices })

@@ -219,7 +219,8 @@ pub State is saved_state.Stored {
       proved require after.repeats_no_delivery(before)
       proved require is_paid_once
 
-      // Nothing tests these two as the service runs.
+      // Nothing tests these as the service runs.
+      proved require after.bills_no_days_twice(before)
       proved require every id: Text { after.is_fairly_drawn(before, id) }
       proved require every id: Text { before.homes.row(id) is none or homes.row(id) is not none }
     }
