@@ -9,7 +9,6 @@ Each says what the service does until the council decides otherwise.
   the household can get that bill. Nothing points it out to staff, who would have to cancel it.
 - **Should a cancelled invoice that's sent again unchanged be paid?** It is, as a new one, so a
   supplier's retry can undo a cancellation. Refusing it would make a mistaken cancellation permanent.
-- **May electricity bills cover the same days?** They may, and each is paid and counted as heat.
 
 ## Rules that must always hold
 
@@ -43,6 +42,9 @@ Each says what the service does until the council decides otherwise.
   lists only the invoices that it reported.
 - Reports are about the same delivery if they have the same supplier, invoice number, home, fuel and
   date. Case and outer spaces are ignored, in a number and in a business's name.
+- An electricity bill is refused if it shares two or more days with an uncancelled bill from the same
+  business for the same home, in any season. Overlapping bills that are on record, such as an
+  emergency's or another business's, are each paid and counted as heat.
 - A supplier's reports are unlimited, since a limit could refuse a real emergency.
 - A cancelled invoice stays in the lists with its reason and its last shares, but counts toward no
   total and no heat.

@@ -77,7 +77,14 @@ also needs a `period_start`, and covers the days from then through its `date`.
 A new delivery gets 201, and the same report again gets 200 and the same invoice. A failure looks
 like `{"error": "no_policy", "message": "…"}`. A delivery gets 409 `already_recorded` if it's on
 record with other details. Unless it's an emergency in dangerous or still unknown cold, it also gets
-409 for `no_policy` or `invoice_number_used`. An invoice's `urgency` is `routine`, or for an
+409 for the first of these that applies:
+
+- `no_policy`: its season has no policy.
+- `invoice_number_used`: an uncancelled invoice from its business has its number.
+- `period_overlaps`: it shares two or more days with an uncancelled electricity bill from its
+  business for the same home, in any season.
+
+An invoice's `urgency` is `routine`, or for an
 emergency, `awaiting_weather`, `dangerous_cold` or `safe_weather`. Cold is dangerous if the day's low
 is at or below `dangerous_cold_c`. An emergency's `idempotency-key` header is ignored. Any other report
 that repeats its key within a day gets the first reply, even if that invoice has been cancelled.
@@ -119,10 +126,11 @@ reading and writing JSON is only tested. "Every route" includes any that's added
    Which of several invoices draws first is only tested. If the allowance rises afterward, a bill
    stands until staff settle.
 5. **Repeats.** No route adds a second payable invoice for a delivery, or alters or removes a report.
-   A delivery is known by its business, invoice number, home, fuel and date, so the same fuel under
-   another number is paid again. An accepted report is on record with the details that were sent, and
+   A delivery is known by its business, invoice number, home, fuel and date, so the same oil or wood
+   under another number is paid again. No route adds an overlapping electricity bill, except an
+   emergency whose day isn't known to have been safe. An accepted report is on record with the details that were sent, and
    a repeat or a refusal changes no record. A well-formed report with a number that its business
-   hasn't used is accepted if its season has a policy. Surviving crashes, retries and races is only
+   hasn't used is accepted if its season has a policy, unless it overlaps. Surviving crashes, retries and races is only
    tested.
 6. **Heat.** A delivery's daily shares of heat add up to the heat that was spread, and none is
    negative. Converting the fuel, choosing the days, weighting them by cold and adding up a season's

@@ -152,6 +152,12 @@ pub spec fn is_overlap(one: Report, other: Report) -> Bool {
     and share_two_days(one.delivery, other.delivery)
 }
 
+pub spec fn State.is_period_free(self, report: Report) -> Bool {
+  every id: Text {
+    if @invoices.row(id) is some(bill) and bill.is_payable() { not is_overlap(bill.report, report) }
+  }
+}
+
 // This invoice has been added since `was`, and isn't an emergency that may have been in danger.
 pub spec fn State.was_refusable(self, was: State, id: Str) -> Bool {
   was.invoices.row(id) is none

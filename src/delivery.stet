@@ -23,3 +23,10 @@ pub fn is_valid_period(fuel: Fuel, period_start: Date?, date: Date) -> Bool {
 pub fn Delivery.season(self) -> Season {
   calendar.season_of(@date) else panic("a Delivery's date is in a season")
 }
+
+// Two bills may share one day, on which the meter was read, but no more.
+pub fn Delivery.overlaps(self, other: Delivery) -> Bool {
+  start = @period_start else return false
+  other_start = other.period_start else return false
+  max(start, other_start) < min(@date, other.date)
+}

@@ -2,6 +2,7 @@
 import time { Date }
 import unicode
 import server/store
+import ./calendar
 import ./delivery { Delivery }
 import ./policy { Policy }
 import ./units { Amount, Dollars }
@@ -23,6 +24,11 @@ pub data Report {
 // A business may have several accounts, and its invoice numbers are the same from any of them.
 pub fn Report.number_key(self) -> (Text, Text) {
   (unicode.name_key(@business), unicode.name_key(@number))
+}
+
+// Electricity bills with the same key are from one business, for one home and `day`'s season.
+pub fn Report.meter_key(self, day: Date) -> (Text, Text, Int) {
+  (unicode.name_key(@business), @home_id, calendar.starting_year(day))
 }
 
 // Two reports with the same key are about the same delivery, even if their amounts differ.
@@ -119,11 +125,14 @@ pub spec fn is_known_safe(terms: Policy?, reading: Reading?) -> Bool {
   terms is some(council) and reading is some(day) and day.low_c > council.dangerous_cold_c
 }
 
-pub type Refusal = no_policy | invoice_number_used
+// What the invoices on record say against a report.
+pub data Clashes { is_number_used: Bool = false, is_overlapping: Bool = false }
 
-pub fn accept(report: Report, known: Circumstances, is_number_used: Bool) -> Invoice {
+pub type Refusal = no_policy | invoice_number_used | period_overlaps
+
+pub fn accept(report: Report, known: Circumstances, clashes: Clashes) -> Invoice {
   spec may_be_in_danger = report.is_emergency and not is_known_safe(known.terms, known.reading)
-  claim succeeds == (may_be_in_danger or (known.terms is not none and not is_number_used))
+  claim succeeds == (may_be_in_danger or (known.terms is not none and clashes == Clashes {}))
   claim if succeeds {
     result.report == report and result.shares.allowance == min(report.amount, known.allowance_left)
   }
@@ -140,7 +149,8 @@ pub fn accept(report: Report, known: Circumstances, is_number_used: Bool) -> Inv
 
   if not urgency.is_protected {
     if known.terms is none { fail Refusal.no_policy }
-    if is_number_used { fail Refusal.invoice_number_used }
+    if clashes.is_number_used { fail Refusal.invoice_number_used }
+    if clashes.is_overlapping { fail Refusal.period_overlaps }
   }
 
   Invoice { report, urgency, shares: divide(report.amount, known.allowance_left, urgency) }

@@ -4,6 +4,7 @@ import error
 import time { Date }
 import ./allowance
 import ./calendar { Season }
+import ./clashes
 import ./invoice { Cancellation, Circumstances, Invoice, Payer, Report, Shares }
 import ./state { State, counts_for, is_same_delivery, redividing_twice, saving_one_invoice }
 import ./units { Dollars }
@@ -148,18 +149,6 @@ pub fn earlier_invoice(state: State, report: Report) -> (Text, Invoice)? {
   earlier.first_where(row => row.1.report.has_details_of(report)) else earlier.first()
 }
 
-fn is_number_used(state: State, report: Report) -> Bool {
-  claim result == not state.is_number_free(report.business, report.number)
-
-  spec rows = state.invoices.rows_with(it => it.number, report.number_key())
-  prove if rows.size() > 0 { rows.has(rows.keys()[0]) }
-  prove if rows.size() == 0 {
-    every id: Text { not rows.has(id) }
-  }
-
-  state.invoices.count_by(it => it.number, report.number_key()) > 0
-}
-
 // Saves a new delivery's invoice under `id`, or fails with an invoice.Refusal.
 pub fn charge(edit state: State, id: Str, report: Report) -> Invoice {
   spec may_be_in_danger = report.is_emergency
@@ -170,9 +159,16 @@ pub fn charge(edit state: State, id: Str, report: Report) -> Invoice {
   claim if may_be_in_danger { succeeds and result.shares.household == 0 }
   spec has_policy = (old state).policies.row(report.delivery.season()) is not none
   spec is_number_free = (old state).is_number_free(report.business, report.number)
-  claim succeeds == (may_be_in_danger or (has_policy and is_number_free))
+  spec is_period_free = (old state).is_period_free(report)
+  claim succeeds == (may_be_in_danger or (has_policy and is_number_free and is_period_free))
   claim if fails {
-    if has_policy { fails :invoice_number_used } else { fails :no_policy }
+    if not has_policy {
+      fails :no_policy
+    } else if not is_number_free {
+      fails :invoice_number_used
+    } else {
+      fails :period_overlaps
+    }
   }
 
   claim if succeeds { result.report == report and state.invoices.row(id) == result }
@@ -193,7 +189,7 @@ pub fn charge(edit state: State, id: Str, report: Report) -> Invoice {
   claim state.bills_no_days_twice(old state)
 
   left = balance(state, report.home_id, report.delivery.season()).remaining()
-  bill = invoice.accept(report, circumstances(state, report, left), is_number_used(state, report))
+  bill = invoice.accept(report, circumstances(state, report, left), clashes.find(state, report))
   state.invoices.insert(id, bill)
   proof saving_one_invoice(old state, state, id)
   bill

@@ -32,6 +32,7 @@ pub data InvoiceIndexes {
   emergency_season: store.Index<Int>,
   number: store.Index<(Text, Text)>,
   delivery: store.Index<DeliveryKey>,
+  meter: store.Index<(Text, Text, Int)>,
 }
 
 pub InvoiceIndexes is store.Indexes<Text, Invoice> {
@@ -49,6 +50,10 @@ pub InvoiceIndexes is store.Indexes<Text, Invoice> {
     }
 
     @number.add(report.number_key())
+    if report.delivery.period_start is some(start) {
+      @meter.add(report.meter_key(start))
+      @meter.add(report.meter_key(report.delivery.date))
+    }
 
     // The rules refuse a second invoice. A unique key would stop older data from opening.
     @delivery.add(report.delivery_key())

@@ -157,6 +157,17 @@ spec fn DeliveryForm.is_new(self, state: State, business: Text) -> Bool {
   }
 }
 
+spec fn DeliveryForm.overlaps_a_bill(self, state: State, business: Text) -> Bool {
+  @period_start is some(start) and any id: Text {
+    state.invoices.row(id) is some(bill)
+      and bill.is_payable()
+      and is_from(bill.report, business)
+      and bill.report.home_id == @home_id
+      and bill.report.delivery.period_start is some(other_start)
+      and max(start, other_start) < min(@date, bill.report.delivery.date)
+  }
+}
+
 spec fn DeliveryForm.may_be_in_danger(self, state: State) -> Bool {
   @is_emergency
     and calendar.season_of(@date) is some(season)
@@ -194,11 +205,12 @@ pub fn take_report(edit state: State, edit tx: Tx, form: DeliveryForm, today: Da
     succeeds and result.status == 201 and Tx.allow_when_full called
   }
 
-  // Any other delivery also needs a policy, and a number of its own.
+  // Any other delivery also needs a policy, and a number and days of its own.
   claim if form.is_valid(old state, sender, today)
       and calendar.season_of(form.date) is some(season)
       and (old state).policies.row(season) is not none
-      and (old state).is_number_free(business, form.invoice_number) {
+      and (old state).is_number_free(business, form.invoice_number)
+      and not form.overlaps_a_bill(old state, business) {
     succeeds and result.status == 201
   }
 
@@ -254,6 +266,8 @@ fn refused(refusal: Refusal) -> error.Error {
     :no_policy => error.conflict("That season has no policy yet.", code: "no_policy")
     :invoice_number_used =>
       error.conflict("Another delivery has that invoice number.", code: "invoice_number_used")
+    :period_overlaps =>
+      error.conflict("Another bill covers two or more of those days.", code: "period_overlaps")
   }
 }
 

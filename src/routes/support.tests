@@ -113,7 +113,8 @@ test "whatever their policies, the seasons share out a delivery's heat and agree
     for number, (fuel, offset) in loads {
       day = calendar.days(2025)[offset]
       period_start = if fuel is :electricity { day.plus_days(-200) } else { none }
-      slip = Slip { ..town.slip("{number}", 900), fuel, quantity: 100, date: day, period_start }
+      urgent = town.emergency("{number}", 900)  // so that bills may overlap
+      slip = Slip { ..urgent, fuel, quantity: 100, date: day, period_start }
       expect town.report(slip).status() == 201
       value = [policies[1].oil, policies[1].wood, policies[1].electricity][Int(fuel)]
       delivered += value.kwh_per_unit * value.efficiency_percent
