@@ -305,3 +305,29 @@ test "overlapping bills are refused across seasons, and when they arrive togethe
     expect outcomes.sorted() == ["201", "409 period_overlaps"]
   })
 }
+
+test "a supplier's retry doesn't undo a cancellation, unless it's an emergency" {
+  with_server(() => {
+    town = set_up_cold_snap()
+    _ = town.cancel(town.report(town.slip("A", 600)))
+    expect town.outcome(town.slip("A", 600)) == "409 was_cancelled"
+    expect town.support("remaining") == "1000.00"
+    expect town.outcome(town.slip("A", 550)) == "201"
+    expect town.outcome(town.slip("A", 600)) == "409 already_recorded"
+
+    _ = town.cancel(town.report(town.emergency("B", 300)))
+    expect town.outcome(town.emergency("B", 300)) == "201"
+  })
+}
+
+test "a retry of a cancelled bill is refused as that, after the older refusals" {
+  with_server(() => {
+    town = set_up_cold_snap()
+    mistake = town.bill("A", "2026-11-05", "2026-12-05")
+    _ = town.cancel(town.report(mistake))
+    expect town.outcome(Slip { ..mistake, invoice_number: "B" }) == "201"
+    expect town.outcome(mistake) == "409 was_cancelled"
+    expect town.outcome(town.slip("A", 100)) == "201"
+    expect town.outcome(mistake) == "409 invoice_number_used"
+  })
+}
