@@ -178,6 +178,29 @@ pub spec fn State.bills_no_days_twice(self, was: State) -> Bool {
   }
 }
 
+pub spec fn is_unchanged(one: Report, other: Report) -> Bool {
+  is_same_delivery(one, other)
+    and one.delivery.quantity == other.delivery.quantity
+    and one.delivery.period_start == other.delivery.period_start
+    and one.amount == other.amount
+    and one.is_emergency == other.is_emergency
+}
+
+pub spec fn State.has_cancelled(self, report: Report) -> Bool {
+  any id: Text {
+    @invoices.row(id) is some(bill) and not bill.is_payable() and is_unchanged(bill.report, report)
+  }
+}
+
+// Only an emergency has been added since `was` that repeats what staff had cancelled.
+pub spec fn State.undoes_no_cancellation(self, was: State) -> Bool {
+  every id: Text {
+    if @was_refusable(was, id) and @invoices.row(id) is some(added) {
+      not was.has_cancelled(added.report)
+    }
+  }
+}
+
 // Nothing has changed since `was`, except how some payable invoices are divided.
 pub spec fn State.differs_only_in_shares(self, was: State) -> Bool {
   identical(self, State { ..was, invoices: @invoices })

@@ -187,6 +187,7 @@ pub fn charge(edit state: State, id: Str, report: Report) -> Invoice {
   claim state.differs_only_for(old state, report.home_id, report.delivery.season())
   claim if (old state).has_no_other_invoice(report, id) { state.repeats_no_delivery(old state) }
   claim state.bills_no_days_twice(old state)
+  claim state.undoes_no_cancellation(old state)
 
   left = balance(state, report.home_id, report.delivery.season()).remaining()
   bill = invoice.accept(report, circumstances(state, report, left), clashes.find(state, report))
