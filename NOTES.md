@@ -7,8 +7,6 @@ Each says what the service does until the council decides otherwise.
 - **What if an emergency reuses an invoice number, with another date, home or fuel?** It's paid as a
   new delivery, so a supplier who resends one to correct its date is paid twice. If the day was safe,
   the household can get that bill. Nothing points it out to staff, who would have to cancel it.
-- **Should a cancelled invoice that's sent again unchanged be paid?** It is, as a new one, so a
-  supplier's retry can undo a cancellation. Refusing it would make a mistaken cancellation permanent.
 
 ## Rules that must always hold
 
@@ -48,6 +46,8 @@ Each says what the service does until the council decides otherwise.
 - A supplier's reports are unlimited, since a limit could refuse a real emergency.
 - A cancelled invoice stays in the lists with its reason and its last shares, but counts toward no
   total and no heat.
+- A report that repeats a cancelled invoice unchanged is refused, and a corrected one is accepted. To
+  undo a mistaken cancellation, the supplier uses a new number.
 - After a cancellation, what that home has left for the season pays the household's shares first and
   then the fund's, each in the order reported. Settling a season does that for every home.
 
@@ -58,6 +58,8 @@ Each says what the service does until the council decides otherwise.
 - Even an emergency has to be well formed, be for a known home and not be dated in the future.
 - An emergency that repeats a recorded delivery with other details gets 409. So a second load that
   day needs its own number, and one that was wrongly reported as routine has to be cancelled first.
+- In dangerous or still unknown cold, an emergency is accepted even if it repeats a cancelled invoice
+  or overlaps another bill.
 - An emergency that can't be saved gets 507, and has to be sent again.
 - The hardship fund covers the excess until the day's reading and the season's policy are entered,
   which is the whole invoice if there's no policy. If the day was safe, the excess then goes to the

@@ -81,6 +81,8 @@ record with other details. Unless it's an emergency in dangerous or still unknow
 
 - `no_policy`: its season has no policy.
 - `invoice_number_used`: an uncancelled invoice from its business has its number.
+- `was_cancelled`: it repeats a cancelled invoice, with the same delivery, quantity, amount, period
+  and emergency flag. If the cancellation was a mistake, the supplier uses a new number.
 - `period_overlaps`: it shares two or more days with an uncancelled electricity bill from its
   business for the same home, in any season.
 
@@ -127,10 +129,10 @@ reading and writing JSON is only tested. "Every route" includes any that's added
    stands until staff settle.
 5. **Repeats.** No route adds a second payable invoice for a delivery, or alters or removes a report.
    A delivery is known by its business, invoice number, home, fuel and date, so the same oil or wood
-   under another number is paid again. No route adds an overlapping electricity bill, except an
-   emergency whose day isn't known to have been safe. An accepted report is on record with the details that were sent, and
+   under another number is paid again. No route adds an overlapping electricity bill, or a cancelled
+   invoice unchanged, except as an emergency whose day isn't known to have been safe. An accepted report is on record with the details that were sent, and
    a repeat or a refusal changes no record. A well-formed report with a number that its business
-   hasn't used is accepted if its season has a policy, unless it overlaps. Surviving crashes, retries and races is only
+   hasn't used is accepted if its season has a policy, unless it's one of those two. Surviving crashes, retries and races is only
    tested.
 6. **Heat.** A delivery's daily shares of heat add up to the heat that was spread, and none is
    negative. Converting the fuel, choosing the days, weighting them by cold and adding up a season's

@@ -4,10 +4,12 @@ import ./state { State }
 
 pub fn find(state: State, report: Report) -> Clashes {
   claim result.is_number_used == not state.is_number_free(report.business, report.number)
+  claim result.was_cancelled == state.has_cancelled(report)
   claim result.is_overlapping == not state.is_period_free(report)
 
   Clashes {
     is_number_used: is_number_used(state, report),
+    was_cancelled: was_cancelled(state, report),
     is_overlapping: is_overlapping(state, report),
   }
 }
@@ -22,6 +24,13 @@ fn is_number_used(state: State, report: Report) -> Bool {
   }
 
   state.invoices.count_by(it => it.number, report.number_key()) > 0
+}
+
+fn was_cancelled(state: State, report: Report) -> Bool {
+  claim result == state.has_cancelled(report)
+
+  cancelled = state.invoices.all_with_key(it => it.cancelled, report.delivery_key())
+  cancelled.any(row => row.value().report.has_details_of(report))
 }
 
 // A bill covers at most 366 days, so each of them is in the season of its first or of its last.

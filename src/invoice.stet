@@ -126,9 +126,13 @@ pub spec fn is_known_safe(terms: Policy?, reading: Reading?) -> Bool {
 }
 
 // What the invoices on record say against a report.
-pub data Clashes { is_number_used: Bool = false, is_overlapping: Bool = false }
+pub data Clashes {
+  is_number_used: Bool = false,
+  was_cancelled: Bool = false,
+  is_overlapping: Bool = false,
+}
 
-pub type Refusal = no_policy | invoice_number_used | period_overlaps
+pub type Refusal = no_policy | invoice_number_used | was_cancelled | period_overlaps
 
 pub fn accept(report: Report, known: Circumstances, clashes: Clashes) -> Invoice {
   spec may_be_in_danger = report.is_emergency and not is_known_safe(known.terms, known.reading)
@@ -150,6 +154,7 @@ pub fn accept(report: Report, known: Circumstances, clashes: Clashes) -> Invoice
   if not urgency.is_protected {
     if known.terms is none { fail Refusal.no_policy }
     if clashes.is_number_used { fail Refusal.invoice_number_used }
+    if clashes.was_cancelled { fail Refusal.was_cancelled }
     if clashes.is_overlapping { fail Refusal.period_overlaps }
   }
 

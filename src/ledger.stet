@@ -160,12 +160,17 @@ pub fn charge(edit state: State, id: Str, report: Report) -> Invoice {
   spec has_policy = (old state).policies.row(report.delivery.season()) is not none
   spec is_number_free = (old state).is_number_free(report.business, report.number)
   spec is_period_free = (old state).is_period_free(report)
-  claim succeeds == (may_be_in_danger or (has_policy and is_number_free and is_period_free))
+  spec was_cancelled = (old state).has_cancelled(report)
+  claim succeeds
+    == (may_be_in_danger
+      or (has_policy and is_number_free and not was_cancelled and is_period_free))
   claim if fails {
     if not has_policy {
       fails :no_policy
     } else if not is_number_free {
       fails :invoice_number_used
+    } else if was_cancelled {
+      fails :was_cancelled
     } else {
       fails :period_overlaps
     }

@@ -33,6 +33,7 @@ pub data InvoiceIndexes {
   number: store.Index<(Text, Text)>,
   delivery: store.Index<DeliveryKey>,
   meter: store.Index<(Text, Text, Int)>,
+  cancelled: store.Index<DeliveryKey>,
 }
 
 pub InvoiceIndexes is store.Indexes<Text, Invoice> {
@@ -43,7 +44,11 @@ pub InvoiceIndexes is store.Indexes<Text, Invoice> {
     @supplier.add((report.supplier_id, season))
 
     // Once an invoice is cancelled, its supplier can report the delivery again, corrected.
-    if not bill.is_payable() { return }
+    if not bill.is_payable() {
+      @cancelled.add(report.delivery_key())
+      return
+    }
+
     if report.is_emergency {
       @emergency.add(report.delivery.date)
       @emergency_season.add(season)

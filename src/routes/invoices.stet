@@ -157,6 +157,15 @@ spec fn DeliveryForm.is_new(self, state: State, business: Text) -> Bool {
   }
 }
 
+spec fn DeliveryForm.was_cancelled(self, state: State, business: Text) -> Bool {
+  any id: Text {
+    state.invoices.row(id) is some(bill)
+      and not bill.is_payable()
+      and @is_same_delivery(business, bill.report)
+      and @has_details_of(bill.report)
+  }
+}
+
 spec fn DeliveryForm.overlaps_a_bill(self, state: State, business: Text) -> Bool {
   @period_start is some(start) and any id: Text {
     state.invoices.row(id) is some(bill)
@@ -205,11 +214,13 @@ pub fn take_report(edit state: State, edit tx: Tx, form: DeliveryForm, today: Da
     succeeds and result.status == 201 and Tx.allow_when_full called
   }
 
-  // Any other delivery also needs a policy, and a number and days of its own.
+  // Any other delivery needs a policy, a number and days of its own, and not to have been
+  // cancelled.
   claim if form.is_valid(old state, sender, today)
       and calendar.season_of(form.date) is some(season)
       and (old state).policies.row(season) is not none
       and (old state).is_number_free(business, form.invoice_number)
+      and not form.was_cancelled(old state, business)
       and not form.overlaps_a_bill(old state, business) {
     succeeds and result.status == 201
   }
@@ -266,6 +277,7 @@ fn refused(refusal: Refusal) -> error.Error {
     :no_policy => error.conflict("That season has no policy yet.", code: "no_policy")
     :invoice_number_used =>
       error.conflict("Another delivery has that invoice number.", code: "invoice_number_used")
+    :was_cancelled => error.conflict("Staff have cancelled that invoice.", code: "was_cancelled")
     :period_overlaps =>
       error.conflict("Another bill covers two or more of those days.", code: "period_overlaps")
   }
