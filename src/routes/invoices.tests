@@ -1,5 +1,7 @@
 import tasks
-import server/scenarios { TestClient, main_host, power_loss, set_disk_fault, start, wait }
+import server/scenarios {
+  TestClient, anonymous, main_host, power_loss, set_disk_fault, start, wait,
+}
 import /src/policy { Policy }
 import /src/samples { date, plain_policy }
 import /src/scenes {
@@ -283,6 +285,15 @@ test "a cancellation repays the household before the fund, even for a later invo
   })
 }
 
+// Each doubtful invoice's number and doubts.
+fn doubts_listed(town: Town) -> List<Text> {
+  page = town.office.get("/doubtful-invoices")
+  expect page.status() == 200
+  List.filled_by(page.int_at("invoices.size"), at => {
+    "{page.text_at("invoices.{at}.invoice_number")} {page.json_at("invoices.{at}.doubts")}"
+  })
+}
+
 test "the same days' electricity is paid for once, but bills may share the day of a meter reading" {
   with_server(() => {
     town = set_up_cold_snap()
@@ -293,6 +304,7 @@ test "the same days' electricity is paid for once, but bills may share the day o
     urgent = Slip { ..town.bill("E", "2026-12-20", "2027-01-05"), is_emergency: true }
     expect town.outcome(urgent) == "201"
     expect numbers_listed(town.office) == "A D E" and town.support("remaining") == "700.00"
+    expect doubts_listed(town) == [`E ["period_overlaps"]`]
   })
 }
 
@@ -317,6 +329,7 @@ test "a supplier's retry doesn't undo a cancellation, unless it's an emergency" 
 
     _ = town.cancel(town.report(town.emergency("B", 300)))
     expect town.outcome(town.emergency("B", 300)) == "201"
+    expect doubts_listed(town) == [`B ["was_cancelled"]`]
   })
 }
 
@@ -329,5 +342,32 @@ test "a retry of a cancelled bill is refused as that, after the older refusals" 
     expect town.outcome(mistake) == "409 was_cancelled"
     expect town.outcome(town.slip("A", 100)) == "201"
     expect town.outcome(mistake) == "409 invoice_number_used"
+  })
+}
+
+test "staff are told of an emergency that's resent with a corrected date, or has a mistyped year" {
+  with_server(() => {
+    town = set_up_cold_snap()
+    first = town.report(Slip { ..town.emergency("A", 700), date: date("2027-01-04") })
+    second = town.report(town.emergency("A", 700))
+    expect first.status() == 201 and second.status() == 201
+    expect town.outcome(Slip { ..town.emergency("B", 400), date: date("2026-01-05") }) == "201"
+    expect doubts_listed(town) == [`A ["invoice_number_used"]`, `B ["no_policy"]`]
+    expect town.office.get("/doubtful-invoices").json_at("invoices.0")
+      == second.body.trim_suffix("}") + `,"doubts":["invoice_number_used"]}`
+
+    expect shares(second) == "300.00 400.00 0.00"
+    expect town.cancel(first).status() == 200
+    expect current_shares(town, 1) == "700.00 0.00 0.00" and town.support("remaining") == "300.00"
+    expect doubts_listed(town) == [`B ["no_policy"]`]
+  })
+}
+
+test "only staff list the doubtful invoices" {
+  with_server(() => {
+    town = set_up_cold_snap()
+    expect town.household.get("/doubtful-invoices").status() == 403
+    expect town.supplier.get("/doubtful-invoices").status() == 403
+    expect anonymous().get("/doubtful-invoices").status() == 401
   })
 }
