@@ -126,8 +126,9 @@ pub fn Town.bill(self, invoice_number: Str, first_day: Str, last_day: Str) -> Sl
 }
 
 // The status of the reply to a report, and its error if it has one.
-pub fn Town.outcome(self, slip: Slip) -> Text {
-  reply = @report(slip)
+pub fn Town.outcome(self, slip: Slip) -> Text { outcome_of(@report(slip)) }
+
+pub fn outcome_of(reply: Reply) -> Text {
   if reply.status() < 400 {
     "{reply.status()}"
   } else {
