@@ -4,9 +4,6 @@
 
 Each says what the service does until the council decides otherwise.
 
-- **What if an emergency reuses an invoice number, with another date, home or fuel?** It's paid as a
-  new delivery, so a supplier who resends one to correct its date is paid twice. If the day was safe,
-  the household can get that bill. Nothing points it out to staff, who would have to cancel it.
 
 ## Rules that must always hold
 
@@ -43,6 +40,7 @@ Each says what the service does until the council decides otherwise.
 - An electricity bill is refused if it shares two or more days with an uncancelled bill from the same
   business for the same home, in any season. Overlapping bills that are on record, such as an
   emergency's or another business's, are each paid and counted as heat.
+- A doubt can't be dismissed. An invoice is listed for as long as one is true of it.
 - A supplier's reports are unlimited, since a limit could refuse a real emergency.
 - A cancelled invoice stays in the lists with its reason and its last shares, but counts toward no
   total and no heat.
@@ -58,8 +56,9 @@ Each says what the service does until the council decides otherwise.
 - Even an emergency has to be well formed, be for a known home and not be dated in the future.
 - An emergency that repeats a recorded delivery with other details gets 409. So a second load that
   day needs its own number, and one that was wrongly reported as routine has to be cancelled first.
-- In dangerous or still unknown cold, an emergency is accepted even if it repeats a cancelled invoice
-  or overlaps another bill.
+- In dangerous or still unknown cold, an emergency is accepted and paid even if it reuses a number,
+  repeats a cancelled invoice or overlaps another bill. It's then listed as doubtful, for staff to
+  cancel if it's wrong.
 - An emergency that can't be saved gets 507, and has to be sent again.
 - The hardship fund covers the excess until the day's reading and the season's policy are entered,
   which is the whole invoice if there's no policy. If the day was safe, the excess then goes to the

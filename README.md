@@ -64,6 +64,7 @@ never been used. The new admin outranks everyone so far.
 | `GET /seasons/:season/policy`, `…/temperatures` | signed in | What allowances are worked out from |
 | `POST /deliveries` | suppliers | Returns the invoice and its `shares` |
 | `GET /seasons/:season/invoices` | signed in | One's own, or all for staff. Pass a page's `next` as `?from=` |
+| `GET /doubtful-invoices` | staff | Those of any season that may be mistakes, shaped and paged likewise |
 | `POST /invoices/:id/cancel` | staff | Takes a `reason`. The supplier can then report it again, corrected |
 | `POST /seasons/:season/settle` | staff | Has what each allowance has left repay its household, and then the fund |
 | `GET /seasons/:season/homes/:id/support` | its household, staff | The allowance, what's paid and remaining, and refill dates |
@@ -90,6 +91,10 @@ An invoice's `urgency` is `routine`, or for an
 emergency, `awaiting_weather`, `dangerous_cold` or `safe_weather`. Cold is dangerous if the day's low
 is at or below `dangerous_cold_c`. An emergency's `idempotency-key` header is ignored. Any other report
 that repeats its key within a day gets the first reply, even if that invoice has been cancelled.
+
+The doubtful invoices are the uncancelled ones that any of those four reasons is true of now, going
+by the invoices that were reported before each. Its `doubts` names them, in that order. An emergency
+that's resent with a corrected date is paid twice until staff cancel one, so check this list often.
 
 A settlement answers `{"moved": […]}`, with an entry for each invoice that it changed, in the order
 reported: `invoice_id`, `home_id`, `from_household` and `from_hardship_fund`. It can't be undone, so
@@ -162,8 +167,9 @@ held about 1,600. Once it's used up, or if the disk takes no write at all, an em
 With a memory limit under 112 MB, logins can fail while memory is full. Staff open every account,
 so there are no storage quotas.
 
-**Only tested:** refill dates, the repair list, the fund's totals, closing accounts, and that a safe
+**Only tested:** refill dates, the repair list, the doubtful invoices, the fund's totals, closing accounts, and that a safe
 reading moves a waiting emergency's excess to the household. src/books.tests compares the
-server with a plain version of the books, for two homes and two seasons. test/run.stet runs the built
+server with a plain version of the books, for two homes and two seasons, and src/clashes.tests does
+so for refusals and doubts. test/run.stet runs the built
 server with 1,000 homes. Tried by hand with 3,000 homes and 185,000 invoices, an earlier version used
 about 180 MB and listed repairs in under a second.

@@ -1,45 +1,49 @@
 // Finds how a report clashes with the invoices that are on record.
-import ./invoice { Clashes, Report }
+import ./invoice { Clashes, Refusal, Report }
 import ./state { State }
 
-pub fn find(state: State, report: Report) -> Clashes {
-  claim result.is_number_used == not state.is_number_free(report.business, report.number)
-  claim result.was_cancelled == state.has_cancelled(report)
-  claim result.is_overlapping == not state.is_period_free(report)
+// For a report that's already stored, pass its id as `before`, to look only at earlier invoices.
+pub fn find(state: State, report: Report, before: Text? = none) -> Clashes {
+  claim if before is none {
+    result.is_number_used == not state.is_number_free(report.business, report.number)
+      and result.was_cancelled == state.has_cancelled(report)
+      and result.is_overlapping == not state.is_period_free(report)
+  }
 
   Clashes {
-    is_number_used: is_number_used(state, report),
-    was_cancelled: was_cancelled(state, report),
-    is_overlapping: is_overlapping(state, report),
+    is_number_used: is_number_used(state, report, before),
+    was_cancelled: was_cancelled(state, report, before),
+    is_overlapping: is_overlapping(state, report, before),
   }
 }
 
-fn is_number_used(state: State, report: Report) -> Bool {
-  claim result == not state.is_number_free(report.business, report.number)
-
-  spec rows = state.invoices.rows_with(it => it.number, report.number_key())
-  prove if rows.size() > 0 { rows.has(rows.keys()[0]) }
-  prove if rows.size() == 0 {
-    every id: Text { not rows.has(id) }
-  }
-
-  state.invoices.count_by(it => it.number, report.number_key()) > 0
+// What staff should check about a stored report, as the records stand now.
+pub fn doubts_about(state: State, id: Text, report: Report) -> List<Refusal> {
+  invoice.doubts(state.policies.has(report.delivery.season()), find(state, report, before: id))
 }
 
-fn was_cancelled(state: State, report: Report) -> Bool {
-  claim result == state.has_cancelled(report)
+fn is_number_used(state: State, report: Report, before: Text?) -> Bool {
+  claim if before is none {
+    result == not state.is_number_free(report.business, report.number)
+  }
 
-  cancelled = state.invoices.all_with_key(it => it.cancelled, report.delivery_key())
+  state.invoices.all_with_key(it => it.number, report.number_key()).before(before).any(_ => true)
+}
+
+fn was_cancelled(state: State, report: Report, before: Text?) -> Bool {
+  claim if before is none { result == state.has_cancelled(report) }
+
+  cancelled = state.invoices.all_with_key(it => it.cancelled, report.delivery_key()).before(before)
   cancelled.any(row => row.value().report.has_details_of(report))
 }
 
 // A bill covers at most 366 days, so each of them is in the season of its first or of its last.
-fn is_overlapping(state: State, report: Report) -> Bool {
-  claim result == not state.is_period_free(report)
+fn is_overlapping(state: State, report: Report, before: Text?) -> Bool {
+  claim if before is none { result == not state.is_period_free(report) }
 
   start = report.delivery.period_start else return false
   [start, report.delivery.date].any(day => {
-    bills = state.invoices.all_with_key(it => it.meter, report.meter_key(day))
+    bills = state.invoices.all_with_key(it => it.meter, report.meter_key(day)).before(before)
     bills.any(row => row.value().report.delivery.overlaps(report.delivery))
   })
 }

@@ -134,6 +134,16 @@ pub data Clashes {
 
 pub type Refusal = no_policy | invoice_number_used | was_cancelled | period_overlaps
 
+// Each reason to refuse a report, in the order that they apply.
+pub fn doubts(has_policy: Bool, clashes: Clashes) -> List<Refusal> {
+  var found = List<Refusal>()
+  if not has_policy { found.push(:no_policy) }
+  if clashes.is_number_used { found.push(:invoice_number_used) }
+  if clashes.was_cancelled { found.push(:was_cancelled) }
+  if clashes.is_overlapping { found.push(:period_overlaps) }
+  found
+}
+
 pub fn accept(report: Report, known: Circumstances, clashes: Clashes) -> Invoice {
   spec may_be_in_danger = report.is_emergency and not is_known_safe(known.terms, known.reading)
   claim succeeds == (may_be_in_danger or (known.terms is not none and clashes == Clashes {}))
@@ -151,11 +161,8 @@ pub fn accept(report: Report, known: Circumstances, clashes: Clashes) -> Invoice
     :routine
   }
 
-  if not urgency.is_protected {
-    if known.terms is none { fail Refusal.no_policy }
-    if clashes.is_number_used { fail Refusal.invoice_number_used }
-    if clashes.was_cancelled { fail Refusal.was_cancelled }
-    if clashes.is_overlapping { fail Refusal.period_overlaps }
+  if not urgency.is_protected and doubts(known.terms is not none, clashes).first() is some(doubt) {
+    fail doubt
   }
 
   Invoice { report, urgency, shares: divide(report.amount, known.allowance_left, urgency) }

@@ -40,6 +40,7 @@ fn set_up_customer(name: Str) -> Customer {
       "/temperatures",
       "/deliveries",
       "/invoices/*",
+      "/doubtful-invoices",
       "/seasons/:season/settle",
       "/seasons/:season/hardship-fund",
       "/seasons/:season/repairs",
@@ -47,6 +48,7 @@ fn set_up_customer(name: Str) -> Customer {
     refused: [
       (town.supplier, "POST PUT DELETE /* except /deliveries /login /logout /password"),
       (town.supplier, "/accounts/*"),
+      (town.supplier, "/doubtful-invoices"),
       (town.supplier, "/seasons/:season/homes/*"),
       (town.supplier, "/seasons/:season/hardship-fund"),
       (town.supplier, "/seasons/:season/repairs"),

@@ -24,7 +24,7 @@ fn count_pages(client: TestClient) -> Int {
 }
 
 fn paths(home_ids: [Str]) -> List<Text> {
-  var found: List<Text> = ["/homes"]
+  var found: List<Text> = ["/homes", "/doubtful-invoices"]
   for season in [2025, 2026] {
     for view in [
       "invoices", "invoices?limit=1", "invoices?limit=2", "policy", "temperatures", "hardship-fund",

@@ -35,6 +35,7 @@ fn record_bitter_nights(office: web.Client) {
 type Dollars = Decimal(2)
 data Fund is json.Json { paid: Dollars, awaiting_weather: Dollars }
 data Repairs is json.Json { to_check: List<json.RawJson> }
+data Invoices is json.Json { invoices: List<json.RawJson> }
 data Settlement is json.Json { moved: List<json.RawJson> }
 
 fn main() {
@@ -60,6 +61,9 @@ fn main() {
 
   repairs = office.get_json<Repairs>("/seasons/2025/repairs")
   if repairs.to_check.size != home_count { panic("the repair list is wrong") }
+
+  doubtful = office.get_json<Invoices>("/doubtful-invoices")
+  if not doubtful.invoices.is_empty() { panic("a sound invoice is doubted") }
 
   set_policy(office, base_dollars: 500)
   settled = post(office, "/seasons/2025/settle", json.object().finish()).root().decode<Settlement>()

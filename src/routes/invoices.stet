@@ -1,5 +1,6 @@
 // Suppliers report deliveries, and each becomes an invoice.
 import error
+import format { Flat }
 import json { Json }
 import time { Date }
 import unicode
@@ -9,6 +10,7 @@ import server/saved_state { Tx }
 import server/verbs { Verbs }
 import /src/access
 import /src/calendar { Season }
+import /src/clashes
 import /src/delivery { Delivery, Fuel, Quantity }
 import /src/invoice {
   Cancellation, Invoice, InvoiceNumber, Reason, Refusal, Report, Shares, Urgency,
@@ -20,6 +22,7 @@ import /src/units { Amount }
 
 pub fn add_routes(edit router: http.Router<Text>) {
   router.read("GET /seasons/:season/invoices", list)
+  router.read("GET /doubtful-invoices", list_doubtful)
   router.write("POST /deliveries", report_delivery)
   router.write("POST /invoices/:id/cancel", cancel)
 }
@@ -93,6 +96,22 @@ fn page_for(state: State, caller: SignedIn<Text>, season: Season, paging: Paging
   })
 
   Invoices { invoices: page.items, next: page.next }
+}
+
+data DoubtfulInvoice { invoice: Flat<InvoiceView>, doubts: List<Refusal> }
+data DoubtfulInvoices is Json { invoices: List<DoubtfulInvoice>, next: Text? }
+
+fn list_doubtful(_: Staff<Text>, request: Request, paging: Paging) -> DoubtfulInvoices {
+  database.read(request, state => {
+    page = state.invoices.all().page(paging.from, paging.limit, (id, bill) => {
+      if not bill.is_payable() { return none }
+      doubts = clashes.doubts_about(state, id, bill.report)
+      if doubts.is_empty() { return none }
+      some(DoubtfulInvoice { invoice: Flat(view(id, bill)), doubts })
+    })
+
+    DoubtfulInvoices { invoices: page.items, next: page.next }
+  })
 }
 
 pub data DeliveryForm is Json {
