@@ -1,6 +1,8 @@
 // Finds how a report clashes with the invoices that are on record.
+import time { Date }
+import ./calendar { starting_year }
 import ./invoice { Clashes, Refusal, Report }
-import ./state { State }
+import ./state { State, is_overlap }
 
 // For a report that's already stored, pass its id as `before`, to look only at earlier invoices.
 pub fn find(state: State, report: Report, before: Text? = none) -> Clashes {
@@ -22,19 +24,29 @@ pub fn doubts_about(state: State, id: Text, report: Report) -> List<Refusal> {
   invoice.doubts(state.policies.has(report.delivery.season()), find(state, report, before: id))
 }
 
+// A walk goes in the order reported, so if its first match isn't earlier, none is.
+fn is_earlier(id: Str, before: Text?) -> Bool { id < (before else return true) }
+
 fn is_number_used(state: State, report: Report, before: Text?) -> Bool {
   claim if before is none {
     result == not state.is_number_free(report.business, report.number)
   }
 
-  state.invoices.all_with_key(it => it.number, report.number_key()).before(before).any(_ => true)
+  for row in state.invoices.all_with_key(it => it.number, report.number_key()) {
+    return is_earlier(row.key(), before)
+  }
+
+  false
 }
 
 fn was_cancelled(state: State, report: Report, before: Text?) -> Bool {
   claim if before is none { result == state.has_cancelled(report) }
 
-  cancelled = state.invoices.all_with_key(it => it.cancelled, report.delivery_key()).before(before)
-  cancelled.any(row => row.value().report.has_details_of(report))
+  for row in state.invoices.all_with_key(it => it.cancelled, report.delivery_key()) {
+    if row.value().report.has_details_of(report) { return is_earlier(row.key(), before) }
+  }
+
+  false
 }
 
 // A bill covers at most 366 days, so each of them is in the season of its first or of its last.
@@ -42,8 +54,29 @@ fn is_overlapping(state: State, report: Report, before: Text?) -> Bool {
   claim if before is none { result == not state.is_period_free(report) }
 
   start = report.delivery.period_start else return false
-  [start, report.delivery.date].any(day => {
-    bills = state.invoices.all_with_key(it => it.meter, report.meter_key(day)).before(before)
-    bills.any(row => row.value().report.delivery.overlaps(report.delivery))
-  })
+  end = report.delivery.date
+  start < end
+    and (overlaps_in(state, report, start, before) or overlaps_in(state, report, end, before))
+}
+
+// Looks at the bills that begin or end in `day`'s season.
+fn overlaps_in(state: State, report: Report, day: Date, before: Text?) -> Bool {
+  claim if before is none {
+    result == any id: Text {
+      state.invoices.row(id) is some(bill)
+        and bill.is_payable()
+        and is_overlap(bill.report, report)
+        and bill.report.delivery.period_start is some(start)
+        and (starting_year(day) == starting_year(start)
+          or starting_year(day) == starting_year(bill.report.delivery.date))
+    }
+  }
+
+  for row in state.invoices.all_with_key(it => it.meter, report.meter_key(day)) {
+    if row.value().report.delivery.overlaps(report.delivery) {
+      return is_earlier(row.key(), before)
+    }
+  }
+
+  false
 }

@@ -329,6 +329,14 @@ pub fn cancel(edit state: State, id: Str, cancellation: Cancellation) -> Invoice
   claim every key: Text { state.is_fairly_drawn(old state, key) }
   claim state.bills_nobody_more(old state)
   claim state.repeats_no_delivery(old state)
+  claim identical(state, State { ..old state, invoices: state.invoices })
+  claim every key: Text {
+    state.invoices.row(key) == (old state).invoices.row(key)
+      or ((old state).invoices.row(key) is some(stored)
+        and stored.is_payable()
+        and state.invoices.row(key)?.report == stored.report)
+  }
+
   claim if succeeds {
     state.differs_only_for(old state, result.report.home_id, result.report.delivery.season())
   }
@@ -386,10 +394,18 @@ pub fn settle(edit state: State, season: Season) -> List<Refund> {
   _ = state.policy_for(season)  // This fails if the season has none.
   (winter, owed) = (state.weather_in(season), owed_invoices(state, season))
   home_ids = Set.of(owed.map(((_, bill)) => bill.report.home_id)).keys()
+  prove every (_, bill) in owed { home_ids.has(bill.report.home_id) }
+  prove every home_id: Text {
+    home_ids.has(home_id) or state.bills_only_if_spent(home_id, season)
+  }
+
   for done, home_id in home_ids {
     invariant state.is_redivided_from(old state)
     invariant state.bills_nobody_more(old state)
-    invariant every i in 0..done { state.bills_only_if_spent(home_ids[i], season) }
+    invariant every home: Text {
+      home_ids[done..].has(home) or state.bills_only_if_spent(home, season)
+    }
+
     invariant every id: Text {
       state.is_in_season(id, season) or state.invoices.row(id) == (old state).invoices.row(id)
     }
@@ -404,6 +420,15 @@ pub fn settle(edit state: State, season: Season) -> List<Refund> {
 
 // Those that a household or the fund pays some of, in the order that they were reported.
 fn owed_invoices(state: State, season: Season) -> List<(Text, Invoice)> {
+  claim every (id, bill) in result { state.invoices.row(id) == bill }
+  claim every id: Text {
+    if state.invoices.row(id) is some(bill)
+        and counts_for(bill, bill.report.home_id, season)
+        and bill.shares.allowance < bill.report.amount {
+      result.map(row => row.0).has(id)
+    }
+  }
+
   state.invoices
     .all_with_key(it => it.season, season)
     .to_list()
