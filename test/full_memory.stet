@@ -62,5 +62,6 @@ fn main() {
     if status != 201 { panic("emergency {number} got {status}") }
   }
 
+  _ = office.get_json<json.RawJson>("/doubtful-invoices")
   if exec.stop(server, :term, 10s) is not :exited(0) { panic("the server didn't stop cleanly") }
 }

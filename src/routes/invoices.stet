@@ -22,9 +22,13 @@ import /src/units { Amount }
 
 pub fn add_routes(edit router: http.Router<Text>) {
   router.read("GET /seasons/:season/invoices", list)
-  router.read("GET /doubtful-invoices", list_doubtful)
   router.write("POST /deliveries", report_delivery)
   router.write("POST /invoices/:id/cancel", cancel)
+
+  // A page may have to search every invoice, and staff need it most when the server is struggling.
+  router.with(http.Options { slow: :finish }, group => {
+    group.read("GET /doubtful-invoices", list_doubtful)
+  })
 }
 
 data InvoiceView is Json {
