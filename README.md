@@ -49,6 +49,26 @@ The admin from the settings outranks the admins that are added through the API, 
 accounts. To replace that admin, or if their password is lost, restart with an `ADMIN_NAME` that's
 never been used. The new admin outranks everyone so far.
 
+### If the store fills up
+
+A supplier's reports are unlimited, since a limit could refuse a real emergency. So a faulty or
+stolen account can fill the store in minutes: about 140,000 reports at a memory limit of 112 MB.
+Writes then get 507, including everyone's emergencies once a small reserve is gone. A flood of
+emergencies can also make that season's temperatures and policy get 422 `over_cpu`, however much
+memory there is. To recover:
+
+1. Tell suppliers to go on delivering, and to keep each report that got 507. It wasn't saved.
+2. Restart with more room, on the same `DATA`. If the 507's `error` is `memory`, raise the limit, as
+   with `STET_MEMORY=2G`, or move to a machine with more. Otherwise free or add disk space. Never
+   delete files in `DATA`.
+3. Find the flood's `supplier` in the season's invoices or the doubtful ones. Close that business's
+   accounts, or reset their passwords, or they'll fill the new room too.
+4. Cancel each false invoice, which takes a script if there are many. That gives back what they
+   cost, and ends the 422s. It frees no room, since cancelled invoices stay on record, so keep the
+   higher limit.
+5. Have suppliers send their reports again, which is safe even if one was saved. Enter any
+   temperatures that were refused.
+
 ## Routes
 
 | Route | Who | What |
@@ -164,12 +184,14 @@ route removes a home.
 **When the store is full,** routine deliveries get 507, and emergencies go on into a small reserve.
 That's tested for memory and for the disk. Tried by hand with a memory limit of 64 MB, the reserve
 held about 1,600. Once it's used up, or if the disk takes no write at all, an emergency gets 507 too.
-With a memory limit under 112 MB, logins can fail while memory is full. Staff open every account,
-so there are no storage quotas.
+With a memory limit under 112 MB, logins can fail while memory is full. Restarting with more memory
+is tested, and the rest of the recovery was tried by hand, cancelling 144,000 invoices in two minutes.
 
 **Only tested:** refill dates, the repair list, the doubtful invoices, the fund's totals, closing accounts, and that a safe
 reading moves a waiting emergency's excess to the household. src/books.tests compares the
 server with a plain version of the books, for two homes and two seasons, and src/clashes.tests does
 so for refusals and doubts. test/run.stet runs the built
 server with 1,000 homes. Tried by hand with 3,000 homes and 185,000 invoices, an earlier version used
-about 180 MB and listed repairs in under a second.
+about 180 MB and listed repairs in under a second. With 3,000 homes and 180,000 invoices, this one
+searched for doubts in about a second, and took 5 s to refund them all in one settlement. Other
+writes wait for a settlement, and one that needs over 10 s gets 422 and changes nothing.

@@ -1,16 +1,16 @@
-// Fills the built server's memory with routine deliveries, and then reports emergencies. A scene
-// can't do that, since it has no memory limit.
-import exec
+// Fills the built server's memory with routine deliveries, reports emergencies, and recovers. A
+// scene can't do that, since it has no memory limit.
 import json
 import settings
 import tasks
 import web
-import ./steps { add_home, log_in, set_up_season, start }
+import ./steps { add_home, log_in, set_up_season, start, stop }
 
 // The least at which the store sets aside memory for checking passwords.
 const memory: Setting = "112M"
+const more_memory: Setting = "1G"
 const home_count = 1_000
-const filler_count = 8
+const filler_count = 32
 
 data Supplier { client: web.Client, home_ids: List<Text> }
 
@@ -63,5 +63,15 @@ fn main() {
   }
 
   _ = office.get_json<json.RawJson>("/doubtful-invoices")
-  if exec.stop(server, :term, 10s) is not :exited(0) { panic("the server didn't stop cleanly") }
+  stop(server)
+
+  // README.md's cure is a restart with more memory.
+  roomier = start(more_memory)
+  supplier.client = log_in(url, "north")
+  (repeat, new) = (
+    supplier.report("urgent", 99, is_emergency: true, has_key: false),
+    supplier.report("afterward", 0, is_emergency: false, has_key: false),
+  )
+  if repeat != 200 or new != 201 { panic("after a restart, reports got {repeat} and {new}") }
+  stop(roomier)
 }

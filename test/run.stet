@@ -4,7 +4,7 @@ import json
 import settings
 import time { Date }
 import web
-import ./steps { add_home, log_in, post, set_policy, set_up_season, start }
+import ./steps { add_home, log_in, post, set_policy, set_up_season, start, stop }
 
 const home_count = 1_000
 
@@ -72,5 +72,5 @@ fn main() {
     panic("the settlement is wrong")
   }
 
-  if exec.stop(server, :term, 10s) is not :exited(0) { panic("the server didn't stop cleanly") }
+  stop(server)
 }

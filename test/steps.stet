@@ -28,6 +28,10 @@ pub fn start(memory: Setting? = none) -> exec.Child {
   server
 }
 
+pub fn stop(take server: exec.Child) {
+  if exec.stop(server, :term, 10s) is not :exited(0) { panic("the server didn't stop cleanly") }
+}
+
 pub fn post(client: web.Client, path: Url, body: json.Whole) -> json.Doc {
   json.parse(client.post_json<json.RawJson>(path, body).text())
 }
