@@ -4,6 +4,12 @@
 
 Each says what the service does until the council decides otherwise.
 
+- **Should a waiting emergency hold off until staff settle?** It doesn't. One that's awaiting its
+  weather draws on a raised allowance as soon as the policy or a reading changes, ahead of the
+  household's bills. So a typing slip can move the fund's share to the allowance for good. A
+  cancellation that's made before the slip is corrected also spends the slip, for that home.
+- **Should a retry with the same `idempotency-key` be told of a cancellation?** Unless it's an
+  emergency, for a day it gets its first reply, and not `was_cancelled`. Nothing is paid.
 
 ## Rules that must always hold
 
@@ -40,7 +46,8 @@ Each says what the service does until the council decides otherwise.
 - An electricity bill is refused if it shares two or more days with an uncancelled bill from the same
   business for the same home, in any season. Overlapping bills that are on record, such as an
   emergency's or another business's, are each paid and counted as heat.
-- A doubt can't be dismissed. An invoice is listed for as long as one is true of it.
+- A doubt can't be dismissed. An invoice is listed for as long as one is true of it, so of two
+  identical invoices, cancel the later.
 - A supplier's reports are unlimited, since a limit could refuse a real emergency.
 - A cancelled invoice stays in the lists with its reason and its last shares, but counts toward no
   total and no heat.

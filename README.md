@@ -107,10 +107,10 @@ record with other details. Unless it's an emergency in dangerous or still unknow
 - `period_overlaps`: it shares two or more days with an uncancelled electricity bill from its
   business for the same home, in any season.
 
-An invoice's `urgency` is `routine`, or for an
-emergency, `awaiting_weather`, `dangerous_cold` or `safe_weather`. Cold is dangerous if the day's low
-is at or below `dangerous_cold_c`. An emergency's `idempotency-key` header is ignored. Any other report
-that repeats its key within a day gets the first reply, even if that invoice has been cancelled.
+An invoice's `urgency` is `routine`, or for an emergency, `awaiting_weather`, `dangerous_cold` or
+`safe_weather`. Cold is dangerous if the day's low is at or below `dangerous_cold_c`. An emergency's
+`idempotency-key` header is ignored. Any other report that repeats its key within a day gets the
+first reply, even if that invoice has been cancelled.
 
 The doubtful invoices are the uncancelled ones that any of those four reasons is true of now, going
 by the invoices that were reported before each. Its `doubts` names them, in that order. An emergency
@@ -146,19 +146,20 @@ reading and writing JSON is only tested. "Every route" includes any that's added
    No route leaves a household paying for an emergency whose day isn't known to have been safe, if
    none was paying before. The fund pays nothing of a routine delivery.
 3. **Shares.** Every invoice's three shares add up to its amount, and none is negative.
-4. **Balances.** What a home is shown as paid and remaining adds up just its own uncancelled invoices
-   of that season. On every route, an allowance pays more only out of what it has left, and takes
-   nothing back, and a household or the fund is charged more only if the allowance is spent. A
-   delivery or a cancellation changes no invoice of another home or season.
-   Which of several invoices draws first is only tested. If the allowance rises afterward, a bill
-   stands until staff settle.
-5. **Repeats.** No route adds a second payable invoice for a delivery, or alters or removes a report.
-   A delivery is known by its business, invoice number, home, fuel and date, so the same oil or wood
-   under another number is paid again. No route adds an overlapping electricity bill, or a cancelled
-   invoice unchanged, except as an emergency whose day isn't known to have been safe. An accepted report is on record with the details that were sent, and
-   a repeat or a refusal changes no record. A well-formed report with a number that its business
-   hasn't used is accepted if its season has a policy, unless it's one of those two. Surviving crashes, retries and races is only
-   tested.
+4. **Balances.** What a home is shown as paid and remaining adds up just its own uncancelled
+   invoices of that season. On every route, an allowance pays more only out of what it has left, and
+   takes nothing back, and a household or the fund is charged more only if the allowance is spent. A
+   delivery or a cancellation changes no invoice of another home or season. Which of several
+   invoices draws first is only tested. If the allowance rises afterward, a bill stands until staff
+   settle.
+5. **Repeats.** No route adds a second payable invoice for a delivery, or alters or removes a
+   report. A delivery is known by its business, invoice number, home, fuel and date, so the same oil
+   or wood under another number is paid again. No route adds an overlapping electricity bill, or a
+   cancelled invoice unchanged, except as an emergency whose day isn't known to have been safe. An
+   accepted report is on record with the details that were sent, and a repeat or a refusal changes
+   no record. A well-formed report with a number that its business hasn't used is accepted if its
+   season has a policy, unless it overlaps a bill or repeats a cancelled invoice. Surviving crashes,
+   retries and races is only tested.
 6. **Heat.** A delivery's daily shares of heat add up to the heat that was spread, and none is
    negative. Converting the fuel, choosing the days, weighting them by cold and adding up a season's
    days are only tested.
@@ -177,9 +178,9 @@ reading and writing JSON is only tested. "Every route" includes any that's added
    order, are only tested.
 
 **Proved for every route, and also checked as the service runs:** only staff change the office's
-records or cancel an invoice, a cancellation is final, and only its supplier reports a delivery. The
-parts of rules 2 and 5 that begin "No route" are checked as it runs too. It's also proved that no
-route removes a home.
+records or cancel an invoice, a cancellation is final, and only its supplier reports a delivery.
+That no household pays for an emergency in danger, and the first sentence of rule 5, are checked as
+it runs too. It's also proved that no route removes a home.
 
 **When the store is full,** routine deliveries get 507, and emergencies go on into a small reserve.
 That's tested for memory and for the disk. Tried by hand with a memory limit of 64 MB, the reserve
@@ -187,11 +188,11 @@ held about 1,600. Once it's used up, or if the disk takes no write at all, an em
 With a memory limit under 112 MB, logins can fail while memory is full. Restarting with more memory
 is tested, and the rest of the recovery was tried by hand, cancelling 144,000 invoices in two minutes.
 
-**Only tested:** refill dates, the repair list, the doubtful invoices, the fund's totals, closing accounts, and that a safe
-reading moves a waiting emergency's excess to the household. src/books.tests compares the
-server with a plain version of the books, for two homes and two seasons, and src/clashes.tests does
-so for refusals and doubts. test/run.stet runs the built
-server with 1,000 homes. Tried by hand with 3,000 homes and 185,000 invoices, an earlier version used
-about 180 MB and listed repairs in under a second. With 3,000 homes and 180,000 invoices, this one
+**Only tested:** refill dates, the repair list, the doubtful invoices, the fund's totals, closing
+accounts, and that a safe reading moves a waiting emergency's excess to the household.
+src/books.tests compares the server with a plain version of the books, for two homes and two
+seasons, and src/clashes.tests does so for refusals and doubts. test/run.stet runs the built server
+with 1,000 homes. Tried by hand with 3,000 homes and 185,000 invoices, an earlier version used about
+180 MB and listed repairs in under a second. With 3,000 homes and 180,000 invoices, this one
 searched for doubts in about a second, and took 5 s to refund them all in one settlement. Other
-writes wait for a settlement, and one that needs over 10 s gets 422 and changes nothing.
+writes wait for a settlement, and one that needs over 10 s is refused and changes nothing.
