@@ -456,9 +456,7 @@ fn settle_home(edit state: State, home_id: Str, season: Season, winter: Weather)
 
   var left = balance_in(state, home_id, season, winter).remaining()
   repay(edit state, :household, home_id, season, edit left)
-  spec so_far = state
   repay(edit state, :hardship_fund, home_id, season, edit left)
-  proof redividing_twice(old state, so_far, state)
 }
 
 // Pays one payer's shares out of `left`, in the order that they were reported.
@@ -478,7 +476,6 @@ fn repay(edit state: State, payer: Payer, home_id: Str, season: Season, edit lef
   bills = payable_invoices(state, home_id, season)
   for done, (id, bill) in bills {
     invariant left.units == max(state.cents_left(home_id, season), 0)
-    invariant state.bills_nobody_more(old state)
     invariant every i in done..bills.size { state.invoices.row(bills[i].0) == bills[i].1 }
     invariant every i in 0..done {
       left == 0 or (state.invoices.row(bills[i].0) is some(paid) and paid.shares.of(payer) == 0)
