@@ -51,11 +51,11 @@ pub fn set_policy(office: web.Client, base_dollars: Int) {
 // Sets a policy for 2025, and opens an account for the supplier "north".
 pub fn set_up_season(office: web.Client) {
   set_policy(office, base_dollars: 350)
-  _ = post(
-    office,
-    "/accounts",
-    `{"name":"north","password":"a long passphrase","access":{"role":"supplier","business":"N"}}`,
-  )
+
+  // The longest name makes the largest invoices, which fill the memory soonest.
+  access = json.object().put("role", "supplier").put("business", "N".repeat(200))
+  account = json.object().put("name", "north").put("password", "a long passphrase")
+  _ = post(office, "/accounts", account.object("access", access).finish())
 }
 
 pub fn add_home(office: web.Client, number: Int) -> Text {
