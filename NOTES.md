@@ -2,14 +2,7 @@
 
 ## Open questions
 
-Each says what the service does until the council decides otherwise.
-
-- **Should a waiting emergency hold off until staff settle?** It doesn't. One that's awaiting its
-  weather draws on a raised allowance as soon as the policy or a reading changes, ahead of the
-  household's bills. So a typing slip can move the fund's share to the allowance for good. A
-  cancellation that's made before the slip is corrected also spends the slip, for that home.
-- **Should a retry with the same `idempotency-key` be told of a cancellation?** Unless it's an
-  emergency, for a day it gets its first reply, and not `was_cancelled`. Nothing is paid.
+There are none.
 
 ## Rules that must always hold
 
@@ -23,6 +16,10 @@ Each says what the service does until the council decides otherwise.
 7. Other households can't see my home's support, deliveries or heat.
 8. Once a cancellation or a settlement has dealt with my home, neither I nor the fund pays anything of
    that season while my allowance has money left, and neither pays more than before.
+9. Between two levels, no fuel is lost or counted twice: the first level, the deliveries and what's
+   unexplained add up to exactly what's burned and the second level.
+10. No level changes anyone's money, and no well-formed one stops my emergency.
+11. Other households can't see or change my levels.
 
 ## Other rules
 
@@ -54,7 +51,10 @@ Each says what the service does until the council decides otherwise.
 - A report that repeats a cancelled invoice unchanged is refused, and a corrected one is accepted. To
   undo a mistaken cancellation, the supplier uses a new number.
 - After a cancellation, what that home has left for the season pays the household's shares first and
-  then the fund's, each in the order reported. Settling a season does that for every home.
+  then the fund's, each in the order reported. Settling a season does that for every home. So a
+  cancellation that's made while a typing slip has raised the allowance spends the slip.
+- Unless it's an emergency, a retry with the same `idempotency-key` gets its first reply for a day,
+  and not `was_cancelled`. Nothing is paid.
 
 ### Emergencies
 
@@ -71,7 +71,8 @@ Each says what the service does until the council decides otherwise.
   which is the whole invoice if there's no policy. If the day was safe, the excess then goes to the
   household.
 - An emergency that's awaiting its weather is divided afresh whenever the season's readings or
-  policy change, and takes what the allowance then has left.
+  policy change, and takes what the allowance then has left, ahead of the household's bills and with
+  no settlement. So a typing slip can move the fund's share to the allowance for good.
 - A corrected reading or policy that makes a day dangerous moves its emergencies' excess to the
   fund. One that makes a dangerous day safe doesn't move it back.
 - A fund that runs out is overdrawn, and staff see a negative balance.
@@ -80,14 +81,41 @@ Each says what the service does until the council decides otherwise.
 
 - A supplier sees its own invoices' shares, so as to know whom to bill. It can report for any home,
   and so can learn what's left of any allowance.
-- A household that moves in sees the home's earlier invoices, and inherits what's left of its
-  allowance.
+- A household that moves in sees the home's earlier invoices and levels, and inherits what's left of
+  its allowance.
+- Staff and the household can each replace or remove a level that the other entered. A supplier sees
+  only the levels on its own invoices.
 - Staff set first and forgotten passwords, and so could sign in as a household or a supplier.
+
+### Levels
+
+- One level counts for each fuel and date: the entered one, or else the lowest on an uncancelled
+  invoice. Levels and deliveries may arrive in any order, with the same result.
+- A `level_before` plays no part in whether a report is a repeat or `was_cancelled`. A repeat keeps
+  the first report's level, or its lack of one.
+- Only entering a level needs a policy. An emergency's level counts, and is listed, without one.
+- Removing a level of electricity, or one dated in the future or before July 2000, gets 400, as
+  entering it does. An unknown fuel or an impossible date gets 404.
+- Consecutive levels of a fuel, at most 400 days apart, make a stretch, even across seasons. It runs
+  from the first one's date to the day before the second's, and burned the first level, plus the
+  uncancelled deliveries dated within it, less the second level.
+- What a stretch burned becomes heat by the policy of its first day, and is spread over its days by
+  cold. It counts as a used-up stock does, for repairs and for the home's rate, even if it's 0.
+- If that comes out negative, it's `unexplained`. The stretch then has no heat, doesn't count toward
+  the rate, and for repairs is as if that fuel went unreported.
+- A level that begins no stretch is treated as a delivery of that much, which begins a new stock. So
+  refill dates start from the latest level.
+- A level that ends no stretch is taken to be the newest fuel. It's taken off the deliveries since
+  the previous level, latest first and a day's largest first, and then off that level. One that's
+  wholly taken off is ignored. Stocks are formed from what remains, and end before the level's date.
+  The stock that such a level begins, and the last one before it, always stay estimates, which count
+  toward neither repairs nor the rate.
 
 ### Heat, refills and repairs
 
-- Oil or wood serves from its day until the next delivery of that fuel, for at least a day, and for
-  at most a year after its last top-up. Heat is shared evenly if none of the days was cold.
+- Outside a stretch, oil or wood serves from its day until the next delivery or level of that fuel,
+  for at least a day, and for at most a year after its last top-up. Heat is shared evenly if none of
+  the days was cold.
 - A delivery is a top-up, and is burned together with the one before, if the house would have
   needed over three times its expected heat to finish that one. This applies for the first 1,000
   degree days of a stock.
@@ -100,6 +128,6 @@ Each says what the service does until the council decides otherwise.
 - A home is judged for repairs on days that have a reading, at least 10 degree days and some known
   heat, and needs 30 of them. The latest stock of oil or wood is only an estimate, so its heat isn't
   counted, and nor are its days unless the other heat already exceeds what's expected. A home that
-  takes one load of wood a year can thus only be judged after the next load.
+  takes one load of wood a year can thus only be judged after the next load, or with two levels.
 - A home is also listed if it's over the threshold on just the days for which one fuel is known, given
   30 of them. The worst finding is shown.
