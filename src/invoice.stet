@@ -4,6 +4,7 @@ import unicode
 import server/store
 import ./calendar
 import ./delivery { Delivery }
+import ./level { OnHand }
 import ./policy { Policy }
 import ./units { Amount, Dollars }
 import ./weather { Reading }
@@ -19,6 +20,7 @@ pub data Report {
   delivery: Delivery,
   amount: Amount,
   is_emergency: Bool,
+  level_before: OnHand? = none,
 }
 
 // A business may have several accounts, and its invoice numbers are the same from any of them.
@@ -43,9 +45,16 @@ pub fn Report.delivery_key(self) -> DeliveryKey {
   }
 }
 
-// For two reports of one delivery, which may differ in who sent them and how names were typed.
+// For two reports of one delivery, which may differ in who sent them, how names were typed and the
+// level that they give.
 pub fn Report.has_details_of(self, other: Report) -> Bool {
-  self == (Report { ..other, supplier_id: @supplier_id, business: @business, number: @number })
+  self == (Report {
+    ..other,
+    supplier_id: @supplier_id,
+    business: @business,
+    number: @number,
+    level_before: @level_before,
+  })
 }
 
 // The last three are emergencies.

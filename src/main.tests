@@ -22,7 +22,8 @@ fn set_up_home(name: Str) -> Town {
   }
 
   expect town.report(power).status() == 201
-  expect town.report(Slip { ..town.slip("{name} 3", 50), fuel: :wood }).status() == 201
+  wood = Slip { ..town.slip("{name} 3", 50), fuel: :wood, level_before: 2 }
+  expect town.report(wood).status() == 201
   expect town.report(town.emergency("{name} 2", 500)).status() == 201
   town
 }

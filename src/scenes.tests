@@ -4,6 +4,7 @@ import json { Json }
 import time { Date }
 import server/scenarios { Reply, TestClient, anonymous, as_user }
 import ./delivery { Fuel, Quantity }
+import ./level { OnHand }
 import ./main
 import ./policy { Policy }
 import ./samples { date, flat_policy, plain_policy }
@@ -109,6 +110,7 @@ pub data Slip is Json {
   date: Date = Date { year: 2027, month: 1, day: 5 },
   period_start: Date? = none,
   is_emergency: Bool = false,
+  level_before: OnHand? = none,
 }
 
 pub fn Town.slip(self, invoice_number: Str, amount: Amount) -> Slip {

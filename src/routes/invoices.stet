@@ -16,6 +16,7 @@ import /src/invoice {
   Cancellation, Invoice, InvoiceNumber, Reason, Refusal, Report, Shares, Urgency,
 }
 import /src/ledger
+import /src/level { OnHand }
 import /src/local_time
 import /src/state { State, database, is_from, staff_rank }
 import /src/units { Amount }
@@ -40,6 +41,7 @@ data InvoiceView is Json {
   quantity: Quantity,
   date: Date,
   period_start: Date?,
+  level_before: OnHand?,
   amount: Amount,
   urgency: Urgency,
   shares: Shares,
@@ -47,7 +49,7 @@ data InvoiceView is Json {
 }
 
 fn view(id: Str, bill: Invoice) -> InvoiceView {
-  Report { business, number, home_id, amount, .. } = bill.report
+  Report { business, number, home_id, amount, level_before, .. } = bill.report
   Delivery { fuel, quantity, date, period_start } = bill.report.delivery
   InvoiceView {
     id,
@@ -58,6 +60,7 @@ fn view(id: Str, bill: Invoice) -> InvoiceView {
     quantity,
     date,
     period_start,
+    level_before,
     amount,
     urgency: bill.urgency,
     shares: bill.shares,
@@ -127,6 +130,7 @@ pub data DeliveryForm is Json {
   period_start: Date?,
   amount: Amount,
   is_emergency: Bool = false,
+  level_before: OnHand? = none,
 }
 
 fn DeliveryForm.checked_delivery(self, today: Date) -> Delivery {
@@ -138,6 +142,7 @@ fn DeliveryForm.checked_delivery(self, today: Date) -> Delivery {
     )
   }
 
+  if @level_before is not none { level.check_fuel(@fuel) }
   Delivery { fuel: @fuel, quantity: @quantity, date: @date, period_start: @period_start }
 }
 
@@ -154,6 +159,7 @@ spec fn DeliveryForm.is_valid(self, state: State, sender: Str, today: Date) -> B
     and @date <= today
     and calendar.season_of(@date) is not none
     and has_right_period
+    and (@level_before is none or @fuel is :oil | :wood)
 }
 
 // For claims: NOTES.md counts this and the report as one delivery.
@@ -248,13 +254,14 @@ pub fn take_report(edit state: State, edit tx: Tx, form: DeliveryForm, today: Da
     succeeds and result.status == 201
   }
 
-  // What's accepted is on record as it was sent.
+  // What's accepted is on record as it was sent, though a repeat keeps the first one's level.
   claim if succeeds {
     form.is_valid(old state, sender, today) and any id: Text {
       state.invoices.row(id) is some(bill)
         and bill.is_payable()
         and form.is_same_delivery(business, bill.report)
         and form.has_details_of(bill.report)
+        and (not is_new or bill.report.level_before == form.level_before)
     }
   }
 
@@ -270,6 +277,7 @@ pub fn take_report(edit state: State, edit tx: Tx, form: DeliveryForm, today: Da
     delivery: form.checked_delivery(today),
     amount: form.amount,
     is_emergency: form.is_emergency,
+    level_before: form.level_before,
   }
 
   error.check(state.homes.has(report.home_id), "There's no such home.", code: "unknown_home")

@@ -371,3 +371,39 @@ test "only staff list the doubtful invoices" {
     expect anonymous().get("/doubtful-invoices").status() == 401
   })
 }
+
+test "an invoice shows its level, which doesn't make a repeat or a cancelled report new" {
+  with_server(() => {
+    town = set_up()
+    (plain, measured) = (town.slip("1", 500), Slip { ..town.slip("1", 500), level_before: 0 })
+    first = town.report(measured)
+    expect first.status() == 201 and first.json_at("level_before") == "0.000"
+    for slip in [plain, Slip { ..plain, level_before: 100 }] {
+      again = town.report(slip)
+      expect again.status() == 200 and again.body == first.body
+    }
+
+    expect town.cancel(first).json_at("level_before") == "0.000"
+    expect town.outcome(plain) == "409 was_cancelled"
+    expect town.outcome(Slip { ..plain, level_before: 150 }) == "409 was_cancelled"
+
+    expect not town.report(town.slip("2", 500)).contains("level_before")
+    late = town.report(Slip { ..town.slip("2", 500), level_before: 100 })
+    expect late.status() == 200 and not late.contains("level_before")
+  })
+}
+
+test "a report is refused if its level is malformed, or is for electricity" {
+  with_server(() => {
+    town = set_up()
+    power = Slip { ..town.bill("1", "2026-12-06", "2027-01-05"), level_before: 0 }
+    expect town.outcome(power) == "400 bad_fuel"
+
+    good = json.encode(Slip { ..town.slip("1", 500), level_before: 77 })
+    for bad in ["-1", "1000000.001", "0.0001", `"full"`] {
+      expect town.supplier.post("/deliveries", good.replace("77.000", bad)).status() == 400
+    }
+
+    expect town.support("remaining") == "4000.00"
+  })
+}
