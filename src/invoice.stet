@@ -4,7 +4,7 @@ import unicode
 import server/store
 import ./calendar
 import ./delivery { Delivery }
-import ./level { OnHand }
+import ./level { Level, OnHand }
 import ./policy { Policy }
 import ./units { Amount, Dollars }
 import ./weather { Reading }
@@ -21,6 +21,11 @@ pub data Report {
   amount: Amount,
   is_emergency: Bool,
   level_before: OnHand? = none,
+}
+
+pub fn Report.level(self) -> Level? {
+  quantity = try @level_before
+  Level { fuel: @delivery.fuel, date: @delivery.date, quantity, source: :delivery }
 }
 
 // A business may have several accounts, and its invoice numbers are the same from any of them.

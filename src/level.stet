@@ -1,10 +1,26 @@
 // Measurements of a home's tank and woodpile.
 import error
+import time { Date }
 import ./delivery { Fuel, FuelUnits }
 
 // The litres of oil or cords of wood on hand at the start of a date, before its deliveries.
 pub type OnHand = FuelUnits where 0 <= it <= 1_000_000
 
+pub type Source = entered | delivery
+
+pub data Level { fuel: Fuel, date: Date, quantity: OnHand, source: Source }
+
+pub const stocked_fuels: [Fuel; 2] = [:oil, :wood]
+
 pub fn check_fuel(fuel: Fuel) {
   error.check(fuel is not :electricity, "Only oil and wood have levels.", code: "bad_fuel")
+}
+
+// One level counts for each fuel and date: the entered one, or else the lowest reported. They're
+// returned by date, oil first.
+pub fn those_that_count(all: [Level]) -> List<Level> {
+  var levels =
+    all.sorted_by(one => (one.date, Int(one.fuel), one.source is :delivery, one.quantity.units))
+  levels.dedup_by(one => (one.date, Int(one.fuel)))
+  levels
 }

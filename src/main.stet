@@ -14,6 +14,7 @@ import ./privacy
 import ./routes/accounts
 import ./routes/homes
 import ./routes/invoices
+import ./routes/levels
 import ./routes/policies
 import ./routes/reports
 import ./routes/sessions
@@ -29,6 +30,7 @@ fn add_routes(edit router: http.Router<Text>) {
   temperatures.add_routes(edit router)
   accounts.add_routes(edit router)
   support.add_routes(edit router)
+  levels.add_routes(edit router)
   invoices.add_routes(edit router)
   settlements.add_routes(edit router)
   reports.add_routes(edit router)

@@ -57,7 +57,7 @@ pub fn support_hides_other_homes(
   proof same_balance(a, b, own, season)
   first = outcome(() => support.support_for(a, caller, season, asked, today))
   second = outcome(() => support.support_for(b, caller, season, asked, today))
-  proof same_deliveries(a, b, own)
+  proof same_history(a, b, own)
   proof_only(identical(first, second))
 }
 
@@ -74,7 +74,7 @@ pub fn heat_hides_other_homes(
 
   first = outcome(() => support.heat_for(a, caller, season, asked))
   second = outcome(() => support.heat_for(b, caller, season, asked))
-  proof same_deliveries(a, b, own)
+  proof same_history(a, b, own)
   proof_only(identical(first, second))
 }
 
@@ -148,9 +148,9 @@ pub fn refusals_hide_other_suppliers(
   proof_only(identical(first, second))
 }
 
-proof fn same_deliveries(a: State, b: State, own: Str) {
+proof fn same_history(a: State, b: State, own: Str) {
   require has_invoices_of_home(a, b, own), has_invoices_of_home(b, a, own)
-  claim if a.deliveries_to(own) returns first and b.deliveries_to(own) returns second {
+  claim if a.history_of(own) returns first and b.history_of(own) returns second {
     identical(first, second)
   }
 

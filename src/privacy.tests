@@ -34,7 +34,9 @@ fn paths(home_ids: [Str]) -> List<Text> {
     }
 
     for id in home_ids {
-      for view in ["support", "heat"] { found.push("/seasons/{season}/homes/{id}/{view}") }
+      for view in ["support", "heat", "levels"] {
+        found.push("/seasons/{season}/homes/{id}/{view}")
+      }
     }
   }
 
@@ -60,7 +62,7 @@ test "nothing that happens to a home changes what its neighbour is sent" {
 
     expect ann.cancel(mistake).status() == 200
     slips = [
-      Slip { ..ann.slip("4", 900), fuel: :wood },
+      Slip { ..ann.slip("4", 900), fuel: :wood, level_before: 3 },
       Slip { ..ann.emergency("5", 900), date: date("2026-06-30") },
       ann.emergency("6", 9_000),
     ]

@@ -8,6 +8,7 @@ import server/saved_state { Tx }
 import server/store
 import ./calendar { Season }
 import ./delivery { Delivery }
+import ./history { History }
 import ./home { Home }
 import ./invoice { DeliveryKey, Invoice, InvoiceNumber, Report, Shares }
 import ./policy { Policies, Policy }
@@ -137,9 +138,10 @@ pub fn State.invoices_of(self, home_id: Str) -> List<Invoice> {
   @invoice_ids_of(home_id).map(id => @invoices.get(id) else panic("the index has just found it"))
 }
 
-// From every season, leaving out those that were cancelled.
-pub fn State.deliveries_to(self, home_id: Str) -> List<Delivery> {
-  @invoices_of(home_id).filter(bill => bill.is_payable()).map(bill => bill.report.delivery)
+// From every season, leaving out the invoices that were cancelled.
+pub fn State.history_of(self, home_id: Str) -> History {
+  bills = @invoices_of(home_id).filter(bill => bill.is_payable())
+  History(bills.map(bill => bill.report.delivery), bills.filter_map(bill => bill.report.level()))
 }
 
 fn State.is_only_invoice(self, report: Report, id: Str) -> Bool {
