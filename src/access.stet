@@ -6,15 +6,24 @@ import ./home { Home }
 import ./invoice { Invoice }
 import ./state { State, staff_rank }
 
+fn is_staff_or_household(state: State, account_id: Str, rank: Int, home_id: Str) -> Bool {
+  rank >= staff_rank or (state.roles.get(account_id) is some(:household(own)) and own == home_id)
+}
+
 pub fn may_see_home(state: State, caller: SignedIn<Text>, home_id: Str) -> Bool {
-  caller.role >= staff_rank
-    or (state.roles.get(caller.id) is some(:household(own)) and own == home_id)
+  is_staff_or_household(state, caller.id, caller.role, home_id)
 }
 
 // Someone else's home gets 404, as if it didn't exist.
 pub fn visible_home(state: State, caller: SignedIn<Text>, home_id: Str) -> Home {
   if not may_see_home(state, caller, home_id) { fail error.not_found() }
   error.found(state.homes.get(home_id))
+}
+
+// Those who may see a home may enter and remove its levels, and anyone else gets the same 404.
+pub fn check_may_measure(state: State, tx: Tx, home_id: Str) {
+  if not is_staff_or_household(state, tx.user_id, tx.role, home_id) { fail error.not_found() }
+  _ = error.found(state.homes.get(home_id))
 }
 
 // A supplier has to find the home that they delivered to.

@@ -1,8 +1,10 @@
 // Fuel that reached a home.
+import json { Json }
 import time { Date }
 import ./calendar { Season }
 
 pub type Fuel = oil | wood | electricity
+pub Fuel is Json
 
 // Litres of oil, full cords of wood or kWh of electricity.
 pub type FuelUnits = Decimal(3)

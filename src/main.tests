@@ -24,6 +24,8 @@ fn set_up_home(name: Str) -> Town {
   expect town.report(power).status() == 201
   wood = Slip { ..town.slip("{name} 3", 50), fuel: :wood, level_before: 2 }
   expect town.report(wood).status() == 201
+  town.enter(:oil, "2026-12-01", 300)
+  town.enter(:wood, "2026-12-01", 3)
   expect town.report(town.emergency("{name} 2", 500)).status() == 201
   town
 }

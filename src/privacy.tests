@@ -55,6 +55,7 @@ test "nothing that happens to a home changes what its neighbour is sent" {
     ann = set_up()
     bo = add_neighbour(ann)
     _ = bo.report(bo.slip("1", 3_000))
+    bo.enter(:oil, "2027-01-05", 70)
     mistake = ann.report(ann.slip("2", 700))
     _ = bo.report(bo.emergency("3", 3_000))
     asked = paths([ann.home_id, bo.home_id])
@@ -67,6 +68,7 @@ test "nothing that happens to a home changes what its neighbour is sent" {
       ann.emergency("6", 9_000),
     ]
     for slip in slips { expect ann.report(slip).status() == 201 }
+    ann.enter(:oil, "2027-01-05", 40)
     larger = `{"address":"1 Lake Road","floor_area_m2":200}`
     expect ann.office.put("/homes/{ann.home_id}", larger).status() == 200
 
@@ -75,11 +77,25 @@ test "nothing that happens to a home changes what its neighbour is sent" {
   })
 }
 
+// two_worlds doesn't finish making up requests for paths with three inputs. So each scene sends
+// these with `try_levels`, and their replies are compared like its others.
+const level_writes: [Str] = [
+  "PUT /homes/:id/levels/:fuel/:date",
+  "DELETE /homes/:id/levels/:fuel/:date",
+]
+
+fn try_levels(client: TestClient, home_ids: [Str]) {
+  for id in home_ids {
+    _ = client.put("/homes/{id}/levels/oil/2027-01-05", `{"quantity":1}`)
+    _ = client.delete("/homes/{id}/levels/oil/2027-01-05")
+  }
+}
+
 // This town has no policy, and so no daily heat. two_worlds tries each word of a reply in each
 // input, and doesn't finish with a season's 365 dates. The test above covers support and heat.
 test "a household can't tell that another home exists, even from its pages" {
   set_time_limit(120s)
-  two_worlds.run(with_server, worlds => {
+  two_worlds.run(with_server, except: level_writes, scene: worlds => {
     office = log_in("admin")
     home_id = add_home(office, "1 River Road")
     (supplier, household) = (add_supplier(office, "north"), add_household(office, "ann", home_id))
@@ -91,6 +107,7 @@ test "a household can't tell that another home exists, even from its pages" {
 
     _ = ann.report(ann.emergency("3", 3_000))
     expect count_pages(household) == 2
+    try_levels(household, [home_id, hidden.text_at("home_id")])
     worlds.also_get(paths([home_id, hidden.text_at("home_id")]))
   })
 }
@@ -99,7 +116,7 @@ test "a household can't tell that another home exists, even from its pages" {
 // its allowance was left. The next test shows that.
 test "a supplier can't tell what another supplier invoiced, even with the same numbers" {
   set_time_limit(120s)
-  two_worlds.run(with_server, worlds => {
+  two_worlds.run(with_server, except: level_writes, scene: worlds => {
     north = set_up()
     south = Town { ..north, supplier: add_supplier(north.office, "south") }
     next_door = add_neighbour(south)
@@ -113,6 +130,7 @@ test "a supplier can't tell what another supplier invoiced, even with the same n
     expect next_door.report(next_door.slip("3", 5_000)).status() == 201
     expect next_door.report(next_door.slip("2", 0)).contains("invoice_number_used")
     expect count_pages(south.supplier) == 3
+    try_levels(south.supplier, [north.home_id, next_door.home_id])
     worlds.also_get(paths([north.home_id, next_door.home_id]))
   })
 }

@@ -140,6 +140,16 @@ pub fn outcome_of(reply: Reply) -> Text {
 
 pub fn Town.report(self, slip: Slip) -> Reply { @supplier.post("/deliveries", json.encode(slip)) }
 
+// The household enters a level.
+pub fn Town.enter(self, fuel: Fuel, day: Str, quantity: OnHand) {
+  form = json.object().put("quantity", quantity).finish()
+  expect @household.put(@level_path(fuel, day), form).status() == 204
+}
+
+pub fn Town.level_path(self, fuel: Fuel, day: Str) -> Text {
+  "/homes/{@home_id}/levels/{fuel.name}/{day}"
+}
+
 // What the allowance, the hardship fund and the household pay, in that order.
 pub fn shares(reply: Reply, at: Str = "shares") -> Text {
   ["allowance", "hardship_fund", "household"].map(payer => reply.json_at("{at}.{payer}")).join(" ")

@@ -7,10 +7,11 @@ import unicode
 import server/saved_state { Tx }
 import server/store
 import ./calendar { Season }
-import ./delivery { Delivery }
+import ./delivery { Delivery, Fuel }
 import ./history { History }
 import ./home { Home }
 import ./invoice { DeliveryKey, Invoice, InvoiceNumber, Report, Shares }
+import ./level { Level, OnHand }
 import ./policy { Policies, Policy }
 import ./units { Dollars }
 import ./weather { Reading, Weather }
@@ -72,6 +73,8 @@ pub type State {
   pub policies: store.Table<Int, Policy> = store.Table(),  // by season
   pub readings: store.Table<Date, Reading> = store.Table(),
   pub invoices: store.Table<Text, Invoice, store.InMemory, InvoiceIndexes> = store.Table(),
+  // Just those that were entered. A supplier's is in its report.
+  pub levels: store.Table<(Text, Date, Text), OnHand> = store.Table(),  // by home, date and fuel
 }
 
 pub State is store.Tables
@@ -138,10 +141,18 @@ pub fn State.invoices_of(self, home_id: Str) -> List<Invoice> {
   @invoice_ids_of(home_id).map(id => @invoices.get(id) else panic("the index has just found it"))
 }
 
+fn State.entered_levels(self, home_id: Str) -> List<Level> {
+  @levels.all().under(home_id).to_list().map((((_, date, name), quantity)) => {
+    fuel = Fuel.from_name(name) else panic("a level is saved under its fuel's name")
+    Level { fuel, date, quantity, source: :entered }
+  })
+}
+
 // From every season, leaving out the invoices that were cancelled.
 pub fn State.history_of(self, home_id: Str) -> History {
   bills = @invoices_of(home_id).filter(bill => bill.is_payable())
-  History(bills.map(bill => bill.report.delivery), bills.filter_map(bill => bill.report.level()))
+  levels = @entered_levels(home_id) + bills.filter_map(bill => bill.report.level())
+  History(bills.map(bill => bill.report.delivery), levels)
 }
 
 fn State.is_only_invoice(self, report: Report, id: Str) -> Bool {
@@ -168,7 +179,7 @@ pub State is saved_state.Stored {
 
   fn rules(before: State, after: State, edit tx: Tx) {
     // A new table won't compile until it's listed here.
-    State { roles, homes, policies, readings, invoices } = after
+    State { roles, homes, policies, readings, invoices, levels } = after
     is_staff = tx.role >= staff_rank
 
     by_staff = roles.all_changes(before.roles, (_, _, _) => is_staff)
@@ -177,6 +188,14 @@ pub State is saved_state.Stored {
       and readings.all_changes(before.readings, (_, _, _) => is_staff)
     kept_by_staff = tx.keeps_rule("only staff change the office's records", by_staff)
     proved require kept_by_staff
+
+    by_its_household = levels.all_changes(before.levels, (key, _, _) => {
+      is_staff or (roles.get(tx.user_id) is some(:household(own)) and own == key.0)
+    })
+
+    kept_by_its_household =
+      tx.keeps_rule("only staff and its household change a home's entered levels", by_its_household)
+    proved require kept_by_its_household
 
     reports_are_kept = invoices.all_changes(before.invoices, (_, was, now) => {
       was is none or was?.report == now?.report

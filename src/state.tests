@@ -100,3 +100,20 @@ test "only staff cancel an invoice, and that's final" {
   before.invoices.put("1", cancelled)
   expect broken_rule(before, "clerk", state => state.invoices.put("1", oil_invoice(500))) == rule
 }
+
+test "only staff and its household change a home's entered levels" {
+  rule = "only staff and its household change a home's entered levels"
+  key: (Text, Date, Text) = ("h", date("2027-01-05"), "oil")
+  var before = with_an_invoice()
+  before.roles.put("ann", :household("h"))
+  before.roles.put("bo", :household("next door"))
+  before.levels.put(key, 500)
+  for user_id in ["clerk", "ann"] {
+    expect broken_rule(before, user_id, state => state.levels.put(key, 0)) is none
+  }
+
+  for user_id in ["bo", "north", ""] {
+    expect broken_rule(before, user_id, state => state.levels.put(key, 0)) == rule
+    expect broken_rule(before, user_id, state => state.levels.remove(key)) == rule
+  }
+}

@@ -1,14 +1,21 @@
 // How much oil and wood a home had on hand, for its household and for staff.
+import error
 import json { Json }
-import server/http { Request, SignedIn }
+import time { Date }
+import server/http { Request, Response, SignedIn }
+import server/saved_state { Tx }
 import server/verbs { Verbs }
 import /src/access
 import /src/calendar { Season }
-import /src/level { Level }
+import /src/delivery { Fuel }
+import /src/level { Level, OnHand }
+import /src/local_time
 import /src/state { State, database }
 
 pub fn add_routes(edit router: http.Router<Text>) {
   router.read("GET /seasons/:season/homes/:id/levels", list)
+  router.write("PUT /homes/:id/levels/:fuel/:date", enter)
+  router.write("DELETE /homes/:id/levels/:fuel/:date", remove)
 }
 
 pub data Levels is Json { levels: List<Level> }
@@ -22,4 +29,41 @@ pub fn levels_for(state: State, caller: SignedIn<Text>, season: Season, id: Str)
   Levels {
     levels: state.history_of(id).levels.filter(one => calendar.season_of(one.date) == some(season)),
   }
+}
+
+data LevelForm is Json { quantity: OnHand }
+
+// The form is read late, so that an outsider gets 404 whatever they send.
+fn enter(
+  caller: SignedIn<Text>,
+  request: Request,
+  id: Str,
+  fuel: Fuel,
+  date: Date,
+  form: http.Later<LevelForm>,
+) -> Response {
+  database.write(request, caller, (state, tx) => {
+    key = checked_key(state, tx, id, fuel, date)
+    quantity = form.read().quantity
+    season = calendar.season_of(date) else panic("a checked date is in a season")
+    _ = state.policy_for(season)  // This fails if the season has none.
+    state.levels.put(key, quantity)
+    http.empty(204)
+  })
+}
+
+fn remove(caller: SignedIn<Text>, request: Request, id: Str, fuel: Fuel, date: Date) -> Response {
+  database.write(request, caller, (state, tx) => {
+    key = checked_key(state, tx, id, fuel, date)
+    if not state.levels.has(key) { fail error.not_found() }
+    state.levels.remove(key)
+    http.empty(204)
+  })
+}
+
+fn checked_key(state: State, tx: Tx, home_id: Str, fuel: Fuel, date: Date) -> (Text, Date, Text) {
+  access.check_may_measure(state, tx, home_id)
+  level.check_fuel(fuel)
+  local_time.check_past_date(date, local_time.date_at(tx.now))
+  (home_id, date, fuel.name)
 }

@@ -1,9 +1,12 @@
-import server/scenarios
+import tasks
+import server/scenarios { TestClient, anonymous, power_loss, start }
 import /src/delivery { FuelUnits, Quantity }
 import /src/level { OnHand }
 import /src/policy { HeatValue, Policy }
 import /src/samples { date, flat_policy }
-import /src/scenes { Slip, Town, record_days, set_policy, set_up, with_server }
+import /src/scenes {
+  Slip, Town, add_home, add_household, outcome_of, record_days, set_policy, set_up, with_server,
+}
 
 with scenarios
 
@@ -77,5 +80,87 @@ test "a season lists its own levels, by date and oil first, even if it has no po
       == ["2026-07-01 wood 3 delivery", "2026-12-01 oil 400 delivery", "2026-12-01 wood 2 delivery"]
     expect town.levels(2025).is_empty()
     expect town.levels(2024) == ["2025-06-30 oil 0 delivery"]
+  })
+}
+
+test "an entered level outranks a reported one until it's removed, and outlasts a power loss" {
+  with_town(town => {
+    town.deliver([town.oil("1", "2026-12-01", 300, level_before: 200)])
+    path = town.level_path(:oil, "2026-12-01")
+    expect town.household.delete(path).status() == 404
+
+    town.enter(:oil, "2026-12-01", 0)
+    town.enter(:wood, "2026-12-01", 1)
+    expect town.office.put(path, `{"quantity":600.5}`).status() == 204
+    power_loss()
+    start([])
+    expect town.levels() == ["2026-12-01 oil 600.5 entered", "2026-12-01 wood 1 entered"]
+
+    expect town.household.delete(path).status() == 204 and town.office.delete(path).status() == 404
+    expect town.levels() == ["2026-12-01 oil 200 delivery", "2026-12-01 wood 1 entered"]
+  })
+}
+
+fn statuses(client: TestClient, home_id: Str, form: Str) -> [Int; 3] {
+  path = "/homes/{home_id}/levels/oil/2026-12-01"
+  [
+    client.get("/seasons/2026/homes/{home_id}/levels").status(),
+    client.put(path, form).status(),
+    client.delete(path).status(),
+  ]
+}
+
+test "only the household and staff see or change a home's levels" {
+  with_town(town => {
+    neighbour = add_household(town.office, "bo", add_home(town.office, "2 River Road"))
+    town.enter(:oil, "2026-12-01", 500)
+    for form in [`{"quantity":1}`, `{"quantity":-1}`] {
+      expect statuses(neighbour, town.home_id, form) == [404, 404, 404]
+      expect statuses(town.supplier, town.home_id, form) == [404, 404, 404]
+      expect statuses(anonymous(), town.home_id, form) == [401, 401, 401]
+      expect statuses(town.office, "nowhere", form) == [404, 404, 404]
+    }
+
+    expect town.levels() == ["2026-12-01 oil 500 entered"]
+    expect statuses(town.office, town.home_id, `{"quantity":1}`) == [200, 204, 204]
+  })
+}
+
+test "a level that can't be right is refused" {
+  with_town(town => {
+    cases = [
+      (town.level_path(:electricity, "2026-12-01"), "400 bad_fuel", 400),
+      (town.level_path(:oil, "2027-03-02"), "400 future_date", 400),
+      (town.level_path(:oil, "1999-12-01"), "400 date_too_early", 400),
+      (town.level_path(:oil, "2025-12-01"), "409 no_policy", 404),
+      (town.level_path(:oil, "2027-02-30"), "404 not_found", 404),
+      ("/homes/{town.home_id}/levels/coal/2026-12-01", "404 not_found", 404),
+    ]
+    for (path, on_entry, on_removal) in cases {
+      expect outcome_of(town.office.put(path, `{"quantity":1}`)) == on_entry
+      expect town.office.delete(path).status() == on_removal
+    }
+
+    for form in [`{"quantity":-1}`, `{"quantity":1000000.001}`, `{"quantity":0.0001}`, `{}`] {
+      expect town.office.put(town.level_path(:oil, "2026-12-01"), form).status() == 400
+    }
+
+    town.enter(:oil, "2027-03-01", 1_000_000)  // That's today.
+    expect town.levels() == ["2027-03-01 oil 1000000 entered"]
+  })
+}
+
+test "of several callers who remove a level at once, one succeeds, and a report's level is kept" {
+  with_town(town => {
+    town.enter(:oil, "2026-12-01", 600)
+    path = town.level_path(:oil, "2026-12-01")
+    found = tasks.map_index(4, turn => match turn {
+      0 => town.report(town.oil("1", "2026-12-01", 300, level_before: 200)).status()
+      1 => town.office.delete(path).status()
+      else => town.household.delete(path).status()
+    })
+
+    expect found.sorted() == [201, 204, 404, 404]
+    expect town.levels() == ["2026-12-01 oil 200 delivery"]
   })
 }
