@@ -10,8 +10,6 @@ pub type Source = entered | delivery
 
 pub data Level { fuel: Fuel, date: Date, quantity: OnHand, source: Source }
 
-pub const stocked_fuels: [Fuel; 2] = [:oil, :wood]
-
 pub fn check_fuel(fuel: Fuel) {
   error.check(fuel is not :electricity, "Only oil and wood have levels.", code: "bad_fuel")
 }

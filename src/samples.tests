@@ -2,6 +2,7 @@
 import time { Date }
 import ./delivery { Delivery, Fuel, Quantity }
 import ./invoice { Report }
+import ./level { Level, OnHand }
 import ./policy { Policies, Policy }
 import ./supply { House }
 import ./units { Amount }
@@ -50,4 +51,8 @@ pub fn plain_house(winter: Weather = Weather {}) -> House {
 
 pub fn stocked(fuel: Fuel, quantity: Quantity, day: Str) -> Delivery {
   Delivery { fuel, quantity, date: date(day) }
+}
+
+pub fn measured(fuel: Fuel, quantity: OnHand, day: Str) -> Level {
+  Level { fuel, date: date(day), quantity, source: :entered }
 }

@@ -7,8 +7,9 @@ import server/saved_state { Tx }
 import server/verbs { Verbs }
 import /src/access
 import /src/calendar { Season }
-import /src/delivery { Fuel }
-import /src/level { Level, OnHand }
+import /src/delivery { Fuel, FuelUnits }
+import /src/history { Period }
+import /src/level { Level, OnHand, Source }
 import /src/local_time
 import /src/state { State, database }
 
@@ -18,7 +19,17 @@ pub fn add_routes(edit router: http.Router<Text>) {
   router.write("DELETE /homes/:id/levels/:fuel/:date", remove)
 }
 
-pub data Levels is Json { levels: List<Level> }
+// A level has `burned` and `unexplained` if it ends a stretch.
+pub data LevelView {
+  date: Date,
+  fuel: Fuel,
+  quantity: OnHand,
+  source: Source,
+  burned: FuelUnits?,
+  unexplained: FuelUnits?,
+}
+
+pub data Levels is Json { levels: List<LevelView> }
 
 fn list(caller: SignedIn<Text>, request: Request, season: Season, id: Str) -> Levels {
   database.read(request, state => levels_for(state, caller, season, id))
@@ -26,8 +37,24 @@ fn list(caller: SignedIn<Text>, request: Request, season: Season, id: Str) -> Le
 
 pub fn levels_for(state: State, caller: SignedIn<Text>, season: Season, id: Str) -> Levels {
   _ = access.visible_home(state, caller, id)
-  Levels {
-    levels: state.history_of(id).levels.filter(one => calendar.season_of(one.date) == some(season)),
+  known = state.history_of(id)
+  periods = known.periods(:oil) + known.periods(:wood)
+  var levels = periods.filter_map(period => closing_view(period, season))
+  levels.sort_by(shown => (shown.date, Int(shown.fuel)))
+  Levels { levels }
+}
+
+fn closing_view(period: Period, season: Season) -> LevelView? {
+  Level { date, fuel, quantity, source } = try period.closing
+  if calendar.season_of(date) != some(season) { return none }
+  stretch = period.stretch()
+  LevelView {
+    date,
+    fuel,
+    quantity,
+    source,
+    burned: stretch?.burned,
+    unexplained: stretch?.unexplained,
   }
 }
 

@@ -43,7 +43,10 @@ fn Town.deliver(self, slips: [Slip]) {
 fn Town.levels(self, season: Season = 2026) -> List<Text> {
   reply = @household.get("/seasons/{season}/homes/{@home_id}/levels")
   json.decode<Levels>(reply.body).levels.map(one => {
-    "{one.date} {one.fuel.name} {short(one.quantity)} {one.source.name}"
+    var line = "{one.date} {one.fuel.name} {short(one.quantity)} {one.source.name}"
+    if one.burned is some(burned) { line += ", burned {short(burned)}" }
+    if one.unexplained is some(extra) { line += ", unexplained {short(extra)}" }
+    line
   })
 }
 
@@ -76,8 +79,11 @@ test "a season lists its own levels, by date and oil first, even if it has no po
       town.oil("4", "2026-12-02", 300),
       Slip { ..town.oil("5", "2025-06-30", 300, level_before: 0), is_emergency: true },
     ])
-    expect town.levels()
-      == ["2026-07-01 wood 3 delivery", "2026-12-01 oil 400 delivery", "2026-12-01 wood 2 delivery"]
+    expect town.levels() == [
+      "2026-07-01 wood 3 delivery",
+      "2026-12-01 oil 400 delivery",
+      "2026-12-01 wood 2 delivery, burned 2, unexplained 0",
+    ]
     expect town.levels(2025).is_empty()
     expect town.levels(2024) == ["2025-06-30 oil 0 delivery"]
   })
@@ -162,5 +168,21 @@ test "of several callers who remove a level at once, one succeeds, and a report'
 
     expect found.sorted() == [201, 204, 404, 404]
     expect town.levels() == ["2026-12-01 oil 200 delivery"]
+  })
+}
+
+test "a level that ends a stretch shows what was burned, or what's unexplained" {
+  with_town(town => {
+    town.deliver([town.wood("1", "2026-11-01", 1), town.wood("2", "2026-12-01", 4)])
+    _ = town.cancel(town.report(town.wood("3", "2026-11-10", 8)))
+    town.enter(:wood, "2026-11-01", 1)
+    town.enter(:wood, "2026-12-01", 3)
+    town.enter(:wood, "2026-12-02", 6.5)
+    expect town.household.get("/seasons/2026/homes/{town.home_id}/levels").json_at("levels.0")
+      == `{"date":"2026-11-01","fuel":"wood","quantity":1.000,"source":"entered"}`
+    expect town.levels()[1..] == [
+      "2026-12-01 wood 3 entered, burned 0, unexplained 1",
+      "2026-12-02 wood 6.5 entered, burned 0.5, unexplained 0",
+    ]
   })
 }
