@@ -1,20 +1,21 @@
 // Turns fuel into useful heat, and shares that heat among days.
-import ./delivery { Delivery }
+import ./delivery { Fuel, FuelUnits }
 import ./home { FloorArea }
 import ./policy { Policy }
 import ./units { DegreeDays, Kwh }
 
 // The heat that stays in the house, after what goes up the chimney.
-pub fn useful(delivered: Delivery, terms: Policy) -> Kwh {
-  value = match delivered.fuel {
+pub fn useful(fuel: Fuel, quantity: FuelUnits, terms: Policy) -> Kwh {
+  value = match fuel {
     :oil => terms.oil
     :wood => terms.wood
     :electricity => terms.electricity
   }
 
   // A quantity is in thousandths, and the efficiency in hundredths.
-  Kwh.units(value.kwh_per_unit.units * delivered.quantity.units * value.efficiency_percent)
-    .div(100_000, :half_up)
+  scaled = Kwh.units(value.kwh_per_unit.units * value.efficiency_percent)
+  scaled.mul_div(quantity.units, 100_000, :half_up)
+    else panic("no home has had 400,000 of the largest deliveries")
 }
 
 // The heat that a house of this size needs if it's in good repair.

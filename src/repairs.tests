@@ -1,5 +1,6 @@
 import ./calendar
 import ./delivery { Delivery, Fuel, Quantity }
+import ./history { History }
 import ./samples { date, plain_house, plain_policy, stocked }
 import ./units { Celsius }
 import ./weather { Weather }
@@ -9,7 +10,7 @@ fn steady(mean: Celsius) -> Weather {
 }
 
 fn assessed(deliveries: [Delivery], winter: Weather) -> Assessment? {
-  assess(usage.by_day(plain_house(winter), deliveries, 2026), plain_policy)
+  assess(usage.by_day(plain_house(winter), History(deliveries), 2026), plain_policy)
 }
 
 fn percent(deliveries: [Delivery]) -> Int? {

@@ -1,8 +1,9 @@
 // Works out which days each delivery served, and when a home's oil or wood is likely to run out.
 // Nobody measures the tank or the woodpile, so both come from the rhythm of the deliveries.
 import time { Date }
-import ./delivery { Delivery, Fuel }
+import ./delivery { Fuel, FuelUnits }
 import ./heat
+import ./history { History, Period }
 import ./home { FloorArea }
 import ./policy { Policies }
 import ./units { DegreeDays, Kwh }
@@ -37,8 +38,11 @@ pub fn House.expected_heat(self, cold: DegreeDays, day: Date) -> Kwh {
   heat.expected(@area, cold, @policies.on(day))
 }
 
-fn House.useful_heat(self, delivered: Delivery) -> Kwh {
-  heat.useful(delivered, @policies.on(delivered.date))
+// Fuel that's there to be burned from `date` on.
+data Load { fuel: Fuel, quantity: FuelUnits, date: Date }
+
+fn House.useful_heat(self, load: Load) -> Kwh {
+  heat.useful(load.fuel, load.quantity, @policies.on(load.date))
 }
 
 // The days that one delivery served. It's an estimate until a later delivery shows that it's gone.
@@ -51,12 +55,11 @@ pub data Refill { fuel: Fuel, date: Date? }
 
 pub data Supply { spans: List<Span> = [], refills: List<Refill> = [] }
 
-// `deliveries` are all of the home's, in any order.
-pub fn House.supply(self, deliveries: [Delivery]) -> Supply {
+pub fn House.supply(self, known: History) -> Supply {
   var found = Supply {}
-  for billed in deliveries {
+  for billed in known.deliveries {
     first = billed.period_start else continue
-    used = @useful_heat(billed)
+    used = heat.useful(billed.fuel, billed.quantity, @policies.on(billed.date))
     found.spans.push(Span {
       fuel: billed.fuel,
       heat: used,
@@ -67,7 +70,7 @@ pub fn House.supply(self, deliveries: [Delivery]) -> Supply {
   }
 
   for fuel in [Fuel.oil, Fuel.wood] {
-    var stocks = @stocks(deliveries.filter(one => one.fuel == fuel).sorted_by(one => one.date))
+    var stocks = @stocks(known.periods(fuel).flat_map(loads_in))
     var current = stocks.pop() else continue
     date = @runs_out(current, @burn_rate(stocks, current.first()))
     if date is some(empty) { current.end_before(empty) }
@@ -80,14 +83,21 @@ pub fn House.supply(self, deliveries: [Delivery]) -> Supply {
   found
 }
 
-// One delivery and those that topped it up, oldest first. They're all used up on `last`.
-data Stock { deliveries: List<Delivery>, heat: Kwh, last: Date }
+// Oldest first.
+fn loads_in(period: Period) -> List<Load> {
+  period.deliveries
+    .map(one => Load { fuel: one.fuel, quantity: one.quantity, date: one.date })
+    .sorted_by(load => load.date)
+}
 
-fn Stock.first(self) -> Date { @deliveries[0].date }
+// One load and those that topped it up, oldest first. They're all used up on `last`.
+data Stock { loads: List<Load>, heat: Kwh, last: Date }
 
-fn Stock.latest(self) -> Date { @deliveries[@deliveries.size - 1].date }
+fn Stock.first(self) -> Date { @loads[0].date }
 
-// A delivery always serves its own day, however small it is.
+fn Stock.latest(self) -> Date { @loads[@loads.size - 1].date }
+
+// A load always serves its own day, however small it is.
 fn Stock.end_before(edit self, day: Date) {
   if day <= @last {
     @last = if day > @latest() { shifted(day, -1) } else { @latest() }
@@ -95,20 +105,20 @@ fn Stock.end_before(edit self, day: Date) {
 }
 
 fn Stock.spans(self, house: House, is_estimate: Bool) -> List<Span> {
-  @deliveries.map(one => {
+  @loads.map(one => {
     Span { fuel: one.fuel, heat: house.useful_heat(one), first: one.date, last: @last, is_estimate }
   })
 }
 
-// `deliveries` are of one fuel, oldest first.
-fn House.stocks(self, deliveries: [Delivery]) -> List<Stock> {
+// `loads` are of one fuel, oldest first.
+fn House.stocks(self, loads: [Load]) -> List<Stock> {
   var stocks = List<Stock>()
-  for one in deliveries {
+  for one in loads {
     (added, last) = (@useful_heat(one), shifted(one.date, max_days_served - 1))
     if not stocks.is_empty() {
       edit stock = stocks[stocks.size - 1]
       if @is_top_up(stock, one.date) {
-        stock.deliveries.push(one)
+        stock.loads.push(one)
         stock.heat += added
         stock.last = last
         continue
@@ -117,7 +127,7 @@ fn House.stocks(self, deliveries: [Delivery]) -> List<Stock> {
       stock.end_before(one.date)
     }
 
-    stocks.push(Stock { deliveries: [one], heat: added, last })
+    stocks.push(Stock { loads: [one], heat: added, last })
   }
 
   stocks
@@ -143,14 +153,14 @@ fn House.burn_rate(self, used: [Stock], day: Date) -> Kwh {
 fn House.runs_out(self, stock: Stock, burn_rate: Kwh) -> Date? {
   var left = Kwh(0), arrived = 0
   for day in stock.first().through(stock.last) {
-    while stock.deliveries.get(arrived) is some(one) and one.date == day {
+    while stock.loads.get(arrived) is some(one) and one.date == day {
       left += @useful_heat(one)
       arrived += 1
     }
 
     cold = @cold_on(day)
     need = (burn_rate * cold.units).div(DegreeDays(1).units, :half_up)
-    if need > left and arrived == stock.deliveries.size { return day }
+    if need > left and arrived == stock.loads.size { return day }
     left -= min(need, left)
   }
 

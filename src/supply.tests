@@ -1,4 +1,4 @@
-import ./delivery { Quantity }
+import ./delivery { Delivery, Quantity }
 import ./samples { date, plain_house, plain_policy, stocked }
 
 fn described(found: Supply) -> List<Text> {
@@ -6,10 +6,10 @@ fn described(found: Supply) -> List<Text> {
 }
 
 fn refill(house: House, deliveries: [Delivery]) -> Date? {
-  house.supply(deliveries).refills[0].date
+  house.supply(History(deliveries)).refills[0].date
 }
 
-expect plain_house().supply([]) == Supply {}
+expect plain_house().supply(History([])) == Supply {}
 
 test "a first delivery burns at the rate expected of the house, and faster in a cold snap" {
   tank = [stocked(:oil, 500, "2027-01-01")]
@@ -20,7 +20,8 @@ test "a first delivery burns at the rate expected of the house, and faster in a 
 }
 
 test "a delivery serves until the next, which burns at the home's own rate" {
-  found = plain_house().supply([stocked(:oil, 250, "2027-01-21"), stocked(:oil, 500, "2027-01-01")])
+  found = plain_house()
+    .supply(History([stocked(:oil, 250, "2027-01-21"), stocked(:oil, 500, "2027-01-01")]))
   expect described(found) == ["2027-01-01 to 2027-01-20", "2027-01-21 to 2027-01-30?"]
   expect found.refills == [Refill { fuel: :oil, date: date("2027-01-31") }]
 }
@@ -33,15 +34,16 @@ test "each fuel has its own days, and electricity needs no refill" {
     period_start: date("2026-12-16"),
   }
 
-  found =
-    plain_house().supply([stocked(:oil, 500, "2027-01-01"), stocked(:wood, 1, "2027-01-21"), power])
+  found = plain_house()
+    .supply(History([stocked(:oil, 500, "2027-01-01"), stocked(:wood, 1, "2027-01-21"), power]))
   expect described(found)
     == ["2026-12-16 to 2027-01-15", "2027-01-01 to 2027-02-09?", "2027-01-21 to 2027-02-19?"]
   expect found.refills.map(one => one.fuel) == [:oil, :wood]
 }
 
 test "two loads in one week are a woodpile, and not a week's burning" {
-  found = plain_house().supply([stocked(:wood, 1, "2026-11-01"), stocked(:wood, 1, "2026-11-04")])
+  found = plain_house()
+    .supply(History([stocked(:wood, 1, "2026-11-01"), stocked(:wood, 1, "2026-11-04")]))
   expect described(found) == ["2026-11-01 to 2026-12-30?", "2026-11-04 to 2026-12-30?"]
 }
 
@@ -51,10 +53,11 @@ test "a house that keeps taking fuel is burning it, however implausible the rate
 }
 
 test "a delivery serves at least a day, and at most a year" {
-  expect described(plain_house().supply([stocked(:oil, 1, "2027-01-01")]))
+  expect described(plain_house().supply(History([stocked(:oil, 1, "2027-01-01")])))
     == ["2027-01-01 to 2027-01-01?"]
 
-  found = plain_house().supply([stocked(:wood, 1, "2021-01-01"), stocked(:wood, 20, "2027-01-01")])
+  found = plain_house()
+    .supply(History([stocked(:wood, 1, "2021-01-01"), stocked(:wood, 20, "2027-01-01")]))
   expect described(found) == ["2021-01-01 to 2021-12-31", "2027-01-01 to 2027-12-31?"]
   expect found.refills[0].date is none
 }
@@ -71,9 +74,9 @@ test "every delivery has one span, which starts on its day and has all of its he
     date: shifted(date("2025-01-01"), offset),
   })
 
-  found = house.supply(deliveries)
+  found = house.supply(History(deliveries))
   expect found.spans.map(span => (span.first, span.heat)).sorted()
-    == deliveries.map(one => (one.date, heat.useful(one, plain_policy))).sorted()
-  expect found.refills == house.supply(deliveries.reversed()).refills
+    == deliveries.map(one => (one.date, heat.useful(one.fuel, one.quantity, plain_policy))).sorted()
+  expect found.refills == house.supply(History(deliveries.reversed())).refills
   if found.refills.first()?.date is some(empty) { expect deliveries.all(one => one.date <= empty) }
 }

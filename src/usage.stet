@@ -2,8 +2,9 @@
 import json { Json }
 import time { Date }
 import ./calendar { Season }
-import ./delivery { Delivery, Fuel }
+import ./delivery { Fuel }
 import ./heat
+import ./history { History }
 import ./supply { House, Span }
 import ./units { DegreeDays, Kwh }
 
@@ -37,8 +38,8 @@ fn DayOfHeat.add(edit self, span: Span, share: Kwh) {
   if span.is_estimate { @estimated_kwh += share } else { @is_known[Int(span.fuel)] = true }
 }
 
-// `deliveries` are from every season, since spring's fuel is still being burned in the fall.
-pub fn by_day(house: House, deliveries: [Delivery], season: Season) -> List<DayOfHeat> {
+// `known` is from every season, since spring's fuel is still being burned in the fall.
+pub fn by_day(house: House, known: History, season: Season) -> List<DayOfHeat> {
   var days = calendar.days(season).map(date => {
     degree_days = house.cold_on(date)
     expected_kwh = house.expected_heat(degree_days, date)
@@ -46,7 +47,7 @@ pub fn by_day(house: House, deliveries: [Delivery], season: Season) -> List<DayO
   })
 
   (first, last) = (calendar.first_day(season), calendar.last_day(season))
-  for span in house.supply(deliveries).spans {
+  for span in house.supply(known).spans {
     if span.last < first or span.first > last { continue }
     cold = span.first.through(span.last).map(date => house.cold_on(date))
     start = time.days_between(first, span.first)

@@ -1,12 +1,12 @@
-import ./delivery { Fuel, Quantity }
+import ./delivery { Delivery, Quantity }
 import ./samples { date, plain_house, plain_policy, stocked }
 import ./units { Celsius }
 import ./weather { Weather }
 
 test "a delivery in June also heats the next season" {
   tank = [stocked(:oil, 500, "2026-06-21")]
-  expect by_day(plain_house(), tank, 2025).sum(day => day.oil_kwh) == 1_000
-  expect by_day(plain_house(), tank, 2026).sum(day => day.oil_kwh) == 3_000
+  expect by_day(plain_house(), History(tank), 2025).sum(day => day.oil_kwh) == 1_000
+  expect by_day(plain_house(), History(tank), 2026).sum(day => day.oil_kwh) == 3_000
 }
 
 type DayOffset = Int where 0 <= it < 365
@@ -26,11 +26,13 @@ test "over all the seasons, each fuel's days add up to the heat that was deliver
     Delivery { fuel, quantity, date: nth_day(offset), period_start }
   })
 
-  days = by_day(house, deliveries, 2025)
-    + by_day(house, deliveries, 2026)
-    + by_day(house, deliveries, 2027)
+  days = by_day(house, History(deliveries), 2025)
+    + by_day(house, History(deliveries), 2026)
+    + by_day(house, History(deliveries), 2027)
   delivered = Fuel.all.map(fuel => {
-    deliveries.filter(one => one.fuel == fuel).sum(one => heat.useful(one, plain_policy))
+    deliveries
+      .filter(one => one.fuel == fuel)
+      .sum(one => heat.useful(one.fuel, one.quantity, plain_policy))
   })
 
   expect delivered == [

@@ -46,10 +46,7 @@ fn list_repairs(_: Staff<Text>, request: Request, season: Season) -> Repairs {
     var listed = Repairs {}
     for (home_id, home) in state.homes.all().to_list() {
       (address, house) = (home.address, House { area: home.floor_area_m2, policies, winter })
-      match repairs.assess(
-        usage.by_day(house, state.history_of(home_id).deliveries, season),
-        terms,
-      ) {
+      match repairs.assess(usage.by_day(house, state.history_of(home_id), season), terms) {
         none => listed.not_assessed.push(UnassessedHome { home_id, address })
         some(evidence) => if evidence.needs_check(terms) {
           percent_of_expected = evidence.percent_of_expected()

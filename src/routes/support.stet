@@ -72,7 +72,7 @@ pub fn support_for(
   terms = state.policy_for(season)
   house = house_in(state, home)
   (balance, days) = (ledger.balance_in(state, id, season, house.winter), calendar.days(season))
-  refills = house.supply(state.history_of(id).deliveries).refills
+  refills = house.supply(state.history_of(id)).refills
   Support {
     address: home.address,
     allowance: balance.allowance,
@@ -95,8 +95,5 @@ pub fn heat_for(state: State, caller: SignedIn<Text>, season: Season, id: Str) -
   home = access.visible_home(state, caller, id)
   _ = state.policy_for(season)  // This fails if the season has none of its own.
   house = house_in(state, home)
-  DailyHeat {
-    address: home.address,
-    days: usage.by_day(house, state.history_of(id).deliveries, season),
-  }
+  DailyHeat { address: home.address, days: usage.by_day(house, state.history_of(id), season) }
 }
