@@ -1,9 +1,9 @@
 // Works out which days each delivery served, and when a home's oil or wood is likely to run out.
-// Nobody measures the tank or the woodpile, so both come from the rhythm of the deliveries.
+// Between two levels, what was burned is known. Elsewhere it comes from the rhythm of deliveries.
 import time { Date }
 import ./delivery { Fuel, FuelUnits }
 import ./heat
-import ./history { History, Period }
+import ./history { History, Period, Stretch }
 import ./home { FloorArea }
 import ./policy { Policies }
 import ./units { DegreeDays, Kwh }
@@ -45,7 +45,7 @@ fn House.useful_heat(self, load: Load) -> Kwh {
   heat.useful(load.fuel, load.quantity, @policies.on(load.date))
 }
 
-// The days that one delivery served. It's an estimate until a later delivery shows that it's gone.
+// The days that one load served. It's an estimate until a later delivery shows that it's gone.
 pub data Span { fuel: Fuel, heat: Kwh, first: Date, last: Date, is_estimate: Bool }
   where first <= last
 
@@ -70,7 +70,7 @@ pub fn House.supply(self, known: History) -> Supply {
   }
 
   for fuel in [Fuel.oil, Fuel.wood] {
-    var stocks = @stocks(known.periods(fuel).flat_map(loads_in))
+    var stocks = @stocks_in(known.periods(fuel))
     var current = stocks.pop() else continue
     date = @runs_out(current, @burn_rate(stocks, current.first()))
     if date is some(empty) { current.end_before(empty) }
@@ -83,11 +83,39 @@ pub fn House.supply(self, known: History) -> Supply {
   found
 }
 
-// Oldest first.
-fn loads_in(period: Period) -> List<Load> {
-  period.deliveries
+// `periods` are all of one fuel's. The last stock is the one that's being burned now.
+fn House.stocks_in(self, periods: [Period]) -> List<Stock> {
+  var stocks = List<Stock>()
+  for period in periods {
+    match period.stretch() {
+      some(stretch) => if stretch.unexplained == 0 { stocks.push(@measured_stock(stretch)) }
+      none => stocks.append(@unmeasured_stocks(period))
+    }
+  }
+
+  stocks
+}
+
+fn House.measured_stock(self, stretch: Stretch) -> Stock {
+  load = Load { fuel: stretch.opening.fuel, quantity: stretch.burned, date: stretch.opening.date }
+  Stock { loads: [load], heat: @useful_heat(load), last: shifted(stretch.closing.date, -1) }
+}
+
+// For a period that isn't a stretch.
+fn House.unmeasured_stocks(self, period: Period) -> List<Stock> {
+  var loads = period.deliveries
     .map(one => Load { fuel: one.fuel, quantity: one.quantity, date: one.date })
     .sorted_by(load => load.date)
+  if period.opening is some(level) {
+    loads.insert(0, Load { fuel: level.fuel, quantity: level.quantity, date: level.date })
+  }
+
+  var stocks = @stocks(loads)
+  if period.closing is some(level) and not stocks.is_empty() {
+    stocks[stocks.size - 1].end_before(level.date)
+  }
+
+  stocks
 }
 
 // One load and those that topped it up, oldest first. They're all used up on `last`.

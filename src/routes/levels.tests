@@ -3,10 +3,13 @@ import server/scenarios { TestClient, anonymous, power_loss, start }
 import /src/delivery { FuelUnits, Quantity }
 import /src/level { OnHand }
 import /src/policy { HeatValue, Policy }
+import /src/routes/support { DailyHeat }
 import /src/samples { date, flat_policy }
 import /src/scenes {
   Slip, Town, add_home, add_household, outcome_of, record_days, set_policy, set_up, with_server,
 }
+import /src/units { Kwh }
+import /src/usage { DayOfHeat }
 
 with scenarios
 
@@ -49,6 +52,31 @@ fn Town.levels(self, season: Season = 2026) -> List<Text> {
     line
   })
 }
+
+fn Town.heat(self, season: Season = 2026) -> List<DayOfHeat> {
+  json.decode<DailyHeat>(@household.get("/seasons/{season}/homes/{@home_id}/heat").body).days
+}
+
+// Each of these days has so much heat from `fuel`, and none from any other.
+fn Town.expect_heat(self, first: Str, last: Str, fuel: Fuel, kwh: Kwh, is_estimate: Bool = false) {
+  days = @heat(calendar.season_of(date(first)) else panic("it's near 2026"))
+    .filter(day => date(first) <= day.date <= date(last))
+  expect days.map(day => day.date) == date(first).through(date(last))
+  for day in days {
+    expect day.total() == kwh and [day.oil_kwh, day.wood_kwh][Int(fuel)] == kwh
+    expect day.estimated_kwh == if is_estimate { kwh } else { 0 }
+  }
+}
+
+fn Town.finding(self) -> Text {
+  reply = @office.get("/seasons/2026/repairs")
+  if reply.int_at("not_assessed.size") == 1 { return "not assessed" }
+  if reply.int_at("to_check.size") == 0 { return "sound" }
+  percent = reply.int_at("to_check.0.percent_of_expected")
+  "{percent}% on {reply.int_at("to_check.0.evidence.days")} days"
+}
+
+fn Town.refill(self) -> Text { @support("refills.0.likely_date").trim_chars("\"") }
 
 fn short(quantity: FuelUnits) -> Text { quantity.text().without_trailing_zeros() }
 
@@ -184,5 +212,60 @@ test "a level that ends a stretch shows what was burned, or what's unexplained" 
       "2026-12-01 wood 3 entered, burned 0, unexplained 1",
       "2026-12-02 wood 6.5 entered, burned 0.5, unexplained 0",
     ]
+  })
+}
+
+fn Town.expect_drafty_november(self) {
+  expect @levels()
+    == ["2026-11-01 oil 600 delivery", "2026-12-01 oil 390 delivery, burned 510, unexplained 0"]
+  @expect_heat("2026-11-01", "2026-11-30", :oil, 119)
+  expect @finding() == "170% on 30 days" and @refill() == "2027-01-22"
+}
+
+test "the levels on two fills show a drafty house, until one is corrected or cancelled" {
+  with_town(town => {
+    town.deliver([town.oil("1", "2026-11-01", 300, level_before: 600)])
+    second = town.report(town.oil("2", "2026-12-01", 510, level_before: 390))
+    town.expect_drafty_november()
+    invoices = town.office.get("/seasons/2026/invoices").body
+
+    town.enter(:oil, "2026-12-01", 600)
+    expect town.levels()[1] == "2026-12-01 oil 600 entered, burned 300, unexplained 0"
+    expect town.finding() == "sound" and town.refill() == "2027-03-22"
+    expect town.office.get("/seasons/2026/invoices").body == invoices
+
+    path = town.level_path(:oil, "2026-12-01")
+    expect town.household.delete(path).status() == 204
+    town.expect_drafty_november()
+    expect town.household.delete(path).status() == 404
+    expect town.office.get("/seasons/2026/invoices").body == invoices
+
+    expect town.cancel(second).status() == 200
+    expect town.levels() == ["2026-11-01 oil 600 delivery"]
+    expect town.finding() == "not assessed" and town.refill() == "2027-01-30"
+  })
+}
+
+test "two levels clear a sound house that stacked wood all fall" {
+  with_town(town => {
+    town.deliver(["09", "10", "11", "12"].map(month => town.wood(month, "2026-{month}-15", 2)))
+    expect town.finding().starts_with("327% ")
+
+    town.enter(:wood, "2027-01-03", 5.8)
+    town.enter(:wood, "2026-09-15", 0)
+    expect town.levels()[1] == "2027-01-03 wood 5.8 entered, burned 2.2, unexplained 0"
+    town.expect_heat("2026-09-15", "2027-01-02", :wood, 70)
+    expect town.finding() == "sound" and town.refill() == "2027-10-20"
+  })
+}
+
+test "a stretch with wood that nobody delivered has no heat, and sets no rate" {
+  with_town(town => {
+    town.enter(:wood, "2026-11-01", 1)
+    town.deliver([town.wood("1", "2026-11-10", 1)])
+    town.enter(:wood, "2026-12-01", 3)
+    expect town.levels()[1] == "2026-12-01 wood 3 entered, burned 0, unexplained 1"
+    town.expect_heat("2026-11-01", "2026-11-30", :wood, 0)
+    expect town.finding() == "not assessed" and town.refill() == "2027-04-30"
   })
 }
