@@ -45,7 +45,7 @@ fn House.useful_heat(self, load: Load) -> Kwh {
   heat.useful(load.fuel, load.quantity, @policies.on(load.date))
 }
 
-// The days that one load served. It's an estimate until a later delivery shows that it's gone.
+// The days that one load served. It's an estimate unless it's known to have been used up.
 pub data Span { fuel: Fuel, heat: Kwh, first: Date, last: Date, is_estimate: Bool }
   where first <= last
 
@@ -74,9 +74,10 @@ pub fn House.supply(self, known: History) -> Supply {
     var current = stocks.pop() else continue
     date = @runs_out(current, @burn_rate(stocks, current.first()))
     if date is some(empty) { current.end_before(empty) }
+    current.is_estimate = true
 
-    for used in stocks { found.spans.append(used.spans(self, is_estimate: false)) }
-    found.spans.append(current.spans(self, is_estimate: true))
+    for earlier in stocks { found.spans.append(earlier.spans(self)) }
+    found.spans.append(current.spans(self))
     found.refills.push(Refill { fuel, date })
   }
 
@@ -85,12 +86,15 @@ pub fn House.supply(self, known: History) -> Supply {
 
 // `periods` are all of one fuel's. The last stock is the one that's being burned now.
 fn House.stocks_in(self, periods: [Period]) -> List<Stock> {
-  var stocks = List<Stock>()
+  var stocks = List<Stock>(), follows_stretch = false
   for period in periods {
-    match period.stretch() {
+    found = period.stretch()
+    match found {
       some(stretch) => if stretch.unexplained == 0 { stocks.push(@measured_stock(stretch)) }
-      none => stocks.append(@unmeasured_stocks(period))
+      none => stocks.append(@unmeasured_stocks(period, follows_stretch))
     }
+
+    follows_stretch = found is not none
   }
 
   stocks
@@ -101,25 +105,47 @@ fn House.measured_stock(self, stretch: Stretch) -> Stock {
   Stock { loads: [load], heat: @useful_heat(load), last: shifted(stretch.closing.date, -1) }
 }
 
-// For a period that isn't a stretch.
-fn House.unmeasured_stocks(self, period: Period) -> List<Stock> {
-  var loads = period.deliveries
-    .map(one => Load { fuel: one.fuel, quantity: one.quantity, date: one.date })
-    .sorted_by(load => load.date)
-  if period.opening is some(level) {
-    loads.insert(0, Load { fuel: level.fuel, quantity: level.quantity, date: level.date })
-  }
-
-  var stocks = @stocks(loads)
-  if period.closing is some(level) and not stocks.is_empty() {
-    stocks[stocks.size - 1].end_before(level.date)
+// For a period that isn't a stretch. A level that ends no stretch doesn't say when the fuel before
+// it was burned, so the stocks on both sides of it stay estimates.
+fn House.unmeasured_stocks(self, period: Period, follows_stretch: Bool) -> List<Stock> {
+  var stocks = @stocks(loads_to_burn(period))
+  if stocks.is_empty() { return stocks }
+  if period.opening is not none and not follows_stretch { stocks[0].is_estimate = true }
+  if period.closing is some(level) {
+    edit last = stocks[stocks.size - 1]
+    last.end_before(level.date)
+    last.is_estimate = true
   }
 
   stocks
 }
 
+// The opening level and the deliveries, oldest first, less the closing level, which is taken to be
+// the newest fuel.
+fn loads_to_burn(period: Period) -> List<Load> {
+  // A day's loads are sorted too, so that rounding doesn't depend on which was reported first.
+  var loads = period.deliveries
+    .map(one => Load { fuel: one.fuel, quantity: one.quantity, date: one.date })
+    .sorted_by(load => (load.date, load.quantity.units))
+  if period.opening is some(level) {
+    loads.insert(0, Load { fuel: level.fuel, quantity: level.quantity, date: level.date })
+  }
+
+  var unburned: FuelUnits = period.closing?.quantity else 0
+  while unburned > 0 {
+    newest = loads.pop() else break
+    if newest.quantity > unburned {
+      loads.push(Load { ..newest, quantity: newest.quantity - unburned })
+    }
+
+    unburned -= min(unburned, newest.quantity)
+  }
+
+  loads
+}
+
 // One load and those that topped it up, oldest first. They're all used up on `last`.
-data Stock { loads: List<Load>, heat: Kwh, last: Date }
+data Stock { loads: List<Load>, heat: Kwh, last: Date, is_estimate: Bool = false }
 
 fn Stock.first(self) -> Date { @loads[0].date }
 
@@ -132,7 +158,8 @@ fn Stock.end_before(edit self, day: Date) {
   }
 }
 
-fn Stock.spans(self, house: House, is_estimate: Bool) -> List<Span> {
+fn Stock.spans(self, house: House) -> List<Span> {
+  is_estimate = @is_estimate
   @loads.map(one => {
     Span { fuel: one.fuel, heat: house.useful_heat(one), first: one.date, last: @last, is_estimate }
   })
@@ -171,8 +198,9 @@ fn House.is_top_up(self, stock: Stock, day: Date) -> Bool {
 // The heat taken from one fuel for each degree day, judged by the stocks that were used up in the
 // year before `day`. Without those, the fuel is taken to heat the whole house, so that a home with
 // several fuels is warned early rather than late.
-fn House.burn_rate(self, used: [Stock], day: Date) -> Kwh {
-  recent = used.filter(stock => time.days_between(stock.last, day) <= 365)
+fn House.burn_rate(self, earlier: [Stock], day: Date) -> Kwh {
+  recent =
+    earlier.filter(stock => not stock.is_estimate and time.days_between(stock.last, day) <= 365)
   cold = recent.sum(stock => @cold(stock.first(), stock.last))
   if cold < min_history { return @expected_heat(1, day) }
   (recent.sum(stock => stock.heat) * DegreeDays(1).units).div(cold.units, :half_up)

@@ -1,5 +1,5 @@
 import ./delivery { Delivery, Quantity }
-import ./samples { date, plain_house, plain_policy, stocked }
+import ./samples { date, measured, plain_house, plain_policy, stocked }
 
 fn described(found: Supply) -> List<Text> {
   found.spans.map(span => "{span.first} to {span.last}{if span.is_estimate { "?" } else { "" }}")
@@ -60,6 +60,24 @@ test "a delivery serves at least a day, and at most a year" {
     .supply(History([stocked(:wood, 1, "2021-01-01"), stocked(:wood, 20, "2027-01-01")]))
   expect described(found) == ["2021-01-01 to 2021-12-31", "2027-01-01 to 2027-12-31?"]
   expect found.refills[0].date is none
+}
+
+test "an empty tank needs a refill on the day of its level" {
+  found = plain_house().supply(History([], [measured(:oil, 0, "2027-01-01")]))
+  expect found.refills == [Refill { fuel: :oil, date: date("2027-01-01") }]
+}
+
+test "a level that's more than all the earlier fuel leaves none of it to burn" {
+  levels = [measured(:wood, 2, "2025-01-01"), measured(:wood, 4, "2027-01-01")]
+  found = plain_house().supply(History([stocked(:wood, 1, "2026-01-01")], levels))
+  expect described(found) == ["2027-01-01 to 2027-04-30?"]
+}
+
+test "the stock that follows a stretch is known once the next delivery comes" {
+  levels = [measured(:oil, 750, "2026-12-12"), measured(:oil, 500, "2027-01-01")]
+  found = plain_house().supply(History([stocked(:oil, 250, "2027-02-10")], levels))
+  expect described(found)
+    == ["2026-12-12 to 2026-12-31", "2027-01-01 to 2027-02-09", "2027-02-10 to 2027-03-01?"]
 }
 
 type DayOffset = Int where 0 <= it <= 800

@@ -269,3 +269,35 @@ test "a stretch with wood that nobody delivered has no heat, and sets no rate" {
     expect town.finding() == "not assessed" and town.refill() == "2027-04-30"
   })
 }
+
+test "a first level is taken off the latest deliveries, and the stocks beside it stay estimates" {
+  with_town(town => {
+    town.deliver(["09-01", "10-11", "11-20"].map(day => town.oil(day, "2026-{day}", 400)))
+    town.enter(:oil, "2026-11-30", 500)
+    town.expect_heat("2026-09-01", "2026-10-10", :oil, 70)
+    town.expect_heat("2026-10-11", "2026-11-29", :oil, 42, is_estimate: true)
+    expect town.refill() == "2027-01-19"
+
+    town.deliver([town.oil("12-20", "2026-12-20", 200)])
+    town.expect_heat("2026-11-30", "2026-12-19", :oil, 175, is_estimate: true)
+    expect town.finding() == "sound" and town.refill() == "2027-01-09"
+  })
+}
+
+test "a stretch may cross seasons, but not last over 400 days" {
+  with_town(town => {
+    expect town.office.put("/seasons/2025/policy", json.encode(terms)).status() == 200
+    town.enter(:wood, "2025-11-01", 9)
+    town.enter(:wood, "2026-12-06", 1)
+    expect town.levels() == ["2026-12-06 wood 1 entered, burned 8, unexplained 0"]
+    town.expect_heat("2026-06-30", "2026-06-30", :wood, 70)
+    town.expect_heat("2026-07-01", "2026-07-01", :wood, 70)
+
+    expect town.household.delete(town.level_path(:wood, "2026-12-06")).status() == 204
+    town.enter(:wood, "2026-12-07", 1)
+    expect town.levels() == ["2026-12-07 wood 1 entered"]
+    days = town.heat(2025) + town.heat(2026)
+    expect days.all(day => day.estimated_kwh == day.wood_kwh)
+    expect days.sum(day => day.wood_kwh) == 9 * 3_500
+  })
+}
