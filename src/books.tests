@@ -2,6 +2,7 @@
 import json { Json }
 import server/scenarios { TestClient }
 import ./invoice { Shares }
+import ./level { OnHand }
 import ./model { Books, Day, Place, Step, Winter }
 import ./samples { date }
 import ./scenes { Slip, add_home, add_supplier, log_in, record_day, record_days, with_server }
@@ -12,7 +13,7 @@ with scenarios
 data Server { office: TestClient, supplier: TestClient, home_ids: List<Text> }
 
 // Returns the id of the invoice that the step added, if it added one.
-fn Server.apply(self, number: Int, step: Step, books: Books) -> Text? {
+fn Server.apply(self, number: Int, step: Step, books: Books, level: OnHand?) -> Text? {
   match step {
     :deliver(load) => {
       reply = @supplier.post("/deliveries", json.encode(Slip {
@@ -21,6 +22,7 @@ fn Server.apply(self, number: Int, step: Step, books: Books) -> Text? {
         amount: Dollars.units(load.price.cents),
         date: date(load.day.text),
         is_emergency: load.is_emergency,
+        level_before: level,
       }))
 
       expect reply.status() == if books.accepts(load) { 201 } else { 409 }
@@ -44,6 +46,19 @@ fn Server.apply(self, number: Int, step: Step, books: Books) -> Text? {
   }
 
   none
+}
+
+// Enters a level for a day that depends on `number`, or removes it if `level` is none.
+fn Server.measure(self, number: Int, books: Books, level: OnHand?) {
+  (home_id, day) = (@home_ids[number % 2], Day.all[number / 2 % Day.all.size])
+  path = "/homes/{home_id}/levels/oil/{day.text}"
+  quantity = level else {
+    _ = @office.delete(path)
+    return
+  }
+
+  reply = @office.put(path, json.object().put("quantity", quantity).finish())
+  expect reply.status() == if books.thresholds.has(day.winter) { 204 } else { 409 }
 }
 
 data Moved { invoice_id: Text, home_id: Text, from_household: Dollars, from_hardship_fund: Dollars }
@@ -97,15 +112,18 @@ fn Server.expect_same(self, books: Books, winter: Winter) {
   }
 }
 
-fn expect_agreement(steps: [Step]) {
+// The steps take turns to use `levels`, which the plain version knows nothing of.
+fn expect_agreement(steps: [Step], levels: [OnHand?] = []) {
   with_server(() => {
     office = log_in("admin")
     home_ids = Place.all.map(place => add_home(office, place.name))
     server = Server { office, supplier: add_supplier(office, "north"), home_ids }
     var books = Books {}
     for number, step in steps {
-      new_id = server.apply(number, step, books)
+      level = if levels.is_empty() { none } else { levels[number % levels.size] }
+      new_id = server.apply(number, step, books, level)
       books.apply(step, new_id else "")
+      if not levels.is_empty() { server.measure(number, books, level) }
       for winter in Winter.all { server.expect_same(books, winter) }
     }
   })
@@ -116,9 +134,14 @@ test "no money crosses between homes, or between June 30 and July 1" {
   expect_agreement(model.busy_years())
 }
 
+test "no level changes anyone's money" {
+  set_time_limit(120s)
+  expect_agreement(model.busy_years(), levels: [0, 1_000_000, none])
+}
+
 type Steps = List<Step> where it.size <= 20
 
-test "the server agrees with a plain version of the books" (steps: Steps) {
+test "the server agrees with a plain version of the books" (steps: Steps, levels: List<OnHand?>) {
   set_time_limit(120s)
-  expect_agreement(steps)
+  expect_agreement(steps, levels)
 }

@@ -32,6 +32,20 @@ fn record_bitter_nights(office: web.Client) {
   _ = office.post("/temperatures", :json(json.object().put("days", days).finish()))
 }
 
+// Enters a level of wood for every day of the season. A fiftieth of a cord goes each day.
+fn measure_daily(office: web.Client, home_id: Str) {
+  days = Date { year: 2025, month: 7, day: 1 }.through(Date { year: 2026, month: 6, day: 30 })
+  for number, day in days {
+    form = json.object().put("quantity", Cords.units(10_000 - 20 * number)).finish()
+    call = web.Request { method: "PUT", body: :json(form) }
+    _ = office.request("/homes/{home_id}/levels/wood/{day}", call)
+  }
+}
+
+type Cords = Decimal(3)
+data Level { burned: Cords? }
+data Levels is json.Json { levels: List<Level> }
+
 type Dollars = Decimal(2)
 data Fund is json.Json { paid: Dollars, awaiting_weather: Dollars }
 data Repairs is json.Json { to_check: List<json.RawJson> }
@@ -44,11 +58,13 @@ fn main() {
   office = log_in(url, "admin")
   set_up_season(office)
   supplier = log_in(url, "north")
+  var home_id = ""
   for number in 0..home_count {
     home_id = add_home(office, number)
     for date in ["2025-12-01", "2026-01-20"] { report_emergency(supplier, home_id, date) }
   }
 
+  measure_daily(office, home_id)
   record_bitter_nights(office)
   _ = exec.stop(server, :kill, 0s)
   server = start()
@@ -61,6 +77,9 @@ fn main() {
 
   repairs = office.get_json<Repairs>("/seasons/2025/repairs")
   if repairs.to_check.size != home_count { panic("the repair list is wrong") }
+
+  levels = office.get_json<Levels>("/seasons/2025/homes/{home_id}/levels").levels
+  if levels.count(level => level.burned == 0.02) != 364 { panic("the levels are wrong") }
 
   doubtful = office.get_json<Invoices>("/doubtful-invoices")
   if not doubtful.invoices.is_empty() { panic("a sound invoice is doubted") }

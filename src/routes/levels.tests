@@ -301,3 +301,20 @@ test "a stretch may cross seasons, but not last over 400 days" {
     expect days.sum(day => day.wood_kwh) == 9 * 3_500
   })
 }
+
+test "the largest levels and deliveries, under the richest policy, break no reply" {
+  with_town(town => {
+    richest = HeatValue { kwh_per_unit: 20_000, efficiency_percent: 100 }
+    set_policy(town.office, Policy { ..terms, wood: richest })
+    for number in 0..9 {
+      town.deliver([town.wood("{number}", "2026-11-01", 1_000_000, 1_000_000)])
+    }
+
+    town.enter(:wood, "2026-12-11", 0)
+    town.expect_heat("2026-11-01", "2026-12-10", :wood, 5_000_000_000)
+    expect town.finding() == "7142857142% on 40 days" and town.refill() == "2026-12-11"
+
+    urgent = Slip { ..town.wood("9", "2027-01-06", 1, level_before: 0), is_emergency: true }
+    expect town.outcome(urgent) == "201"
+  })
+}
