@@ -274,6 +274,12 @@ pub proof fn invoices_change_no_grant(was: State, now: State, home_id: Str, seas
   claim now.cents_granted(home_id, season) == was.cents_granted(home_id, season)
 }
 
+pub proof fn levels_change_no_balance(was: State, now: State, home_id: Str, season: Season) {
+  require identical(now, State { ..was, levels: now.levels })
+  claim now.cents_granted(home_id, season) == was.cents_granted(home_id, season)
+  claim now.cents_left(home_id, season) == was.cents_left(home_id, season)
+}
+
 // What one invoice takes from a home's allowance for a season.
 pub spec fn State.cents_drawn(self, id: Str, home_id: Str, season: Season) -> Int {
   bill = @invoices.row(id) else return 0

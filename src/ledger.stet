@@ -6,7 +6,11 @@ import ./allowance
 import ./calendar { Season }
 import ./clashes
 import ./invoice { Cancellation, Circumstances, Invoice, Payer, Report, Shares }
-import ./state { State, counts_for, is_same_delivery, redividing_twice, saving_one_invoice }
+import ./level { OnHand }
+import ./state {
+  State, counts_for, is_same_delivery, levels_change_no_balance, redividing_twice,
+  saving_one_invoice,
+}
 import ./units { Dollars }
 import ./weather { Reading, Weather }
 import ./policy { Policy }
@@ -199,6 +203,27 @@ pub fn charge(edit state: State, id: Str, report: Report) -> Invoice {
   state.invoices.insert(id, bill)
   proof saving_one_invoice(old state, state, id)
   bill
+}
+
+// Reports a delivery twice, with any two levels, to records whose entered levels differ in any way.
+// Both are refused or both are divided alike. Nothing runs this.
+pub fn levels_change_no_charge(
+  edit a: State,
+  edit b: State,
+  id: Str,
+  report: Report,
+  level_before: OnHand?,
+) -> Bool fails nothing {
+  proved require identical(b, State { ..a, levels: b.levels })
+  claim result
+
+  proof levels_change_no_balance(a, b, report.home_id, report.delivery.season())
+  first: Shares? = some(charge(edit a, id, report).shares) catch _ { none }
+  second: Shares? = some(charge(edit b, id, Report { ..report, level_before }).shares) catch _ {
+    none
+  }
+
+  first == second
 }
 
 // Saves a new division of a stored invoice, and takes what it draws from `left`.

@@ -5,10 +5,11 @@ import time { Date }
 import server/http { SignedIn }
 import server/saved_state { Tx }
 import ./calendar { Season }
-import ./invoice { Shares }
+import ./invoice { Report, Shares }
 import ./ledger
 import ./routes/homes
 import ./routes/invoices { DeliveryForm }
+import ./routes/levels
 import ./routes/support
 import ./state { State, counts_for, is_from, staff_rank }
 import ./units { Dollars }
@@ -29,8 +30,14 @@ spec fn has_invoices_of_home(a: State, b: State, home_id: Str) -> Bool {
   }
 }
 
-// The caller is this home's household in both states. They agree on the home, its invoices, and the
-// policies and readings, which anyone may see.
+spec fn have_same_levels(a: State, b: State, home_id: Text) -> Bool {
+  every key: (Text, Date, Text) {
+    if key.0 == home_id { a.levels.row(key) == b.levels.row(key) }
+  }
+}
+
+// The caller is this home's household in both states. They agree on the home, its invoices and
+// levels, and the policies and readings, which anyone may see.
 spec fn agree_for_household(a: State, b: State, caller: SignedIn<Text>, own: Text) -> Bool {
   caller.role < staff_rank
     and a.roles.row(caller.id) == some(:household(own))
@@ -38,6 +45,7 @@ spec fn agree_for_household(a: State, b: State, caller: SignedIn<Text>, own: Tex
     and a.homes.row(own) == b.homes.row(own)
     and has_invoices_of_home(a, b, own)
     and has_invoices_of_home(b, a, own)
+    and have_same_levels(a, b, own)
     and identical(a.policies, b.policies)
     and identical(a.readings, b.readings)
 }
@@ -78,6 +86,23 @@ pub fn heat_hides_other_homes(
   proof_only(identical(first, second))
 }
 
+pub fn levels_hide_other_homes(
+  a: State,
+  b: State,
+  caller: SignedIn<Text>,
+  own: Text,
+  season: Season,
+  asked: Str,
+) -> ProofOnly<Bool> fails nothing {
+  proved require agree_for_household(a, b, caller, own)
+  claim result
+
+  first = outcome(() => levels.levels_for(a, caller, season, asked))
+  second = outcome(() => levels.levels_for(b, caller, season, asked))
+  proof same_history(a, b, own)
+  proof_only(identical(first, second))
+}
+
 pub fn list_hides_other_homes(a: State, b: State, caller: SignedIn<Text>, own: Text) -> Bool
     fails nothing {
   proved require agree_for_household(a, b, caller, own)
@@ -95,10 +120,10 @@ spec fn has_invoices_of_business(a: State, b: State, business: Text) -> Bool {
   }
 }
 
-// The account is a supplier's, and the states differ only in their invoices.
+// The account is a supplier's, and the states differ only in their invoices and levels.
 spec fn agree_for_supplier(a: State, b: State, supplier_id: Str) -> Bool {
   a.roles.row(supplier_id) is some(:supplier(_))
-    and identical(b, State { ..a, invoices: b.invoices })
+    and identical(b, State { ..a, invoices: b.invoices, levels: b.levels })
 }
 
 pub fn homes_hide_other_suppliers(
@@ -116,11 +141,13 @@ pub fn homes_hide_other_suppliers(
     homes.list_for(a, caller),
     outcome(() => support.support_for(a, caller, season, asked, today)),
     outcome(() => support.heat_for(a, caller, season, asked)),
+    outcome(() => levels.levels_for(a, caller, season, asked)),
   )
   second = (
     homes.list_for(b, caller),
     outcome(() => support.support_for(b, caller, season, asked, today)),
     outcome(() => support.heat_for(b, caller, season, asked)),
+    outcome(() => levels.levels_for(b, caller, season, asked)),
   )
   proof_only(identical(first, second))
 }
@@ -140,22 +167,44 @@ pub fn refusals_hide_other_suppliers(
   proved require has_invoices_of_business(b, a, a.business_of(a_tx.user_id))
   claim result
 
-  // An invoice number only has to be new to its own supplier.
-  prove a.is_number_free(a.business_of(a_tx.user_id), form.invoice_number)
-    == b.is_number_free(b.business_of(b_tx.user_id), form.invoice_number)
+  // A report can only clash with, or repeat, an invoice of its own supplier.
+  spec business = a.business_of(a_tx.user_id)
+  prove a.is_number_free(business, form.invoice_number)
+    == b.is_number_free(business, form.invoice_number)
+  prove every report: Report {
+    if is_from(report, business) {
+      a.has_cancelled(report) == b.has_cancelled(report)
+        and a.is_period_free(report) == b.is_period_free(report)
+    }
+  }
+
+  prove every report: Report {
+    if is_from(report, business)
+        and ledger.earlier_invoice(a, report) returns in_a
+        and ledger.earlier_invoice(b, report) returns in_b {
+      (in_a is none) == (in_b is none)
+        and in_a?.1.report.has_details_of(report) == in_b?.1.report.has_details_of(report)
+    }
+  }
+
   first = outcome(() => invoices.take_report(edit a, edit a_tx, form, today).status)
   second = outcome(() => invoices.take_report(edit b, edit b_tx, form, today).status)
   proof_only(identical(first, second))
 }
 
-proof fn same_history(a: State, b: State, own: Str) {
+proof fn same_history(a: State, b: State, own: Text) {
   require has_invoices_of_home(a, b, own), has_invoices_of_home(b, a, own)
+  require have_same_levels(a, b, own)
   claim if a.history_of(own) returns first and b.history_of(own) returns second {
     identical(first, second)
   }
 
   if a.invoice_ids_of(own) returns first and b.invoice_ids_of(own) returns second {
     same_members_sorted(first, second, (x, y) => x < y)
+  }
+
+  if a.level_rows(own) returns first and b.level_rows(own) returns second {
+    same_members_sorted(first, second, (x, y) => x.0 < y.0)
   }
 }
 

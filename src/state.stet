@@ -141,8 +141,18 @@ pub fn State.invoices_of(self, home_id: Str) -> List<Invoice> {
   @invoice_ids_of(home_id).map(id => @invoices.get(id) else panic("the index has just found it"))
 }
 
+pub fn State.level_rows(self, home_id: Str) -> List<((Text, Date, Text), OnHand)> {
+  claim result.strictly_sorted((a, b) => a.0 < b.0)
+  claim every (key, quantity) in result { key.0 == home_id and @levels.row(key) == quantity }
+  claim every key: (Text, Date, Text) {
+    if key.0 == home_id and @levels.row(key) is some(quantity) { result.has((key, quantity)) }
+  }
+
+  @levels.all().under(home_id).to_list()
+}
+
 fn State.entered_levels(self, home_id: Str) -> List<Level> {
-  @levels.all().under(home_id).to_list().map((((_, date, name), quantity)) => {
+  @level_rows(home_id).map((((_, date, name), quantity)) => {
     fuel = Fuel.from_name(name) else panic("a level is saved under its fuel's name")
     Level { fuel, date, quantity, source: :entered }
   })
@@ -255,6 +265,10 @@ pub State is saved_state.Stored {
       proved require after.undoes_no_cancellation(before)
       proved require every id: Text { after.is_fairly_drawn(before, id) }
       proved require every id: Text { before.homes.row(id) is none or homes.row(id) is not none }
+
+      // Entering or removing a level changes nothing else, and so nobody's money.
+      proved require identical(levels, before.levels)
+        or identical(after, State { ..before, levels })
     }
   }
 }

@@ -45,6 +45,27 @@ pub fn levels_for(state: State, caller: SignedIn<Text>, season: Season, id: Str)
 }
 
 fn closing_view(period: Period, season: Season) -> LevelView? {
+  claim (result is not none)
+    == (period.closing is some(last) and calendar.season_of(last.date) == some(season))
+  claim if result is some(shown) {
+    period.closing == Level {
+      fuel: shown.fuel,
+      date: shown.date,
+      quantity: shown.quantity,
+      source: shown.source,
+    }
+      and (shown.burned is none) == (shown.unexplained is none)
+      and (shown.burned is none) == (period.stretch() is none)
+  }
+
+  claim if result is some(shown)
+      and shown.burned is some(burned)
+      and shown.unexplained is some(extra) {
+    period.opening is some(first)
+      and first.quantity.units + period.deliveries.sum(one => one.quantity.units) + extra.units
+        == burned.units + shown.quantity.units
+  }
+
   Level { date, fuel, quantity, source } = try period.closing
   if calendar.season_of(date) != some(season) { return none }
   stretch = period.stretch()

@@ -21,6 +21,10 @@ data Day { date: Date, mean_c: Celsius, low_c: Celsius }
 
 data Days is Json { days: List<Day> }
 
+fn Days.check_past(self, today: Date) {
+  for day in @days { local_time.check_past_date(day.date, today) }
+}
+
 fn list(_: SignedIn<Text>, request: Request, season: Season) -> Days {
   database.read(request, state => {
     rows = state.readings.all().from(calendar.first_day(season)).through(calendar.last_day(season))
@@ -34,8 +38,7 @@ fn record(staff: Staff<Text>, request: Request, sent: Days) -> Response {
   readings = Map.of(sent.days, day => (day.date, Reading { mean_c: day.mean_c, low_c: day.low_c }))
   error.check(readings.size == sent.days.size, "A day is listed twice.", code: "repeated_date")
   database.write(request, staff, (state, tx) => {
-    today = local_time.date_at(tx.now)
-    for day in sent.days { local_time.check_past_date(day.date, today) }
+    sent.check_past(local_time.date_at(tx.now))
     ledger.record_readings(edit state, readings)
     http.empty(204)
   })
