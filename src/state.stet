@@ -100,6 +100,7 @@ pub fn State.weather_in(self, season: Season) -> Weather {
       winter.means_c.get(key) is none or winter.means_c.get(key) == @readings.row(key)?.mean_c
     }
 
+    // No reading has been missed so far.
     invariant every i in 0..done {
       winter.means_c.get(days[i]) == @readings.row(days[i])?.mean_c
     }
