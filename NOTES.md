@@ -2,7 +2,14 @@
 
 ## Open questions
 
-There are none.
+Each says what the service does until the council decides otherwise.
+
+- **Should a stretch that burned nothing count toward the rate?** It does. So if a home's only
+  history of a fuel is two equal levels with no delivery between them, its rate is 0, and its refill
+  has no `likely_date`, even if the tank is empty.
+- **Should the stock after a stretch stay an estimate if the next delivery has no level?** It
+  doesn't: it's taken to be used up by then, like any delivery. So a sound house whose tank is still
+  half full can be listed for repairs, until its next level is entered.
 
 ## Rules that must always hold
 

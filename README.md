@@ -2,7 +2,8 @@
 
 An HTTP service for a First Nation's housing office. Staff enter homes, daily temperatures and the
 council's policy, and suppliers report oil, firewood and electricity. Households see their remaining
-support and likely refill date, and staff get a list of homes to check for repairs.
+support and likely refill date, and staff get a list of homes to check for repairs. Both are surer
+for a home whose tank or woodpile is measured.
 
 A season runs from July 1 to June 30, and is named by the year that it starts in. In each,
 
@@ -49,6 +50,33 @@ The admin from the settings outranks the admins that are added through the API, 
 accounts. To replace that admin, or if their password is lost, restart with an `ADMIN_NAME` that's
 never been used. The new admin outranks everyone so far.
 
+### Taking a level
+
+Delivery dates can't show what was burned, but levels can. A level is the litres of oil or full cords
+of wood on hand at the start of a date, before that day's deliveries. It may be 0.
+
+- **Oil:** read the gauge or dip the tank, and convert to litres. A 900 L tank at a quarter is 225.
+- **Wood:** multiply the stack's length, height and depth in feet, and divide by 128. Count every pile.
+- If fuel has already come that day, subtract it.
+
+The household or staff enter it, and can replace or remove it. Going on from the walk-through:
+
+```sh
+api PUT /homes/$home/levels/oil/2026-12-01 '{"quantity": 600}'
+api PUT /homes/$home/levels/oil/2027-01-05 '{"quantity": 40}'
+api GET /seasons/2026/homes/$home/levels
+```
+
+A supplier can instead add `level_before` to an oil or wood report. An entered level outranks a
+reported one for the same fuel and date.
+
+**It takes two levels to measure a house.** One only gives the refill date a fresh start. Two of the
+same fuel, at most 400 days apart, make a stretch, and show what was burned between them. For the
+repair list, they need 30 cold days with readings between them. Then keep taking levels, ideally at
+each delivery: without a later one, what was on hand is taken to be gone by the next delivery. Fuel
+that no delivery explains, such as wood that the household cut, is shown as `unexplained`, and that
+stretch says nothing about the house. No level changes anyone's money.
+
 ### If the store fills up
 
 A supplier's reports are unlimited, since a limit could refuse a real emergency. So a faulty or
@@ -89,11 +117,20 @@ memory there is. To recover:
 | `POST /seasons/:season/settle` | staff | Has what each allowance has left repay its household, and then the fund |
 | `GET /seasons/:season/homes/:id/support` | its household, staff | The allowance, what's paid and remaining, and refill dates |
 | `GET /seasons/:season/homes/:id/heat` | its household, staff | Each day's useful heat, by fuel |
+| `GET /seasons/:season/homes/:id/levels` | its household, staff | The `levels` that count, by date, oil first |
+| `PUT /homes/:id/levels/:fuel/:date` | its household, staff | Enters or replaces a level's `quantity` |
+| `DELETE /homes/:id/levels/:fuel/:date` | its household, staff | Removes an entered level, or gets 404 |
 | `GET /seasons/:season/hardship-fund` | staff | Its budget, what it has paid, and what remains |
 | `GET /seasons/:season/repairs` | staff | Homes `to_check`, worst first, and those `not_assessed` for lack of data |
 
 A `quantity` is litres of `oil`, full cords of `wood` or kWh of `electricity`. An electricity bill
-also needs a `period_start`, and covers the days from then through its `date`.
+also needs a `period_start`, and covers the days from then through its `date`. An oil or wood report
+may have a `level_before`, which its invoice shows, and which is a level until that's cancelled.
+
+A listed level has its `date`, `fuel`, `quantity` and `source`, which is `entered` or `delivery`. One
+that ends a stretch also has `burned` and `unexplained`. A level gets 400 if it's of electricity, is
+dated in the future, or isn't from 0 to 1,000,000 with at most three decimals. Entering one in a
+season without a policy gets 409 `no_policy`.
 
 A new delivery gets 201, and the same report again gets 200 and the same invoice. A failure looks
 like `{"error": "no_policy", "message": "…"}`. A delivery gets 409 `already_recorded` if it's on
@@ -160,22 +197,36 @@ reading and writing JSON is only tested. "Every route" includes any that's added
    no record. A well-formed report with a number that its business hasn't used is accepted if its
    season has a policy, unless it overlaps a bill or repeats a cancelled invoice. Surviving crashes,
    retries and races is only tested.
-6. **Heat.** A delivery's daily shares of heat add up to the heat that was spread, and none is
-   negative. Converting the fuel, choosing the days, weighting them by cold and adding up a season's
-   days are only tested.
-7. **Privacy.** A household's support, heat and list of homes, refusals included, depend only on its
-   own home and invoices, the policies and the readings. A supplier's don't depend on other
-   businesses' invoices, and nor does the status or the refusal that a report gets. But a supplier's
-   own `shares` do show what others left of an allowance. A page of invoices has only the caller's
-   own, unless they're staff. That pages leave none out, their cursors, that a supplier sees only
-   addresses, the other routes, and that each handler passes on its real caller are only tested.
-   Nothing checks how long a reply takes, or what an invoice's id tells of the order in which reports
-   arrived.
+6. **Heat.** A delivery's or a stretch's daily shares of heat add up to the heat that was spread,
+   and none is negative. Converting the fuel, choosing the days, weighting them by cold and adding
+   up a season's days are only tested.
+7. **Privacy.** A household's support, heat, levels and list of homes, refusals included, depend
+   only on its own home, invoices and levels, the policies and the readings. A supplier's don't
+   depend on other businesses' invoices or on entered levels, and nor does the status or the refusal
+   that a report gets. But a supplier's own `shares` do show what others left of an allowance. A
+   page of invoices has only the caller's own, unless they're staff. That pages leave none out,
+   their cursors, that a supplier sees only addresses, the other routes, and that each handler
+   passes on its real caller are only tested. Nothing checks how long a reply takes, or what an
+   invoice's id tells of the order in which reports arrived.
 8. **Giving back.** After a cancellation, neither the household nor the fund pays anything of that
    home's season unless its allowance is spent, and neither pays more of any invoice than before. A
    settlement does the same for every home, and changes no other season. Each entry of `moved` is
    what its invoice's shares fell by. The order of repayment, and that `moved` is complete and in
    order, are only tested.
+9. **Stretches.** Of a home's levels, just one counts for each fuel and date: an entered one, or else
+   the lowest. Two consecutive ones make a stretch exactly when they're at most 400 days apart. The
+   first, that fuel's deliveries from its date to the day before the second's, and `unexplained` add
+   up to exactly `burned` and the second. One of `burned` and `unexplained` is 0, and neither is
+   negative. Gathering a home's levels and uncancelled deliveries from the store, and that the list
+   is complete and in order, are only tested.
+10. **Levels and money.** On every route, a change to the entered levels changes no other record.
+    Allowances and balances don't depend on entered levels. Whether a new invoice is accepted, and
+    its shares, depend neither on those nor on its `level_before`. Rule 2 holds for an emergency with
+    any well-formed level. That a `level_before` makes no difference to the shares when an invoice
+    is later divided again is only tested.
+11. **Others' levels.** Rule 7 covers reading them. On every route, only staff and the home's
+    household change its entered levels, which is also checked as the service runs. That anyone
+    else's attempt gets 404 is only tested.
 
 **Proved for every route, and also checked as the service runs:** only staff change the office's
 records or cancel an invoice, a cancellation is final, and only its supplier reports a delivery.
@@ -188,11 +239,14 @@ held about 1,600. Once it's used up, or if the disk takes no write at all, an em
 With a memory limit under 112 MB, logins can fail while memory is full. Restarting with more memory
 is tested, and the rest of the recovery was tried by hand, cancelling 144,000 invoices in two minutes.
 
-**Only tested:** refill dates, the repair list, the doubtful invoices, the fund's totals, closing
-accounts, and that a safe reading moves a waiting emergency's excess to the household.
-src/books.tests compares the server with a plain version of the books, for two homes and two
-seasons, and src/clashes.tests does so for refusals and doubts. test/run.stet runs the built server
-with 1,000 homes. Tried by hand with 3,000 homes and 185,000 invoices, an earlier version used about
-180 MB and listed repairs in under a second. With 3,000 homes and 180,000 invoices, this one
-searched for doubts in about a second, and took 5 s to refund them all in one settlement. Other
-writes wait for a settlement, and one that needs over 10 s is refused and changes nothing.
+**Only tested:** refill dates, the repair list, what levels do to those and to heat, that the order
+of arrival doesn't matter, the doubtful invoices, the fund's totals, closing accounts, and that a
+safe reading moves a waiting emergency's excess to the household. src/books.tests compares the
+server with a plain version of the books, for two homes and two seasons, and src/clashes.tests does
+so for refusals and doubts, and src/stretches.tests for levels, heat and refill dates. test/run.stet
+runs the built server with 1,000 homes. Tried by hand with 3,000 homes and 185,000 invoices, an
+earlier version used about 180 MB and listed repairs in under a second. With 3,000 homes and 180,000
+invoices, this one searched for doubts in about a second, and took 5 s to refund them all in one
+settlement. Other writes wait for a settlement, and one that needs over 10 s is refused and changes
+nothing. With 180,000 levels as well, the repair list took about a second, and a home with 19,000
+levels and 40,000 deliveries was shown in under 0.1 s.

@@ -80,6 +80,11 @@ test "the stock that follows a stretch is known once the next delivery comes" {
     == ["2026-12-12 to 2026-12-31", "2027-01-01 to 2027-02-09", "2027-02-10 to 2027-03-01?"]
 }
 
+test "a stretch that burned nothing sets a rate of 0, so even an empty tank has no refill date" {
+  levels = [measured(:oil, 0, "2026-12-01"), measured(:oil, 0, "2027-01-01")]
+  expect plain_house().supply(History([], levels)).refills == [Refill { fuel: :oil, date: none }]
+}
+
 type DayOffset = Int where 0 <= it <= 800
 
 test "every delivery has one span, which starts on its day and has all of its heat" (
