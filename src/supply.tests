@@ -73,11 +73,22 @@ test "a level that's more than all the earlier fuel leaves none of it to burn" {
   expect described(found) == ["2027-01-01 to 2027-04-30?"]
 }
 
-test "the stock that follows a stretch is known once the next delivery comes" {
+test "the stock that follows a stretch stays an estimate when the next delivery comes" {
   levels = [measured(:oil, 750, "2026-12-12"), measured(:oil, 500, "2027-01-01")]
   found = plain_house().supply(History([stocked(:oil, 250, "2027-02-10")], levels))
   expect described(found)
-    == ["2026-12-12 to 2026-12-31", "2027-01-01 to 2027-02-09", "2027-02-10 to 2027-03-01?"]
+    == ["2026-12-12 to 2026-12-31", "2027-01-01 to 2027-02-09?", "2027-02-10 to 2027-03-01?"]
+}
+
+test "a level's top-ups stay estimates with it, even after a stretch that's unexplained" {
+  levels = [measured(:wood, 1, "2026-10-01"), measured(:wood, 2, "2026-11-01")]
+  loads = ["2026-11-04", "2027-01-01", "2027-01-31"].map(day => stocked(:wood, 1, day))
+  expect described(plain_house().supply(History(loads, levels))) == [
+    "2026-11-01 to 2026-12-31?",
+    "2026-11-04 to 2026-12-31?",
+    "2027-01-01 to 2027-01-30",
+    "2027-01-31 to 2027-03-01?",
+  ]
 }
 
 test "a stretch that burned nothing sets a rate of 0, so even an empty tank has no refill date" {

@@ -318,3 +318,50 @@ test "the largest levels and deliveries, under the richest policy, break no repl
     expect town.outcome(urgent) == "201"
   })
 }
+
+// The house burned just what it should in October, and then took a delivery with no level.
+fn Town.measure_october_and_fill(self) {
+  @enter(:oil, "2026-10-01", 900)
+  @enter(:oil, "2026-10-31", 600)
+  @deliver([@oil("1", "2026-11-25", 550)])
+}
+
+fn Town.expect_only_october_counts(self) {
+  @expect_heat("2026-10-01", "2026-10-30", :oil, 70)
+  @expect_heat("2026-10-31", "2026-11-24", :oil, 168, is_estimate: true)
+  expect @finding() == "sound" and @refill() == "2027-01-19"
+}
+
+test "what was on hand after a stretch stays an estimate, until a level shows what was burned" {
+  with_town(town => {
+    town.measure_october_and_fill()
+    town.expect_only_october_counts()
+
+    town.enter(:oil, "2026-12-25", 600)
+    expect town.levels()[2] == "2026-12-25 oil 600 entered, burned 550, unexplained 0"
+    town.expect_heat("2026-10-01", "2026-12-24", :oil, 70)
+    expect town.finding() == "sound" and town.refill() == "2027-02-23"
+
+    expect town.household.delete(town.level_path(:oil, "2026-12-25")).status() == 204
+    town.expect_only_october_counts()
+  })
+}
+
+test "the stocks after the one that a level begins still count" {
+  with_town(town => {
+    town.measure_october_and_fill()
+    town.deliver([town.oil("2", "2026-12-15", 510)])
+    town.expect_heat("2026-10-31", "2026-11-24", :oil, 168, is_estimate: true)
+    town.expect_heat("2026-11-25", "2026-12-14", :oil, 192.5)
+    expect town.finding() == "170% on 50 days" and town.refill() == "2027-01-14"
+  })
+}
+
+test "a drafty house is listed on what was measured, and not on what it had left" {
+  with_town(town => {
+    town.enter(:oil, "2026-10-01", 900)
+    town.enter(:oil, "2026-10-31", 390)
+    town.deliver([town.oil("1", "2026-11-20", 850)])
+    expect town.finding() == "170% on 30 days" and town.refill() == "2027-01-09"
+  })
+}
