@@ -119,11 +119,9 @@ fn all_piles(events: [Event]) -> List<Pile> {
 
     found = piles_of(loads)
     for i, pile in found {
-      is_begun_by_lone_level = i == 0
-        and start is some(first)
-        and not levels.any(other => 0 < first.day - other.day <= 400)
+      is_begun_by_level = i == 0 and start is not none
       last = min(pile.last, (end?.day else 9_999) - 1)
-      piles.push(Pile { ..pile, last, is_estimate: is_begun_by_lone_level or i == found.size - 1 })
+      piles.push(Pile { ..pile, last, is_estimate: is_begun_by_level or i == found.size - 1 })
     }
   }
 
