@@ -7,9 +7,6 @@ Each says what the service does until the council decides otherwise.
 - **Should a stretch that burned nothing count toward the rate?** It does. So if a home's only
   history of a fuel is two equal levels with no delivery between them, its rate is 0, and its refill
   has no `likely_date`, even if the tank is empty.
-- **Should the stock after a stretch stay an estimate if the next delivery has no level?** It
-  doesn't: it's taken to be used up by then, like any delivery. So a sound house whose tank is still
-  half full can be listed for repairs, until its next level is entered.
 
 ## Rules that must always hold
 
@@ -27,6 +24,8 @@ Each says what the service does until the council decides otherwise.
    unexplained add up to exactly what's burned and the second level.
 10. No level changes anyone's money, and no well-formed one stops my emergency.
 11. Other households can't see or change my levels.
+12. What I had on hand at my latest level never counts against my house for repairs, until another
+    level shows that it was burned.
 
 ## Other rules
 
@@ -111,12 +110,13 @@ Each says what the service does until the council decides otherwise.
 - If that comes out negative, it's `unexplained`. The stretch then has no heat, doesn't count toward
   the rate, and for repairs is as if that fuel went unreported.
 - A level that begins no stretch is treated as a delivery of that much, which begins a new stock. So
-  refill dates start from the latest level.
+  refill dates start from the latest level. That stock, with its top-ups, always stays an estimate,
+  whether or not the level ends a stretch. The stocks after it count as any others do.
 - A level that ends no stretch is taken to be the newest fuel. It's taken off the deliveries since
   the previous level, latest first and a day's largest first, and then off that level. One that's
   wholly taken off is ignored. Stocks are formed from what remains, and end before the level's date.
-  The stock that such a level begins, and the last one before it, always stay estimates, which count
-  toward neither repairs nor the rate.
+  The last of them always stays an estimate.
+- An estimate counts toward neither repairs nor the rate.
 
 ### Heat, refills and repairs
 
@@ -133,8 +133,8 @@ Each says what the service does until the council decides otherwise.
 - A delivery's heat goes by the policy of its date's season, and a day's cold by that day's. For this,
   a season with no policy takes the latest one before it, or else the first.
 - A home is judged for repairs on days that have a reading, at least 10 degree days and some known
-  heat, and needs 30 of them. The latest stock of oil or wood is only an estimate, so its heat isn't
-  counted, and nor are its days unless the other heat already exceeds what's expected. A home that
-  takes one load of wood a year can thus only be judged after the next load, or with two levels.
+  heat, and needs 30 of them. An estimate's heat isn't counted, and nor are its days unless the other
+  heat already exceeds what's expected. The latest stock of oil or wood is an estimate, so a home that
+  takes one load of wood a year can only be judged after the next load, or with two levels.
 - A home is also listed if it's over the threshold on just the days for which one fuel is known, given
   30 of them. The worst finding is shown.

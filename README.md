@@ -72,10 +72,13 @@ reported one for the same fuel and date.
 
 **It takes two levels to measure a house.** One only gives the refill date a fresh start. Two of the
 same fuel, at most 400 days apart, make a stretch, and show what was burned between them. For the
-repair list, they need 30 cold days with readings between them. Then keep taking levels, ideally at
-each delivery: without a later one, what was on hand is taken to be gone by the next delivery. Fuel
-that no delivery explains, such as wood that the household cut, is shown as `unexplained`, and that
-stretch says nothing about the house. No level changes anyone's money.
+repair list, they need 30 cold days with readings between them. What's on hand at the latest level
+stays an estimate, and isn't held against the house until another level shows that it was burned.
+Fuel that no delivery explains, such as wood that the household cut, is shown as `unexplained`, and
+that stretch says nothing about the house. No level changes anyone's money.
+
+A refill date errs early after a delivery with no level, since what was on hand is taken to be gone.
+So keep taking levels, ideally at each delivery.
 
 ### If the store fills up
 

@@ -86,15 +86,12 @@ pub fn House.supply(self, known: History) -> Supply {
 
 // `periods` are all of one fuel's. The last stock is the one that's being burned now.
 fn House.stocks_in(self, periods: [Period]) -> List<Stock> {
-  var stocks = List<Stock>(), follows_stretch = false
+  var stocks = List<Stock>()
   for period in periods {
-    found = period.stretch()
-    match found {
+    match period.stretch() {
       some(stretch) => if stretch.unexplained == 0 { stocks.push(@measured_stock(stretch)) }
-      none => stocks.append(@unmeasured_stocks(period, follows_stretch))
+      none => stocks.append(@unmeasured_stocks(period))
     }
-
-    follows_stretch = found is not none
   }
 
   stocks
@@ -105,12 +102,12 @@ fn House.measured_stock(self, stretch: Stretch) -> Stock {
   Stock { loads: [load], heat: @useful_heat(load), last: shifted(stretch.closing.date, -1) }
 }
 
-// For a period that isn't a stretch. A level that ends no stretch doesn't say when the fuel before
-// it was burned, so the stocks on both sides of it stay estimates.
-fn House.unmeasured_stocks(self, period: Period, follows_stretch: Bool) -> List<Stock> {
+// For a period that isn't a stretch. Nothing shows when the fuel on hand at its opening level was
+// burned, or the last of the fuel before its closing one, so those stocks stay estimates.
+fn House.unmeasured_stocks(self, period: Period) -> List<Stock> {
   var stocks = @stocks(loads_to_burn(period))
   if stocks.is_empty() { return stocks }
-  if period.opening is not none and not follows_stretch { stocks[0].is_estimate = true }
+  if period.opening is not none { stocks[0].is_estimate = true }
   if period.closing is some(level) {
     edit last = stocks[stocks.size - 1]
     last.end_before(level.date)
