@@ -91,9 +91,17 @@ test "a level's top-ups stay estimates with it, even after a stretch that's unex
   ]
 }
 
-test "a stretch that burned nothing sets a rate of 0, so even an empty tank has no refill date" {
+test "a stretch that burned nothing is known, but sets no rate, even if fuel came during it" {
+  levels = [measured(:wood, 0, "2026-12-01"), measured(:wood, 1, "2027-01-01")]
+  found = plain_house().supply(History([stocked(:wood, 1, "2026-12-31")], levels))
+  expect described(found) == ["2026-12-01 to 2026-12-31", "2027-01-01 to 2027-01-30?"]
+  expect found.refills == [Refill { fuel: :wood, date: date("2027-01-31") }]
+}
+
+test "a tank that has stayed empty needs a refill on the day of its latest level" {
   levels = [measured(:oil, 0, "2026-12-01"), measured(:oil, 0, "2027-01-01")]
-  expect plain_house().supply(History([], levels)).refills == [Refill { fuel: :oil, date: none }]
+  expect plain_house().supply(History([], levels)).refills
+    == [Refill { fuel: :oil, date: date("2027-01-01") }]
 }
 
 type DayOffset = Int where 0 <= it <= 800

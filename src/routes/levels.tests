@@ -365,3 +365,34 @@ test "a drafty house is listed on what was measured, and not on what it had left
     expect town.finding() == "170% on 30 days" and town.refill() == "2027-01-09"
   })
 }
+
+test "a home that ran dry is overdue, and its next delivery burns as if it heats the whole house" {
+  with_town(town => {
+    town.enter(:oil, "2026-11-01", 0)
+    town.enter(:oil, "2026-12-01", 0)
+    expect town.levels()[1] == "2026-12-01 oil 0 entered, burned 0, unexplained 0"
+    expect town.refill() == "2026-12-01" and town.support("refills.0.is_overdue") == "true"
+
+    town.deliver([town.oil("1", "2026-12-20", 300)])
+    expect town.refill() == "2027-01-19"
+  })
+}
+
+test "two months with an empty tank leave a drafty house's rate as it was" {
+  with_town(town => {
+    town.enter(:oil, "2026-10-01", 510)
+    town.enter(:oil, "2026-10-31", 0)
+    town.enter(:oil, "2026-12-30", 0)
+    town.deliver([town.oil("1", "2026-12-30", 340)])
+    expect town.finding() == "170% on 30 days" and town.refill() == "2027-01-19"
+  })
+}
+
+test "a tank that went unused has no heat, and still gets a refill date" {
+  with_town(town => {
+    town.enter(:oil, "2026-11-01", 600)
+    town.enter(:oil, "2026-12-01", 600)
+    town.expect_heat("2026-11-01", "2026-11-30", :oil, 0)
+    expect town.finding() == "not assessed" and town.refill() == "2027-01-30"
+  })
+}
