@@ -1,8 +1,11 @@
 import ./calendar
-import ./delivery { Delivery, Fuel, FuelUnits, Quantity }
+import ./delivery { Delivery, Fuel, Quantity }
 import ./history { History }
 import ./level { Level }
-import ./samples { date, plain_house, plain_policy, stocked }
+import ./samples {
+  Portions, Stored, Turns, Visits, date, fill_at, history_from, level_at, plain_house, plain_policy,
+  portion_kwh, stocked,
+}
 import ./units { Celsius }
 import ./weather { Weather }
 
@@ -93,53 +96,25 @@ test "a home that uses too much of one fuel for a month is listed, whatever else
   expect assessed(deliveries, steady(-2))?.needs_check(plain_policy) == true
 }
 
-// From here on, time goes in turns of three days. A sound house burns one portion in each.
-const portion_kwh: Kwh = 300
-
-fn portions(fuel: Fuel, count: Int) -> FuelUnits {
-  if fuel is :oil { FuelUnits(37.5) * count } else { FuelUnits(0.1) * count }
-}
-
-fn fill_at(turn: Int, fuel: Fuel, count: Int) -> Delivery {
-  Delivery { fuel, quantity: portions(fuel, count), date: calendar.days(2026)[turn * 3] }
-}
-
-fn level_at(turn: Int, fuel: Fuel, count: Int) -> Level {
-  day = calendar.days(2026)[turn * 3]
-  Level { fuel, quantity: portions(fuel, count), date: day, source: :entered }
-}
-
-type Stored = Fuel where it is not :electricity
-type Turns = Int where 1 <= it <= 15
-type Portions = Int where 0 <= it <= 30
-
-// So many turns after the last visit, the gauge may be read, and then fuel may be delivered.
-data Visit { wait: Turns, level: Portions?, delivered: Portions }
-type Visits = List<Visit> where it.size <= 7
-
 test "no more is held against a home than it has had, less what was on hand at its latest level" (
   fuel: Stored,
   visits: Visits,
 ) {
-  var deliveries = List<Delivery>(), levels = List<Level>()
-
   // `gone` is what the levels show to have been burned. `since` is what came after the latest one.
-  var turn = 0, on_hand = 0, gone = 0, since = 0
+  var on_hand = 0, gone = 0, since = 0
   for visit in visits {
-    turn += visit.wait
     if visit.level is some(count) {
-      levels.push(level_at(turn, fuel, count))
       gone += max(on_hand + since - count, 0)
       on_hand = count
       since = 0
     }
 
-    if visit.delivered > 0 { deliveries.push(fill_at(turn, fuel, visit.delivered)) }
     since += visit.delivered
   }
 
-  latest = levels.last() else return
-  days = usage.by_day(plain_house(steady(-2)), History(deliveries, levels), 2026)
+  known = history_from(visits, fuel)
+  latest = known.levels.last() else return
+  days = usage.by_day(plain_house(steady(-2)), known, 2026)
   expect days.filter(day => day.date < latest.date).sum(known_heat) <= portion_kwh * gone
   expect days.filter(day => day.date >= latest.date).sum(known_heat) <= portion_kwh * since
 }

@@ -1,11 +1,13 @@
 // Values that the tests share.
 import time { Date }
-import ./delivery { Delivery, Fuel, Quantity }
+import ./calendar
+import ./delivery { Delivery, Fuel, FuelUnits, Quantity }
+import ./history { History }
 import ./invoice { Report }
 import ./level { Level, OnHand }
 import ./policy { Policies, Policy }
 import ./supply { House }
-import ./units { Amount }
+import ./units { Amount, Kwh }
 import ./weather { Weather }
 
 pub fn date(text: Str) -> Date { Date.read(text) else panic("a test's date is malformed") }
@@ -55,4 +57,39 @@ pub fn stocked(fuel: Fuel, quantity: Quantity, day: Str) -> Delivery {
 
 pub fn measured(fuel: Fuel, quantity: OnHand, day: Str) -> Level {
   Level { fuel, date: date(day), quantity, source: :entered }
+}
+
+// In drawn histories, time goes in turns of three days. A sound house burns one portion in each.
+pub const portion_kwh: Kwh = 300
+
+fn portions(fuel: Fuel, count: Int) -> FuelUnits {
+  if fuel is :oil { FuelUnits(37.5) * count } else { FuelUnits(0.1) * count }
+}
+
+pub fn fill_at(turn: Int, fuel: Fuel, count: Int) -> Delivery {
+  Delivery { fuel, quantity: portions(fuel, count), date: calendar.days(2026)[turn * 3] }
+}
+
+pub fn level_at(turn: Int, fuel: Fuel, count: Int) -> Level {
+  day = calendar.days(2026)[turn * 3]
+  Level { fuel, quantity: portions(fuel, count), date: day, source: :entered }
+}
+
+pub type Stored = Fuel where it is not :electricity
+pub type Turns = Int where 1 <= it <= 15
+pub type Portions = Int where 0 <= it <= 30
+
+// So many turns after the last visit, the gauge may be read, and then fuel may be delivered.
+pub data Visit { wait: Turns, level: Portions?, delivered: Portions }
+pub type Visits = List<Visit> where it.size <= 7
+
+pub fn history_from(visits: [Visit], fuel: Fuel) -> History {
+  var deliveries = List<Delivery>(), levels = List<Level>(), turn = 0
+  for visit in visits {
+    turn += visit.wait
+    if visit.level is some(count) { levels.push(level_at(turn, fuel, count)) }
+    if visit.delivered > 0 { deliveries.push(fill_at(turn, fuel, visit.delivered)) }
+  }
+
+  History(deliveries, levels)
 }

@@ -43,7 +43,7 @@ fn sample_house() -> House {
 }
 
 data Oil { day: Int, litres: Int }
-data Pile { parts: List<Oil>, last: Int, is_estimate: Bool = false }
+data Pile { parts: List<Oil>, last: Int, is_estimate: Bool = false, is_idle: Bool = false }
 
 fn Pile.heat(self) -> Int { @parts.sum(one => watt_hours(one.litres, one.day)) }
 
@@ -102,7 +102,11 @@ fn all_piles(events: [Event]) -> List<Pile> {
     if start is some(first) and end is some(second) and second.day - first.day <= 400 {
       litres = loads.sum(one => one.litres) - second.litres
       if litres >= 0 {
-        piles.push(Pile { parts: [Oil { ..first, litres }], last: second.day - 1 })
+        piles.push(Pile {
+          parts: [Oil { ..first, litres }],
+          last: second.day - 1,
+          is_idle: litres == 0,
+        })
       }
 
       continue
@@ -130,7 +134,8 @@ fn all_piles(events: [Event]) -> List<Pile> {
 
 fn refill_day(current: Pile, earlier: [Pile]) -> Int? {
   (first, latest) = (current.parts[0].day, current.parts[current.parts.size - 1].day)
-  used = earlier.filter(pile => not pile.is_estimate and first - pile.last <= 365)
+  used =
+    earlier.filter(pile => not pile.is_estimate and not pile.is_idle and first - pile.last <= 365)
   (heat, total) =
     (used.sum(pile => pile.heat()), used.sum(pile => cold_before(pile.parts[0].day, pile.last + 1)))
   rate = if total < 300 { watt_hours_per_degree_day } else { (2 * heat + total) / (2 * total) }

@@ -1,5 +1,8 @@
 import ./delivery { Delivery, Quantity }
-import ./samples { date, measured, plain_house, plain_policy, stocked }
+import ./level { Level }
+import ./samples {
+  Stored, Turns, Visit, Visits, date, history_from, measured, plain_house, plain_policy, stocked,
+}
 
 fn described(found: Supply) -> List<Text> {
   found.spans.map(span => "{span.first} to {span.last}{if span.is_estimate { "?" } else { "" }}")
@@ -121,4 +124,37 @@ test "every delivery has one span, which starts on its day and has all of its he
     == deliveries.map(one => (one.date, heat.useful(one.fuel, one.quantity, plain_policy))).sorted()
   expect found.refills == house.supply(History(deliveries.reversed())).refills
   if found.refills.first()?.date is some(empty) { expect deliveries.all(one => one.date <= empty) }
+}
+
+test "whatever came before, a tank or woodpile that's found empty is due that day" (
+  fuel: Stored,
+  visits: Visits,
+  wait: Turns,
+) {
+  known = history_from(visits + [Visit { wait, level: 0, delivered: 0 }], fuel)
+  expect plain_house().supply(known).refills == [Refill { fuel, date: known.levels.last()?.date }]
+}
+
+// With this many, all of a history is still within a year.
+type IdleDays = Int where 1 <= it <= 50
+
+test "days on which nothing was burned, wherever they fall, don't move the refill date" (
+  fuel: Stored,
+  visits: Visits,
+  idle: IdleDays,
+) {
+  (house, known) = (plain_house(), history_from(visits, fuel))
+  for resumed in known.levels {
+    // The same level was also taken `idle` days sooner, and all that led up to it moves back too.
+    deliveries = known.deliveries.map(one => {
+      Delivery { ..one, date: shifted(one.date, if one.date < resumed.date { -idle } else { 0 }) }
+    })
+
+    levels = known.levels.map(one => {
+      Level { ..one, date: shifted(one.date, if one.date <= resumed.date { -idle } else { 0 }) }
+    })
+
+    paused = History(deliveries, levels + [resumed])
+    expect house.supply(paused).refills == house.supply(known).refills
+  }
 }
