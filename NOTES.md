@@ -2,11 +2,7 @@
 
 ## Open questions
 
-Each says what the service does until the council decides otherwise.
-
-- **Should a stretch that burned nothing count toward the rate?** It does. So if a home's only
-  history of a fuel is two equal levels with no delivery between them, its rate is 0, and its refill
-  has no `likely_date`, even if the tank is empty.
+None.
 
 ## Rules that must always hold
 
@@ -26,6 +22,7 @@ Each says what the service does until the council decides otherwise.
 11. Other households can't see or change my levels.
 12. What I had on hand at my latest level never counts against my house for repairs, until another
     level shows that it was burned.
+13. A stretch in which I burned nothing never lowers my home's rate of burning.
 
 ## Other rules
 
@@ -106,7 +103,8 @@ Each says what the service does until the council decides otherwise.
   from the first one's date to the day before the second's, and burned the first level, plus the
   uncancelled deliveries dated within it, less the second level.
 - What a stretch burned becomes heat by the policy of its first day, and is spread over its days by
-  cold. It counts as a used-up stock does, for repairs and for the home's rate, even if it's 0.
+  cold. It counts as a used-up stock does, for repairs and for the home's rate. If it burned 0, it
+  still counts for repairs, but neither its heat nor its cold counts toward the rate.
 - If that comes out negative, it's `unexplained`. The stretch then has no heat, doesn't count toward
   the rate, and for repairs is as if that fuel went unreported.
 - A level that begins no stretch is treated as a delivery of that much, which begins a new stock. So

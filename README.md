@@ -77,8 +77,13 @@ stays an estimate, and isn't held against the house until another level shows th
 Fuel that no delivery explains, such as wood that the household cut, is shown as `unexplained`, and
 that stretch says nothing about the house. No level changes anyone's money.
 
-A refill date errs early after a delivery with no level, since what was on hand is taken to be gone.
-So keep taking levels, ideally at each delivery.
+Refill dates err early in two cases:
+
+- **After a delivery with no level,** since what was on hand is taken to be gone. So keep taking
+  levels, ideally at each delivery.
+- **For a spare tank or woodpile that's never used.** A stretch that burned nothing doesn't count
+  toward the home's rate, since the home may have run dry. With no other history, that fuel is
+  supposed to heat the whole house.
 
 ### If the store fills up
 

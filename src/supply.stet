@@ -148,6 +148,12 @@ fn Stock.first(self) -> Date { @loads[0].date }
 
 fn Stock.latest(self) -> Date { @loads[@loads.size - 1].date }
 
+// A stretch that burned nothing doesn't show what the house needs, since it may have run dry. That
+// goes by the fuel, as a very little of it can round to no heat.
+fn Stock.counts_toward_rate(self) -> Bool {
+  not @is_estimate and @loads.any(one => one.quantity > 0)
+}
+
 // A load always serves its own day, however small it is.
 fn Stock.end_before(edit self, day: Date) {
   if day <= @last {
@@ -196,8 +202,9 @@ fn House.is_top_up(self, stock: Stock, day: Date) -> Bool {
 // year before `day`. Without those, the fuel is taken to heat the whole house, so that a home with
 // several fuels is warned early rather than late.
 fn House.burn_rate(self, earlier: [Stock], day: Date) -> Kwh {
-  recent =
-    earlier.filter(stock => not stock.is_estimate and time.days_between(stock.last, day) <= 365)
+  recent = earlier.filter(
+    stock => stock.counts_toward_rate() and time.days_between(stock.last, day) <= 365
+  )
   cold = recent.sum(stock => @cold(stock.first(), stock.last))
   if cold < min_history { return @expected_heat(1, day) }
   (recent.sum(stock => stock.heat) * DegreeDays(1).units).div(cold.units, :half_up)
