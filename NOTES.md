@@ -2,7 +2,15 @@
 
 ## Open questions
 
-None.
+Each says what the service does until the council decides otherwise.
+
+- **Should a stretch that ends with an empty tank count toward the rate, if it burned something?** It
+  does, with all of its cold, though the tank may have been dry for most of it. So after 10 L and
+  then 0 L two months later, the rate is so low that 20 days of oil have no `likely_date`.
+- **Should the days of a stretch that burned nothing age the home's history?** They do, like any
+  others: the rate only looks at the year before the latest stock. So after a long idle spell, a
+  drafty house can lose its own rate, and get a sound house's later date. Rule 13 is taken to be
+  about the stretch's own heat and cold, and not about that.
 
 ## Rules that must always hold
 
@@ -131,8 +139,8 @@ None.
 - A delivery's heat goes by the policy of its date's season, and a day's cold by that day's. For this,
   a season with no policy takes the latest one before it, or else the first.
 - A home is judged for repairs on days that have a reading, at least 10 degree days and some known
-  heat, and needs 30 of them. An estimate's heat isn't counted, and nor are its days unless the other
-  heat already exceeds what's expected. The latest stock of oil or wood is an estimate, so a home that
-  takes one load of wood a year can only be judged after the next load, or with two levels.
+  heat, and needs 30 of them. An estimate's heat isn't counted, and nor are its days unless the
+  other heat already exceeds what's expected. The latest stock of oil or wood is an estimate, so a
+  home that takes one load of wood a year can only be judged after the next load, or with two levels.
 - A home is also listed if it's over the threshold on just the days for which one fuel is known, given
   30 of them. The worst finding is shown.

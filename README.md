@@ -85,6 +85,9 @@ Refill dates err early in two cases:
   toward the home's rate, since the home may have run dry. With no other history, that fuel is
   supposed to heat the whole house.
 
+A date can still be late if the tank ran dry partway through a stretch, so enter a level of 0 on the
+day that it runs out.
+
 ### If the store fills up
 
 A supplier's reports are unlimited, since a limit could refuse a real emergency. So a faulty or
@@ -235,6 +238,10 @@ reading and writing JSON is only tested. "Every route" includes any that's added
 11. **Others' levels.** Rule 7 covers reading them. On every route, only staff and the home's
     household change its entered levels, which is also checked as the service runs. That anyone
     else's attempt gets 404 is only tested.
+12. **Fuel on hand.** That it doesn't count against a house is only tested, with drawn histories of
+    oil and wood.
+13. **Idle stretches.** That they don't lower the rate is only tested, with drawn histories of oil
+    and wood that span under a year. Older history still expires, as NOTES.md says.
 
 **Proved for every route, and also checked as the service runs:** only staff change the office's
 records or cancel an invoice, a cancellation is final, and only its supplier reports a delivery.

@@ -107,6 +107,20 @@ test "a tank that has stayed empty needs a refill on the day of its latest level
     == [Refill { fuel: :oil, date: date("2027-01-01") }]
 }
 
+test "a stretch that burned a little counts in full, even if the tank ended up empty" {
+  levels = [measured(:oil, 10, "2026-11-01"), measured(:oil, 0, "2026-12-31")]
+  expect plain_house().supply(History([stocked(:oil, 250, "2026-12-31")], levels)).refills
+    == [Refill { fuel: :oil, date: none }]
+}
+
+test "a home's own rate expires after a year, even if it has burned nothing since" {
+  october = [measured(:oil, 1_250, "2025-10-01"), measured(:oil, 500, "2025-10-31")]
+  for (day, due) in [("2026-10-30", "2026-11-19"), ("2026-10-31", "2026-12-10")] {
+    found = plain_house().supply(History([], october + [measured(:oil, 500, day)]))
+    expect found.refills == [Refill { fuel: :oil, date: date(due) }]
+  }
+}
+
 type DayOffset = Int where 0 <= it <= 800
 
 test "every delivery has one span, which starts on its day and has all of its heat" (
