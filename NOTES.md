@@ -4,13 +4,10 @@
 
 Each says what the service does until the council decides otherwise.
 
-- **Should a stretch that ends with an empty tank count toward the rate, if it burned something?** It
-  does, with all of its cold, though the tank may have been dry for most of it. So after 10 L and
-  then 0 L two months later, the rate is so low that 20 days of oil have no `likely_date`.
-- **Should the days of a stretch that burned nothing age the home's history?** They do, like any
-  others: the rate only looks at the year before the latest stock. So after a long idle spell, a
-  drafty house can lose its own rate, and get a sound house's later date. Rule 13 is taken to be
-  about the stretch's own heat and cold, and not about that.
+- **Should a household pay for an overpriced emergency whose day turns out to have been safe?** It
+  does, as for any other, once the reading is entered. Rule 2 outranks the top price, so that report
+  couldn't be refused while the cold was unknown. It's listed as doubtful from the start, and staff
+  have to cancel it.
 
 ## Rules that must always hold
 
@@ -30,7 +27,12 @@ Each says what the service does until the council decides otherwise.
 11. Other households can't see or change my levels.
 12. What I had on hand at my latest level never counts against my house for repairs, until another
     level shows that it was burned.
-13. A stretch in which I burned nothing never lowers my home's rate of burning.
+13. A stretch in which I burned nothing never lowers my home's rate of burning, though its days age
+    my home's history like any others.
+14. A report that's refused for its price costs nobody anything, and its supplier can send it again
+    corrected, under the same number.
+15. In a season without price limits, no report is refused or doubted for its price, and every other
+    answer is as it was before there were limits.
 
 ## Other rules
 
@@ -67,23 +69,33 @@ Each says what the service does until the council decides otherwise.
 - Unless it's an emergency, a retry with the same `idempotency-key` gets its first reply for a day,
   and not `was_cancelled`. Nothing is paid.
 
+### Prices
+
+- A report is over the price if its amount is more than its quantity times its own season's limit
+  for that fuel, rounded up to a cent. A season never takes another's limits.
+- That's the last reason to refuse a report, and the last of an invoice's doubts. A repeat of an
+  uncancelled invoice still gets 200.
+- Setting, changing or removing a limit changes no invoice, so long as the rest of the policy stays
+  the same. That goes even for an emergency that's awaiting its weather.
+
 ### Emergencies
 
-- The supplier says whether a delivery is an emergency, at any quantity or price. Staff can cancel
-  the invoice afterward.
+- The supplier says whether a delivery is an emergency, at any quantity. Staff can cancel the
+  invoice afterward. On a day that's known to have been safe, the top price applies to it.
 - Even an emergency has to be well formed, be for a known home and not be dated in the future.
 - An emergency that repeats a recorded delivery with other details gets 409. So a second load that
   day needs its own number, and one that was wrongly reported as routine has to be cancelled first.
 - In dangerous or still unknown cold, an emergency is accepted and paid even if it reuses a number,
-  repeats a cancelled invoice or overlaps another bill. It's then listed as doubtful, for staff to
-  cancel if it's wrong.
+  repeats a cancelled invoice, overlaps another bill or is over the price. It's then listed as
+  doubtful, for staff to cancel if it's wrong.
 - An emergency that can't be saved gets 507, and has to be sent again.
 - The hardship fund covers the excess until the day's reading and the season's policy are entered,
   which is the whole invoice if there's no policy. If the day was safe, the excess then goes to the
   household.
 - An emergency that's awaiting its weather is divided afresh whenever the season's readings or
-  policy change, and takes what the allowance then has left, ahead of the household's bills and with
-  no settlement. So a typing slip can move the fund's share to the allowance for good.
+  policy change, other than in its price limits. It takes what the allowance then has left, ahead of
+  the household's bills and with no settlement. So a typing slip can move the fund's share to the
+  allowance for good.
 - A corrected reading or policy that makes a day dangerous moves its emergencies' excess to the
   fund. One that makes a dangerous day safe doesn't move it back.
 - A fund that runs out is overdrawn, and staff see a negative balance.
@@ -113,8 +125,9 @@ Each says what the service does until the council decides otherwise.
 - What a stretch burned becomes heat by the policy of its first day, and is spread over its days by
   cold. It counts as a used-up stock does, for repairs and for the home's rate. If it burned 0, it
   still counts for repairs, but neither its heat nor its cold counts toward the rate.
-- If that comes out negative, it's `unexplained`. The stretch then has no heat, doesn't count toward
-  the rate, and for repairs is as if that fuel went unreported.
+- A stretch that burned something counts toward the rate with all of its cold, even if it ends empty.
+- If what it burned comes out negative, it's `unexplained`. The stretch then has no heat, doesn't
+  count toward the rate, and for repairs is as if that fuel went unreported.
 - A level that begins no stretch is treated as a delivery of that much, which begins a new stock. So
   refill dates start from the latest level. That stock, with its top-ups, always stays an estimate,
   whether or not the level ends a stretch. The stocks after it count as any others do.
@@ -132,8 +145,9 @@ Each says what the service does until the council decides otherwise.
 - A delivery is a top-up, and is burned together with the one before, if the house would have
   needed over three times its expected heat to finish that one. This applies for the first 1,000
   degree days of a stock.
-- A refill date uses the home's own rate for that fuel over the year before its latest stock. With
-  under 300 degree days of history, it supposes that the fuel heats the whole house.
+- A refill date uses the home's own rate for that fuel over the year before its latest stock, and
+  idle days are part of that year. With under 300 degree days of history, it supposes that the fuel
+  heats the whole house.
 - A refill has no `likely_date` if the stock should last over a year, and isn't listed once it's
   over a year overdue.
 - A delivery's heat goes by the policy of its date's season, and a day's cold by that day's. For this,

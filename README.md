@@ -85,8 +85,13 @@ Refill dates err early in two cases:
   toward the home's rate, since the home may have run dry. With no other history, that fuel is
   supposed to heat the whole house.
 
-A date can still be late if the tank ran dry partway through a stretch, so enter a level of 0 on the
-day that it runs out.
+They can err late in two:
+
+- **If the tank ran dry partway through a stretch,** since all of its cold counts toward the rate.
+  After 10 L and then 0 L two months later, 20 days of oil get no `likely_date`. So enter a level of
+  0 on the day that it runs out.
+- **After a long idle spell,** since the rate only looks back a year, idle days included. A drafty
+  house can then lose its own rate, and get a sound house's later date.
 
 ### If the store fills up
 
