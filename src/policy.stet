@@ -14,6 +14,10 @@ pub type EnergyContent = Kwh where 0.001 <= it <= 20_000
 pub type Efficiency = Int where 1 <= it <= 100
 pub type RepairThreshold = Int where 100 <= it <= 1_000
 
+// For a litre of oil or a cord of wood.
+pub type UnitPrice = Decimal(3)
+pub type PriceLimit = UnitPrice where 0.001 <= it <= 100_000
+
 pub data HeatValue { kwh_per_unit: EnergyContent, efficiency_percent: Efficiency }
 
 pub data Policy {
@@ -33,6 +37,9 @@ pub data Policy {
   oil: HeatValue = HeatValue { kwh_per_unit: 10.7, efficiency_percent: 80 },
   wood: HeatValue = HeatValue { kwh_per_unit: 5_500, efficiency_percent: 60 },
   electricity: HeatValue = HeatValue { kwh_per_unit: 1, efficiency_percent: 100 },
+  // The most that a supplier may charge, if the council has set a limit.
+  max_dollars_per_litre: PriceLimit? = none,
+  max_dollars_per_cord: PriceLimit? = none,
 }
 
 pub Policy is Json

@@ -34,6 +34,14 @@ pub const flat_policy = Policy {
   hardship_budget: 5_000,
 }
 
+// Every home gets $2,000. The most that 500 L of oil may cost is $929.50.
+pub const priced_policy = Policy {
+  ..flat_policy,
+  base_dollars: 2_000,
+  max_dollars_per_litre: 1.859,
+  max_dollars_per_cord: 400,
+}
+
 pub fn oil_report(amount: Amount) -> Report {
   Report {
     supplier_id: "north",
