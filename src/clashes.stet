@@ -21,7 +21,8 @@ pub fn find(state: State, report: Report, before: Text? = none) -> Clashes {
 
 // What staff should check about a stored report, as the records stand now.
 pub fn doubts_about(state: State, id: Text, report: Report) -> List<Refusal> {
-  invoice.doubts(state.policies.has(report.delivery.season()), find(state, report, before: id))
+  terms = state.policies.get(report.delivery.season())
+  invoice.doubts(report, terms, find(state, report, before: id))
 }
 
 // A walk goes in the order reported, so if its first match isn't earlier, none is.

@@ -146,15 +146,24 @@ pub data Clashes {
   is_overlapping: Bool = false,
 }
 
-pub type Refusal = no_policy | invoice_number_used | was_cancelled | period_overlaps
+pub type Refusal =
+  | no_policy
+  | invoice_number_used
+  | was_cancelled
+  | period_overlaps
+  | price_too_high
 
-// Each reason to refuse a report, in the order that they apply.
-pub fn doubts(has_policy: Bool, clashes: Clashes) -> List<Refusal> {
+// Each reason to refuse a report, in the order that they apply. `terms` are those of its season.
+pub fn doubts(report: Report, terms: Policy?, clashes: Clashes) -> List<Refusal> {
   var found = List<Refusal>()
-  if not has_policy { found.push(:no_policy) }
+  if terms is none { found.push(:no_policy) }
   if clashes.is_number_used { found.push(:invoice_number_used) }
   if clashes.was_cancelled { found.push(:was_cancelled) }
   if clashes.is_overlapping { found.push(:period_overlaps) }
+  if terms?.max_amount(report.delivery) is some(most) and report.amount > most {
+    found.push(:price_too_high)
+  }
+
   found
 }
 
@@ -175,7 +184,7 @@ pub fn accept(report: Report, known: Circumstances, clashes: Clashes) -> Invoice
     :routine
   }
 
-  if not urgency.is_protected and doubts(known.terms is not none, clashes).first() is some(doubt) {
+  if not urgency.is_protected and doubts(report, known.terms, clashes).first() is some(doubt) {
     fail doubt
   }
 

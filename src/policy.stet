@@ -2,7 +2,8 @@
 import json { Json }
 import time { Date }
 import ./calendar
-import ./units { Amount, Celsius, Kwh }
+import ./delivery { Delivery }
+import ./units { Amount, Celsius, Dollars, Kwh }
 
 pub type Rate = Decimal(6)
 
@@ -43,6 +44,18 @@ pub data Policy {
 }
 
 pub Policy is Json
+
+// The most that may be charged for a delivery, rounded up to a cent, or none if there's no limit.
+pub fn Policy.max_amount(self, delivered: Delivery) -> Dollars? {
+  limit = match delivered.fuel {
+    :oil => try @max_dollars_per_litre
+    :wood => try @max_dollars_per_cord
+    :electricity => return none
+  }
+
+  // Thousandths of a dollar, times thousandths of a litre or a cord.
+  Dollars.units((limit.units * delivered.quantity.units).ceil_div(10_000))
+}
 
 // Each season that has a policy, oldest first.
 pub data Policies { by_season: List<(Int, Policy)> } where not by_season.is_empty()

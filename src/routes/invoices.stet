@@ -286,7 +286,10 @@ pub fn take_report(edit state: State, edit tx: Tx, form: DeliveryForm, today: Da
   }
 
   id = tx.new_id()
-  bill = ledger.charge(edit state, id, report) catch refusal { fail refused(refusal) }
+  bill = ledger.charge(edit state, id, report) catch refusal {
+    fail refused(state, report, refusal)
+  }
+
   if bill.urgency.is_protected { tx.allow_when_full() }
   Created(view(id, bill)).respond()
 }
@@ -303,7 +306,7 @@ fn answer_repeat(id: Str, earlier: Invoice, report: Report) -> Response {
   http.json_of(200, view(id, earlier))
 }
 
-fn refused(refusal: Refusal) -> error.Error {
+fn refused(state: State, report: Report, refusal: Refusal) -> error.Error {
   match refusal {
     :no_policy => error.conflict("That season has no policy yet.", code: "no_policy")
     :invoice_number_used =>
@@ -311,6 +314,11 @@ fn refused(refusal: Refusal) -> error.Error {
     :was_cancelled => error.conflict("Staff have cancelled that invoice.", code: "was_cancelled")
     :period_overlaps =>
       error.conflict("Another bill covers two or more of those days.", code: "period_overlaps")
+    :price_too_high => {
+      most = state.policies.get(report.delivery.season())?.max_amount(report.delivery)
+        else panic("a report is only over the price if there's a limit")
+      error.conflict("The most that this delivery may cost is ${most}.", code: "price_too_high")
+    }
   }
 }
 
