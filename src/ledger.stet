@@ -303,6 +303,13 @@ pub fn review_emergencies(edit state: State, season: Season) {
   }
 }
 
+// A limit has no bearing on who pays, so setting one leaves even a waiting emergency as it is.
+pub fn set_policy(edit state: State, season: Season, terms: Policy) {
+  only_sets_limits = state.policies.get(season) is some(was) and terms.only_sets_limits(was)
+  state.policies.put(season, terms)
+  if not only_sets_limits { review_emergencies(edit state, season) }
+}
+
 // Adds or corrects some days' readings.
 pub fn record_readings(edit state: State, readings: Map<Date, Reading>) {
   claim every day: Date {

@@ -548,3 +548,23 @@ test "a report that arrives along with a limit is either refused or doubtful" {
     }
   })
 }
+
+test "a change to just the limits doesn't divide a waiting emergency again" {
+  with_server(() => {
+    town = set_up()
+    expect shares(town.report(town.emergency("A", 4_500))) == "4000.00 500.00 0.00"
+    larger = `{"address":"1 River Road","floor_area_m2":200}`
+    expect town.office.put("/homes/{town.home_id}", larger).status() == 200
+
+    oil_limited = Policy { ..plain_policy, max_dollars_per_litre: 2 }
+    wood_limited = Policy { ..plain_policy, max_dollars_per_cord: 400 }
+    for terms in [oil_limited, oil_limited, wood_limited, plain_policy] {
+      set_policy(town.office, terms)
+      expect current_shares(town, 0) == "4000.00 500.00 0.00"
+    }
+
+    // A change to anything else does, and so does saving a policy again that has no limits.
+    set_policy(town.office, each(Policy { ..oil_limited, hardship_budget: 9 }, plain_policy))
+    expect current_shares(town, 0) == "4500.00 0.00 0.00"
+  })
+}

@@ -20,8 +20,7 @@ fn show(_: SignedIn<Text>, season: Season) -> Policy {
 
 fn set(staff: Staff<Text>, request: Request, season: Season, new: Policy) -> Response {
   database.write(request, staff, (state, _) => {
-    state.policies.put(season, new)
-    ledger.review_emergencies(edit state, season)
+    ledger.set_policy(edit state, season, new)
     http.json_of(200, new)
   })
 }
