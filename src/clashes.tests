@@ -4,9 +4,11 @@
 import json { Json }
 import time
 import server/scenarios { TestClient }
-import ./delivery { Fuel }
+import ./delivery { Fuel, Quantity }
+import ./policy { Policy, PriceLimit }
 import ./samples { date, plain_policy }
 import ./scenes { Slip, Town, add_driver, add_home, record_day, set_up, with_server }
+import ./units { Amount }
 
 with scenarios
 
@@ -36,9 +38,25 @@ table Load   | fuel: Fuel   | first: Str   | last: Str    | season: Int {
   old_season | :electricity | "2025-06-01" | "2025-07-01" | 2025
   oil        | :oil         | "2026-07-01" | "2026-07-01" | 2026
   wood       | :wood        | "2026-07-01" | "2026-07-01" | 2026
+  june_oil   | :oil         | "2026-06-30" | "2026-06-30" | 2025
+  cold_wood  | :wood        | "2026-07-02" | "2026-07-02" | 2026
 }
 
-type Details = usual | dearer | larger
+table Details | dollars: Amount | quantity: Quantity {
+  usual       | 100             | 500
+  dearer      | 101             | 500
+  larger      | 100             | 501
+}
+
+// Which reports each limit lets through was worked out by hand.
+table Limit | per_unit: PriceLimit? | allows: List<Details> {
+  unset     | none                  | [:usual, :dearer, :larger]
+  low       | 0.199                 | []
+  exact     | 0.2                   | [:usual, :larger]
+  high      | 0.202                 | [:usual, :dearer, :larger]
+}
+
+data Limits { oil: Limit = :unset, wood: Limit = :unset }
 
 data Sent {
   account: Account = :clerk,
@@ -73,17 +91,31 @@ fn Sent.overlaps(self, other: Sent) -> Bool {
 fn Load.days(self) -> List<time.Date> { date(@first).through(date(@last)) }
 
 data Entry { id: Text, sent: Sent, is_cancelled: Bool = false }
-data Books { entries: List<Entry> = [], seasons: List<Int> = [2026] }
+
+data Books {
+  entries: List<Entry> = [],
+  policies: Map<Int, Limits> = Map.of_pairs([(2026, Limits {})]),
+}
 
 fn Books.doubts(self, sent: Sent, earlier: [Entry]) -> List<Text> {
   var found = List<Text>()
   (cancelled, open) =
     (earlier.filter(it => it.is_cancelled), earlier.filter(it => not it.is_cancelled))
-  if not @seasons.has(sent.load.season) { found.push("no_policy") }
+  if not @policies.has(sent.load.season) { found.push("no_policy") }
   if open.any(it => sent.has_number_of(it.sent)) { found.push("invoice_number_used") }
   if cancelled.any(it => sent.repeats(it.sent)) { found.push("was_cancelled") }
   if open.any(it => sent.overlaps(it.sent)) { found.push("period_overlaps") }
+  if not @limit_on(sent.load).allows.has(sent.details) { found.push("price_too_high") }
   found
+}
+
+fn Books.limit_on(self, load: Load) -> Limit {
+  limits = @policies.get(load.season) else return :unset
+  match load.fuel {
+    :oil => limits.oil
+    :wood => limits.wood
+    :electricity => :unset
+  }
 }
 
 fn Books.outcome(self, sent: Sent) -> Text {
@@ -127,9 +159,9 @@ fn Server.report(self, edit books: Books, sent: Sent) {
   reply = @suppliers[Int(sent.account)].post("/deliveries", json.encode(Slip {
     invoice_number: sent.number.typed,
     home_id: if sent.is_next_door { @next_door } else { @town.home_id },
-    amount: if sent.details is :dearer { 101 } else { 100 },
+    amount: sent.details.dollars,
     fuel: sent.load.fuel,
-    quantity: if sent.details is :larger { 501 } else { 500 },
+    quantity: sent.details.quantity,
     date: date(sent.load.last),
     period_start: if sent.load.fuel is :electricity { date(sent.load.first) } else { none },
     is_emergency: sent.is_emergency,
@@ -140,7 +172,12 @@ fn Server.report(self, edit books: Books, sent: Sent) {
 }
 
 // `retry` cancels an invoice and sends its report again, from any account.
-type Step = report(Sent) | cancel(choice: u8) | retry(choice: u8, from: Account) | set_old_policy
+type Step =
+  | report(Sent)
+  | cancel(choice: u8)
+  | retry(choice: u8, from: Account)
+  | set_old_policy(Limits)
+  | set_limits(Limits)
 
 fn Server.apply(self, edit books: Books, step: Step) {
   match step {
@@ -150,11 +187,20 @@ fn Server.apply(self, edit books: Books, step: Step) {
       cancelled = @cancel(edit books, choice) else return
       @report(edit books, Sent { ..cancelled, account })
     }
-    :set_old_policy => {
-      expect @town.office.put("/seasons/2025/policy", json.encode(plain_policy)).status() == 200
-      books.seasons.push_unique(2025)
-    }
+    :set_old_policy(limits) => @set_policy(edit books, 2025, limits)
+    :set_limits(limits) => @set_policy(edit books, 2026, limits)
   }
+}
+
+fn Server.set_policy(self, edit books: Books, season: Int, limits: Limits) {
+  terms = Policy {
+    ..plain_policy,
+    max_dollars_per_litre: limits.oil.per_unit,
+    max_dollars_per_cord: limits.wood.per_unit,
+  }
+
+  expect @town.office.put("/seasons/{season}/policy", json.encode(terms)).status() == 200
+  books.policies[season] = limits
 }
 
 fn Server.cancel(self, edit books: Books, choice: u8) -> Sent? {
@@ -191,9 +237,31 @@ test "each load is checked against every other, before and after it's cancelled"
     steps.push(:report(Sent { load, number: :c, is_next_door: true, is_emergency: true }))
   }
 
-  steps.extend([:retry(0, :driver), :set_old_policy])
+  steps.extend([:retry(0, :driver), :set_old_policy(Limits {})])
   for load in Load.all {
     steps.push(:report(Sent { load, number: :lower_a, is_emergency: true }))
+  }
+
+  expect_agreement(steps)
+}
+
+test "each load is checked against its own season's limit, before and after that changes" {
+  set_time_limit(120s)
+  (load, is_emergency) = (each(Load.all), each(false, true))
+  var steps: List<Step> = [
+    :report(Sent { load, is_emergency }),
+    :set_limits(Limits { oil: :low, wood: :exact }),
+    :retry(0, :driver),
+    :set_old_policy(Limits { oil: :exact }),
+  ]
+
+  for number in [Number.b, Number.c] {
+    for details in Details.all.reversed() {
+      steps.push(:report(Sent { load, number, details, is_emergency }))
+      steps.push(:report(Sent { load, number, details: :dearer, account: :rival, is_emergency }))
+    }
+
+    steps.push(:set_limits(Limits { oil: :high, wood: :low }))
   }
 
   expect_agreement(steps)
