@@ -201,6 +201,19 @@ pub spec fn State.undoes_no_cancellation(self, was: State) -> Bool {
   }
 }
 
+pub spec fn State.is_over_price(self, report: Report) -> Bool {
+  report.is_over_price(@policies.row(report.delivery.season()))
+}
+
+// Only an emergency has been added since `was` that costs more than its season's limit allows.
+pub spec fn State.adds_nothing_over_price(self, was: State) -> Bool {
+  every id: Text {
+    if @was_refusable(was, id) and @invoices.row(id) is some(added) {
+      not @is_over_price(added.report)
+    }
+  }
+}
+
 // Nothing has changed since `was`, except how some payable invoices are divided.
 pub spec fn State.differs_only_in_shares(self, was: State) -> Bool {
   identical(self, State { ..was, invoices: @invoices })

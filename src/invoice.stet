@@ -139,6 +139,10 @@ pub spec fn is_known_safe(terms: Policy?, reading: Reading?) -> Bool {
   terms is some(council) and reading is some(day) and day.low_c > council.dangerous_cold_c
 }
 
+pub spec fn Report.is_over_price(self, terms: Policy?) -> Bool {
+  policy.is_over_price(terms, @delivery.fuel, @delivery.quantity, @amount)
+}
+
 // What the invoices on record say against a report.
 pub data Clashes {
   is_number_used: Bool = false,
@@ -155,6 +159,9 @@ pub type Refusal =
 
 // Each reason to refuse a report, in the order that they apply. `terms` are those of its season.
 pub fn doubts(report: Report, terms: Policy?, clashes: Clashes) -> List<Refusal> {
+  claim result.has(:price_too_high) == report.is_over_price(terms)
+  claim if report.is_over_price(terms) { result.last() is some(:price_too_high) }
+
   var found = List<Refusal>()
   if terms is none { found.push(:no_policy) }
   if clashes.is_number_used { found.push(:invoice_number_used) }
@@ -169,7 +176,11 @@ pub fn doubts(report: Report, terms: Policy?, clashes: Clashes) -> List<Refusal>
 
 pub fn accept(report: Report, known: Circumstances, clashes: Clashes) -> Invoice {
   spec may_be_in_danger = report.is_emergency and not is_known_safe(known.terms, known.reading)
-  claim succeeds == (may_be_in_danger or (known.terms is not none and clashes == Clashes {}))
+  claim succeeds
+    == (may_be_in_danger
+      or (known.terms is not none
+        and clashes == Clashes {}
+        and not report.is_over_price(known.terms)))
   claim if succeeds {
     result.report == report and result.shares.allowance == min(report.amount, known.allowance_left)
   }

@@ -165,9 +165,14 @@ pub fn charge(edit state: State, id: Str, report: Report) -> Invoice {
   spec is_number_free = (old state).is_number_free(report.business, report.number)
   spec is_period_free = (old state).is_period_free(report)
   spec was_cancelled = (old state).has_cancelled(report)
+  spec is_over_price = (old state).is_over_price(report)
   claim succeeds
     == (may_be_in_danger
-      or (has_policy and is_number_free and not was_cancelled and is_period_free))
+      or (has_policy
+        and is_number_free
+        and not was_cancelled
+        and is_period_free
+        and not is_over_price))
   claim if fails {
     if not has_policy {
       fails :no_policy
@@ -175,8 +180,10 @@ pub fn charge(edit state: State, id: Str, report: Report) -> Invoice {
       fails :invoice_number_used
     } else if was_cancelled {
       fails :was_cancelled
-    } else {
+    } else if not is_period_free {
       fails :period_overlaps
+    } else {
+      fails :price_too_high
     }
   }
 
@@ -197,6 +204,7 @@ pub fn charge(edit state: State, id: Str, report: Report) -> Invoice {
   claim if (old state).has_no_other_invoice(report, id) { state.repeats_no_delivery(old state) }
   claim state.bills_no_days_twice(old state)
   claim state.undoes_no_cancellation(old state)
+  claim state.adds_nothing_over_price(old state)
 
   left = balance(state, report.home_id, report.delivery.season()).remaining()
   bill = invoice.accept(report, circumstances(state, report, left), clashes.find(state, report))
@@ -305,6 +313,22 @@ pub fn review_emergencies(edit state: State, season: Season) {
 
 // A limit has no bearing on who pays, so setting one leaves even a waiting emergency as it is.
 pub fn set_policy(edit state: State, season: Season, terms: Policy) {
+  claim state.policies.row(season) == terms
+  claim if (old state).policies.row(season) is some(was)
+      and (terms != was
+        or terms.max_dollars_per_litre is not none
+        or terms.max_dollars_per_cord is not none)
+      and terms == (Policy {
+        ..was,
+        max_dollars_per_litre: terms.max_dollars_per_litre,
+        max_dollars_per_cord: terms.max_dollars_per_cord,
+      }) {
+    identical(state.invoices, (old state).invoices)
+  }
+
+  claim state.is_redivided_from(State { ..old state, policies: state.policies })
+  claim if (old state).protects_every_emergency() { state.protects_every_emergency() }
+
   only_sets_limits = state.policies.get(season) is some(was) and terms.only_sets_limits(was)
   state.policies.put(season, terms)
   if not only_sets_limits { review_emergencies(edit state, season) }

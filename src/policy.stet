@@ -2,7 +2,7 @@
 import json { Json }
 import time { Date }
 import ./calendar
-import ./delivery { Delivery }
+import ./delivery { Delivery, Fuel, Quantity }
 import ./units { Amount, Celsius, Dollars, Kwh }
 
 pub type Rate = Decimal(6)
@@ -45,8 +45,24 @@ pub data Policy {
 
 pub Policy is Json
 
+// For claims: even a cent less would pay for the whole quantity at the council's top price.
+pub spec fn is_over_price(terms: Policy?, fuel: Fuel, quantity: Quantity, amount: Amount) -> Bool {
+  millionths = (amount.units - 1) * 10_000
+  (fuel is :oil
+      and terms?.max_dollars_per_litre is some(per_litre)
+      and millionths >= per_litre.units * quantity.units)
+    or (fuel is :wood
+      and terms?.max_dollars_per_cord is some(per_cord)
+      and millionths >= per_cord.units * quantity.units)
+}
+
 // The most that may be charged for a delivery, rounded up to a cent, or none if there's no limit.
 pub fn Policy.max_amount(self, delivered: Delivery) -> Dollars? {
+  claim every amount: Amount {
+    (result is some(most) and amount > most)
+      == is_over_price(self, delivered.fuel, delivered.quantity, amount)
+  }
+
   limit = match delivered.fuel {
     :oil => try @max_dollars_per_litre
     :wood => try @max_dollars_per_cord

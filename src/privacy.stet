@@ -175,6 +175,7 @@ pub fn refusals_hide_other_suppliers(
     if is_from(report, business) {
       a.has_cancelled(report) == b.has_cancelled(report)
         and a.is_period_free(report) == b.is_period_free(report)
+        and a.is_over_price(report) == b.is_over_price(report)
     }
   }
 

@@ -18,6 +18,7 @@ import /src/invoice {
 import /src/ledger
 import /src/level { OnHand }
 import /src/local_time
+import /src/policy { Policy }
 import /src/state { State, database, is_from, staff_rank }
 import /src/units { Amount }
 
@@ -244,13 +245,19 @@ pub fn take_report(edit state: State, edit tx: Tx, form: DeliveryForm, today: Da
   }
 
   // Any other delivery needs a policy, a number and days of its own, and not to have been
-  // cancelled.
+  // cancelled or to be over the price.
   claim if form.is_valid(old state, sender, today)
       and calendar.season_of(form.date) is some(season)
       and (old state).policies.row(season) is not none
       and (old state).is_number_free(business, form.invoice_number)
       and not form.was_cancelled(old state, business)
-      and not form.overlaps_a_bill(old state, business) {
+      and not form.overlaps_a_bill(old state, business)
+      and not policy.is_over_price(
+        (old state).policies.row(season),
+        form.fuel,
+        form.quantity,
+        form.amount,
+      ) {
     succeeds and result.status == 201
   }
 
@@ -287,7 +294,7 @@ pub fn take_report(edit state: State, edit tx: Tx, form: DeliveryForm, today: Da
 
   id = tx.new_id()
   bill = ledger.charge(edit state, id, report) catch refusal {
-    fail refused(state, report, refusal)
+    fail refused(refusal, report.delivery, state.policies.get(report.delivery.season()))
   }
 
   if bill.urgency.is_protected { tx.allow_when_full() }
@@ -306,7 +313,7 @@ fn answer_repeat(id: Str, earlier: Invoice, report: Report) -> Response {
   http.json_of(200, view(id, earlier))
 }
 
-fn refused(state: State, report: Report, refusal: Refusal) -> error.Error {
+fn refused(refusal: Refusal, delivered: Delivery, terms: Policy?) -> error.Error {
   match refusal {
     :no_policy => error.conflict("That season has no policy yet.", code: "no_policy")
     :invoice_number_used =>
@@ -315,7 +322,7 @@ fn refused(state: State, report: Report, refusal: Refusal) -> error.Error {
     :period_overlaps =>
       error.conflict("Another bill covers two or more of those days.", code: "period_overlaps")
     :price_too_high => {
-      most = state.policies.get(report.delivery.season())?.max_amount(report.delivery)
+      most = terms?.max_amount(delivered)
         else panic("a report is only over the price if there's a limit")
       error.conflict("The most that this delivery may cost is ${most}.", code: "price_too_high")
     }
