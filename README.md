@@ -159,19 +159,29 @@ record with other details. Unless it's an emergency in dangerous or still unknow
   and emergency flag. If the cancellation was a mistake, the supplier uses a new number.
 - `period_overlaps`: it shares two or more days with an uncancelled electricity bill from its
   business for the same home, in any season.
+- `price_too_high`: its amount is more than its quantity times its season's limit for that fuel,
+  rounded up to a cent. The message gives the most that it could be. Nothing is saved, so the
+  supplier can send it again, corrected, under the same number.
 
 An invoice's `urgency` is `routine`, or for an emergency, `awaiting_weather`, `dangerous_cold` or
 `safe_weather`. Cold is dangerous if the day's low is at or below `dangerous_cold_c`. An emergency's
 `idempotency-key` header is ignored. Any other report that repeats its key within a day gets the
 first reply, even if that invoice has been cancelled.
 
-The doubtful invoices are the uncancelled ones that any of those four reasons is true of now, going
+The doubtful invoices are the uncancelled ones that any of those five reasons is true of now, going
 by the invoices that were reported before each. Its `doubts` names them, in that order. An emergency
 that's resent with a corrected date is paid twice until staff cancel one, so check this list often.
+An emergency that's over the price is paid too, and if its day turns out to have been safe, the
+household is billed its excess until staff cancel it.
 
 A settlement answers `{"moved": […]}`, with an entry for each invoice that it changed, in the order
 reported: `invoice_id`, `home_id`, `from_household` and `from_hardship_fund`. It can't be undone, so
 check the policy, sizes and readings first. A season without a policy gets 409 `no_policy`.
+
+A policy may set a top price, as `max_dollars_per_litre` for oil and `max_dollars_per_cord` for wood.
+Each is from 0.001 to 100,000, with at most three decimals. One that's left out means no limit, even
+if the policy had one before, and electricity has none. Setting a limit changes no invoice on record,
+but those that are over it are listed as doubtful.
 
 A policy may also set these. The defaults are rough, so check them against local houses and fuels.
 
@@ -211,8 +221,8 @@ reading and writing JSON is only tested. "Every route" includes any that's added
    cancelled invoice unchanged, except as an emergency whose day isn't known to have been safe. An
    accepted report is on record with the details that were sent, and a repeat or a refusal changes
    no record. A well-formed report with a number that its business hasn't used is accepted if its
-   season has a policy, unless it overlaps a bill or repeats a cancelled invoice. Surviving crashes,
-   retries and races is only tested.
+   season has a policy, unless it overlaps a bill, repeats a cancelled invoice or is over the price.
+   Surviving crashes, retries and races is only tested.
 6. **Heat.** A delivery's or a stretch's daily shares of heat add up to the heat that was spread,
    and none is negative. Converting the fuel, choosing the days, weighting them by cold and adding
    up a season's days are only tested.
@@ -247,6 +257,13 @@ reading and writing JSON is only tested. "Every route" includes any that's added
     oil and wood.
 13. **Idle stretches.** That they don't lower the rate is only tested, with drawn histories of oil
     and wood that span under a year. Older history still expires, as NOTES.md says.
+14. **Prices.** No route adds an invoice that's over its own season's limit, except an emergency whose
+    day isn't known to have been safe. The price is the last reason for refusal. By rule 5, a refused
+    report changes no record, and a corrected one is accepted as any other is. Saving a policy that
+    differs only in its limits changes no invoice. The error's code and message, and that the route
+    saves the limits that staff sent, are only tested.
+15. **No limits.** Without a limit for its fuel and season, no report is refused for its price. That
+    such a season's other answers are as they were is only tested.
 
 **Proved for every route, and also checked as the service runs:** only staff change the office's
 records or cancel an invoice, a cancellation is final, and only its supplier reports a delivery.
@@ -259,11 +276,11 @@ held about 1,600. Once it's used up, or if the disk takes no write at all, an em
 With a memory limit under 112 MB, logins can fail while memory is full. Restarting with more memory
 is tested, and the rest of the recovery was tried by hand, cancelling 144,000 invoices in two minutes.
 
-**Only tested:** refill dates, the repair list, what levels do to those and to heat, that the order
-of arrival doesn't matter, the doubtful invoices, the fund's totals, closing accounts, and that a
-safe reading moves a waiting emergency's excess to the household. src/books.tests compares the
-server with a plain version of the books, for two homes and two seasons, and src/clashes.tests does
-so for refusals and doubts, and src/stretches.tests for levels, heat and refill dates. test/run.stet
+**Only tested:** refill dates, the repair list, what levels do to those and to heat, that the order of
+arrival doesn't matter, the doubtful invoices, the fund's totals, closing accounts, and that a safe
+reading moves a waiting emergency's excess to the household. src/books.tests compares the server with
+a plain version of the books, for two homes and two seasons, and src/clashes.tests does so for
+refusals, prices and doubts, and src/stretches.tests for levels, heat and refill dates. test/run.stet
 runs the built server with 1,000 homes. Tried by hand with 3,000 homes and 185,000 invoices, an
 earlier version used about 180 MB and listed repairs in under a second. With 3,000 homes and 180,000
 invoices, this one searched for doubts in about a second, and took 5 s to refund them all in one
