@@ -194,20 +194,27 @@ A policy may also set these. The defaults are rough, so check them against local
 
 ## What's proved, and what isn't
 
-The numbers are those of the rules in NOTES.md. Proofs are about requests that finish, so they don't
-rule out a panic, or running out of time or room. They take Stet's store and sign-in on trust, and
-reading and writing JSON is only tested. "Every route" includes any that's added later.
+The numbers are those of the rules in NOTES.md. What each says is proved, unless it's called only
+tested. Three limits apply to them all:
+
+- Proofs are about requests that finish, so they don't rule out a panic, or running out of time or
+  room. They take Stet's store and sign-in on trust.
+- "Every route" and "no route" cover the whole service, including routes that are added later. Most
+  other proofs are about the function that does the work. That a route gives it the right caller,
+  date and figures, and shows its answer or an invoice correctly, is only tested.
+- An emergency is *protected* unless the stored reading and policy show that its day was safe. So on
+  a day with no reading yet, any report that its supplier calls an emergency is protected.
+
+The rules:
 
 1. **Cold.** The allowance that a household is shown and charged against is the formula above, to the
    nearest cent, for the stored home, policy and readings from July 1 to June 30. With the same
    policy and floor area, it's no lower in a winter that's as cold or colder on every day, or has
-   more degree days in all. It's never below the base amount. That the routes store the figures that
-   staff sent is only tested.
-2. **Emergencies.** `POST /deliveries` accepts a supplier's new, well-formed emergency for a known
-   home, unless the stored reading and policy show that its day was safe. Once the request reaches
-   the handler, only the store can refuse it (see below). Working out today's date is only tested.
-   No route leaves a household paying for an emergency whose day isn't known to have been safe, if
-   none was paying before. The fund pays nothing of a routine delivery.
+   more degree days in all. It's never below the base amount.
+2. **Emergencies.** `POST /deliveries` accepts a well-formed, protected emergency for a known home,
+   unless that delivery is already on record (rule 5). Once the request reaches the handler, only the
+   store can refuse it (see below). No route makes a household pay for a protected emergency, though
+   the emergency can use up its allowance. The fund pays nothing of a routine delivery.
 3. **Shares.** Every invoice's three shares add up to its amount, and none is negative.
 4. **Balances.** What a home is shown as paid and remaining adds up just its own uncancelled
    invoices of that season. On every route, an allowance pays more only out of what it has left, and
@@ -215,60 +222,64 @@ reading and writing JSON is only tested. "Every route" includes any that's added
    delivery or a cancellation changes no invoice of another home or season. Which of several
    invoices draws first is only tested. If the allowance rises afterward, a bill stands until staff
    settle.
-5. **Repeats.** No route adds a second payable invoice for a delivery, or alters or removes a
+5. **Repeats.** No route adds a second uncancelled invoice for a delivery, or alters or removes a
    report. A delivery is known by its business, invoice number, home, fuel and date, so the same oil
-   or wood under another number is paid again. No route adds an overlapping electricity bill, or a
-   cancelled invoice unchanged, except as an emergency whose day isn't known to have been safe. An
-   accepted report is on record with the details that were sent, and a repeat or a refusal changes
-   no record. A well-formed report with a number that its business hasn't used is accepted if its
-   season has a policy, unless it overlaps a bill, repeats a cancelled invoice or is over the price.
-   Surviving crashes, retries and races is only tested.
+   or wood under another number is paid again. Except as a protected emergency, no route adds a
+   cancelled invoice unchanged, or an electricity bill that overlaps one from the same business for
+   that home. An accepted report is on record with the details that were sent, and a repeat or a
+   refusal changes no record. A well-formed report is accepted if its season has a policy and its
+   business hasn't used its number, unless it overlaps a bill, repeats a cancelled invoice or is over
+   the price. That a repeat gets 200, and surviving crashes, retries and races, are only tested.
 6. **Heat.** A delivery's or a stretch's daily shares of heat add up to the heat that was spread,
    and none is negative. Converting the fuel, choosing the days, weighting them by cold and adding
    up a season's days are only tested.
-7. **Privacy.** A household's support, heat, levels and list of homes, refusals included, depend
-   only on its own home, invoices and levels, the policies and the readings. A supplier's don't
-   depend on other businesses' invoices or on entered levels, and nor does the status or the refusal
-   that a report gets. But a supplier's own `shares` do show what others left of an allowance. A
-   page of invoices has only the caller's own, unless they're staff. That pages leave none out,
-   their cursors, that a supplier sees only addresses, the other routes, and that each handler
-   passes on its real caller are only tested. Nothing checks how long a reply takes, or what an
-   invoice's id tells of the order in which reports arrived.
+7. **Privacy.** A page of invoices has only the caller's own, unless they're staff.
+   - A household learns nothing of other homes from support, heat, levels or the list of homes, even
+     by being refused.
+   - A supplier learns nothing of other businesses' invoices or of entered levels from those routes,
+     or from whether and why a report is refused. But its own `shares` do show what others left of
+     an allowance.
+   - The other routes, the pages' cursors, that pages leave nothing out, and that a supplier sees
+     only homes' addresses are only tested. Nothing checks how long a reply takes, or what an
+     invoice's id tells of the order in which reports arrived.
 8. **Giving back.** After a cancellation, neither the household nor the fund pays anything of that
    home's season unless its allowance is spent, and neither pays more of any invoice than before. A
    settlement does the same for every home, and changes no other season. Each entry of `moved` is
    what its invoice's shares fell by. The order of repayment, and that `moved` is complete and in
    order, are only tested.
 9. **Stretches.** Of a home's levels, just one counts for each fuel and date: an entered one, or else
-   the lowest. Two consecutive ones make a stretch exactly when they're at most 400 days apart. The
-   first, that fuel's deliveries from its date to the day before the second's, and `unexplained` add
-   up to exactly `burned` and the second. One of `burned` and `unexplained` is 0, and neither is
-   negative. Gathering a home's levels and uncancelled deliveries from the store, and that the list
-   is complete and in order, are only tested.
+   the lowest. Two consecutive ones make a stretch exactly when they're at most 400 days apart. For
+   each stretch, first level + deliveries + `unexplained` = `burned` + second level, exactly. The
+   deliveries are that fuel's, from the first level's date to the day before the second's. One of
+   `burned` and `unexplained` is 0, and neither is negative. Gathering a home's levels and uncancelled
+   deliveries from the store, and that the list is complete and in order, are only tested.
 10. **Levels and money.** On every route, a change to the entered levels changes no other record.
     Allowances and balances don't depend on entered levels. Whether a new invoice is accepted, and
     its shares, depend neither on those nor on its `level_before`. Rule 2 holds for an emergency with
     any well-formed level. That a `level_before` makes no difference to the shares when an invoice
     is later divided again is only tested.
 11. **Others' levels.** Rule 7 covers reading them. On every route, only staff and the home's
-    household change its entered levels, which is also checked as the service runs. That anyone
-    else's attempt gets 404 is only tested.
-12. **Fuel on hand.** That it doesn't count against a house is only tested, with drawn histories of
+    household change its entered levels. Any supplier can still add a level to any home, as a
+    report's `level_before`. That anyone else's attempt to enter or remove one gets 404 is only tested.
+12. **Fuel on hand.** That it doesn't count against a house is only tested, with random histories of
     oil and wood.
-13. **Idle stretches.** That they don't lower the rate is only tested, with drawn histories of oil
+13. **Idle stretches.** That they don't lower the rate is only tested, with random histories of oil
     and wood that span under a year. Older history still expires, as NOTES.md says.
-14. **Prices.** No route adds an invoice that's over its own season's limit, except an emergency whose
-    day isn't known to have been safe. The price is the last reason for refusal. By rule 5, a refused
-    report changes no record, and a corrected one is accepted as any other is. Saving a policy that
-    differs only in its limits changes no invoice. The error's code and message, and that the route
-    saves the limits that staff sent, are only tested.
+14. **Prices.** No route adds an invoice that's over its own season's limit, except a protected
+    emergency. A report is refused for its price only if it's over the limit and no other reason
+    applies. By rule 5, a refused report changes no record, and a corrected one is accepted as any
+    other is. Saving a policy that differs only in its limits changes no invoice. The error's code
+    and message are only tested.
 15. **No limits.** Without a limit for its fuel and season, no report is refused for its price. That
-    such a season's other answers are as they were is only tested.
+    such a season's other answers are as they were before there were limits is only tested.
 
-**Proved for every route, and also checked as the service runs:** only staff change the office's
-records or cancel an invoice, a cancellation is final, and only its supplier reports a delivery.
-That no household pays for an emergency in danger, and the first sentence of rule 5, are checked as
-it runs too. It's also proved that no route removes a home.
+**Who may change what.** On every route, only staff change homes, policies, readings, or which home or
+business an account belongs to. Only staff cancel an invoice, and that's final. Only a supplier's
+account adds an invoice, and only as that account. No route removes a home. Who may settle a season,
+add staff or reset a password is only tested.
+
+**Checked again as the service runs:** who may change those records and entered levels, that no
+household pays for a protected emergency, and the first sentence of rule 5.
 
 **When the store is full,** routine deliveries get 507, and emergencies go on into a small reserve.
 That's tested for memory and for the disk. Tried by hand with a memory limit of 64 MB, the reserve
