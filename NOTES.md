@@ -2,12 +2,7 @@
 
 ## Open questions
 
-Each says what the service does until the council decides otherwise.
-
-- **Should a household pay for an overpriced emergency whose day turns out to have been safe?** It
-  does, as for any other, once the reading is entered. Rule 2 outranks the top price, so that report
-  couldn't be refused while the cold was unknown. It's listed as doubtful from the start, and staff
-  have to cancel it.
+There are none.
 
 ## Rules that must always hold
 
@@ -77,6 +72,8 @@ Each says what the service does until the council decides otherwise.
   uncancelled invoice still gets 200.
 - Setting, changing or removing a limit changes no invoice, so long as the rest of the policy stays
   the same. That goes even for an emergency that's awaiting its weather.
+- A household pays for an overpriced emergency whose day proves safe, as for any other, until staff
+  cancel it. It's listed as doubtful from the start.
 
 ### Emergencies
 
