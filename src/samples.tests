@@ -42,6 +42,16 @@ pub const priced_policy = Policy {
   max_dollars_per_cord: 400,
 }
 
+// README.md's normal means and the default heat values. Every home gets $2,000.
+pub const prairie_policy = Policy {
+  base_dollars: 2_000,
+  dollars_per_m2_degree_day: 0,
+  hardship_budget: 25_000,
+  dangerous_cold_c: -30,
+  normal_means_c: [-22, -19, -11, -1, 7, 14, 18, 16, 9, 2, -9, -18],
+  max_dollars_per_litre: 1.859,
+}
+
 pub fn oil_report(amount: Amount) -> Report {
   Report {
     supplier_id: "north",

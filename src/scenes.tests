@@ -2,12 +2,12 @@
 // clock, starting on 2027-03-01.
 import json { Json }
 import time { Date }
-import server/scenarios { Reply, TestClient, anonymous, as_user }
+import server/scenarios { Reply, TestClient, anonymous, as_user, move_clock }
 import ./delivery { Fuel, Quantity }
 import ./level { OnHand }
 import ./main
 import ./policy { Policy }
-import ./samples { date, flat_policy, plain_policy }
+import ./samples { date, flat_policy, plain_policy, prairie_policy }
 import ./units { Amount }
 
 pub fn with_server(scene: fn()) {
@@ -90,6 +90,24 @@ pub fn set_up_cold_snap() -> Town {
     `{"date":"2027-01-05","mean_c":-35,"low_c":-40}`,
     `{"date":"2027-01-06","mean_c":-10,"low_c":-15}`,
   ]
+  batch = `{"days":[DAYS]}`.replace("DAYS", days.join(","))
+  expect town.office.post("/temperatures", batch).status() == 204
+  town
+}
+
+// It's 2027-01-08, and every day since 2025-07-01 has had its month's normal mean.
+pub fn set_up_prairie() -> Town {
+  move_clock(24h * -52)
+  town = set_up()
+  for season in [2020, 2025, 2026] {
+    expect town.office.put("/seasons/{season}/policy", json.encode(prairie_policy)).status() == 200
+  }
+
+  days = date("2025-07-01").through(date("2027-01-07")).map(day => {
+    mean = prairie_policy.normal_means_c[day.month - 1]
+    "{json.object().put("date", day).put("mean_c", mean).put("low_c", mean).finish()}"
+  })
+
   batch = `{"days":[DAYS]}`.replace("DAYS", days.join(","))
   expect town.office.post("/temperatures", batch).status() == 204
   town

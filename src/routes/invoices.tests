@@ -3,10 +3,10 @@ import server/scenarios {
   TestClient, anonymous, main_host, power_loss, set_disk_fault, start, wait,
 }
 import /src/policy { Policy }
-import /src/samples { date, plain_policy, priced_policy }
+import /src/samples { date, plain_policy, prairie_policy, priced_policy }
 import /src/scenes {
   Slip, Town, add_driver, add_home, add_supplier, record_day, set_policy, set_up, set_up_cold_snap,
-  shares, with_server,
+  set_up_prairie, shares, with_server,
 }
 
 with scenarios
@@ -566,5 +566,60 @@ test "a change to just the limits doesn't divide a waiting emergency again" {
     // A change to anything else does, and so does saving a policy again that has no limits.
     set_policy(town.office, each(Policy { ..oil_limited, hardship_budget: 9 }, plain_policy))
     expect current_shares(town, 0) == "4500.00 0.00 0.00"
+  })
+}
+
+test "a load that's reported again under another number is paid, and doubtful while both stand" {
+  with_server(() => {
+    town = set_up_prairie()
+    south = Town { ..town, supplier: add_supplier(town.office, "south") }
+    first = town.report(oil(town, "a", 500, 900))
+    expect first.status() == 201 and town.outcome(oil(town, "a.", 500, 900)) == "201"
+    expect town.support("remaining") == "200.00"
+    expect doubts_listed(town) == [`a. ["looks_repeated"]`]
+    expect town.outcome(oil(town, "a.", 500, 900)) == "200"
+
+    third = south.report(oil(town, "s", 500, 900))
+    expect third.status() == 201 and shares(third) == "200.00 0.00 700.00"
+    expect doubts_listed(town) == [`a. ["looks_repeated"]`, `s ["looks_repeated"]`]
+
+    expect town.cancel(first).status() == 200
+    expect doubts_listed(town) == [`s ["looks_repeated"]`]
+    expect current_shares(town, 2) == "900.00 0.00 0.00"
+    expect town.cancel(third).status() == 200 and doubts_listed(town).is_empty()
+  })
+}
+
+test "a load only looks repeated if its details are the same, and that's its last doubt" {
+  with_server(() => {
+    town = set_up_prairie()
+    load = oil(town, "A", 500, 900)
+    for slip in [
+      load,
+      Slip { ..load, invoice_number: "B", amount: 900.01 },
+      Slip { ..load, invoice_number: "C", quantity: 500.001 },
+      Slip { ..load, invoice_number: "D", date: date("2026-12-02") },
+      Slip { ..load, invoice_number: "E", home_id: add_home(town.office, "2 River Road") },
+    ] {
+      expect town.outcome(slip) == "201"
+    }
+
+    expect doubts_listed(town).is_empty()
+    expect town.outcome(Slip { ..load, invoice_number: "F", is_emergency: true }) == "201"
+    expect doubts_listed(town) == [`F ["looks_repeated"]`]
+
+    set_policy(town.office, Policy { ..prairie_policy, max_dollars_per_litre: 1.5 })
+    expect doubts_listed(town).last() == `F ["price_too_high","looks_repeated"]`
+  })
+}
+
+test "of two copies of a load that arrive together, both are accepted and the later is doubtful" {
+  with_server(() => {
+    town = set_up_prices()
+    outcomes =
+      simulate(only: [], () => tasks.map_index(2, i => town.outcome(oil(town, "{i}", 500, 900))))
+    expect outcomes == ["201", "201"]
+    later = town.office.get("/seasons/2026/invoices").text_at("invoices.1.invoice_number")
+    expect doubts_listed(town) == ["{later} [\"looks_repeated\"]"]
   })
 }
