@@ -82,6 +82,11 @@ fn Sent.repeats(self, other: Sent) -> Bool {
     and (@load, @details, @is_emergency) == (other.load, other.details, other.is_emergency)
 }
 
+fn Sent.looks_like(self, other: Sent) -> Bool {
+  (@is_next_door, @load.fuel, @load.last, @details)
+    == (other.is_next_door, other.load.fuel, other.load.last, other.details)
+}
+
 fn Sent.overlaps(self, other: Sent) -> Bool {
   (days, others) = (@load.days(), other.load.days())
   (@account.business, @is_next_door) == (other.account.business, other.is_next_door)
@@ -97,7 +102,7 @@ data Books {
   policies: Map<Int, Limits> = Map.of_pairs([(2026, Limits {})]),
 }
 
-fn Books.doubts(self, sent: Sent, earlier: [Entry]) -> List<Text> {
+fn Books.refusals(self, sent: Sent, earlier: [Entry]) -> List<Text> {
   var found = List<Text>()
   (cancelled, open) =
     (earlier.filter(it => it.is_cancelled), earlier.filter(it => not it.is_cancelled))
@@ -125,7 +130,7 @@ fn Books.outcome(self, sent: Sent) -> Text {
   }
 
   if sent.is_emergency and sent.load.last != "2026-07-01" { return "201" }
-  "409 {@doubts(sent, @entries).first() else return "201"}"
+  "409 {@refusals(sent, @entries).first() else return "201"}"
 }
 
 data Listed { id: Text, doubts: List<Text> }
@@ -134,7 +139,11 @@ data Page is Json { invoices: List<Listed>, next: Text? }
 fn Books.doubtful(self) -> List<Listed> {
   var listed = List<Listed>()
   for at, entry in @entries {
-    doubts = @doubts(entry.sent, @entries[..at])
+    var doubts = @refusals(entry.sent, @entries[..at])
+    if @entries[..at].any(it => not it.is_cancelled and entry.sent.looks_like(it.sent)) {
+      doubts.push("looks_repeated")
+    }
+
     if not entry.is_cancelled and not doubts.is_empty() {
       listed.push(Listed { id: entry.id, doubts })
     }
@@ -264,6 +273,22 @@ test "each load is checked against its own season's limit, before and after that
     steps.push(:set_limits(Limits { oil: :high, wood: :low }))
   }
 
+  expect_agreement(steps)
+}
+
+type Copies = List<Sent> where it.size <= 6
+
+test "a load that's sent again, in any way, is doubted as each earlier copy is cancelled" (
+  first: Sent,
+  copies: Copies,
+) {
+  set_time_limit(120s)
+  var steps: List<Step> = [:report(first)]
+  for again in copies {
+    steps.push(:report(Sent { ..again, load: first.load, is_next_door: first.is_next_door }))
+  }
+
+  for at in 0..copies.size { steps.push(:cancel(u8(at))) }
   expect_agreement(steps)
 }
 
