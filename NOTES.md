@@ -28,6 +28,8 @@ There are none.
     corrected, under the same number.
 15. In a season without price limits, no report is refused or doubted for its price, and every other
     answer is as it was before there were limits.
+16. If the same load is on record twice with the same details, staff see the later one as doubtful,
+    and no report is refused for it.
 
 ## Other rules
 
@@ -52,7 +54,8 @@ There are none.
   business for the same home, in any season. Overlapping bills that are on record, such as an
   emergency's or another business's, are each paid and counted as heat.
 - A doubt can't be dismissed. An invoice is listed for as long as one is true of it, so of two
-  identical invoices, cancel the later.
+  identical invoices, cancel the later. If both loads were real, the later stays listed.
+- Electricity bills can look repeated too, even if their periods start on different days.
 - A supplier's reports are unlimited, since a limit could refuse a real emergency.
 - A cancelled invoice stays in the lists with its reason and its last shares, but counts toward no
   total and no heat.
@@ -68,8 +71,7 @@ There are none.
 
 - A report is over the price if its amount is more than its quantity times its own season's limit
   for that fuel, rounded up to a cent. A season never takes another's limits.
-- That's the last reason to refuse a report, and the last of an invoice's doubts. A repeat of an
-  uncancelled invoice still gets 200.
+- That's the last reason to refuse a report. A repeat of an uncancelled invoice still gets 200.
 - Setting, changing or removing a limit changes no invoice, so long as the rest of the policy stays
   the same. That goes even for an emergency that's awaiting its weather.
 - A household pays for an overpriced emergency whose day proves safe, as for any other, until staff

@@ -174,6 +174,11 @@ that's resent with a corrected date is paid twice until staff cancel one, so che
 An emergency that's over the price is paid too, and if its day turns out to have been safe, the
 household is billed its excess until staff cancel it.
 
+An uncancelled invoice is also doubtful while an earlier uncancelled one, from any business, has the
+same home, fuel, date, quantity and amount. That doubt is `looks_repeated`, and comes last. Two equal
+loads in a day do happen, so it refuses no report, and both are paid unless staff cancel one. A repeat
+whose details differ, even by a cent or a day, can still go unnoticed.
+
 A settlement answers `{"moved": […]}`, with an entry for each invoice that it changed, in the order
 reported: `invoice_id`, `home_id`, `from_household` and `from_hardship_fund`. It can't be undone, so
 check the policy, sizes and readings first. A season without a policy gets 409 `no_policy`.
@@ -272,6 +277,9 @@ The rules:
     and message are only tested.
 15. **No limits.** Without a limit for its fuel and season, no report is refused for its price. That
     such a season's other answers are as they were before there were limits is only tested.
+16. **Repeated loads.** An invoice's doubts include `looks_repeated` exactly when an earlier
+    uncancelled one has its home, fuel, date, quantity and amount. By rules 2 and 5, that refuses no
+    report. That it comes last, and that the list leaves no doubtful invoice out, are only tested.
 
 **Who may change what.** On every route, only staff change homes, policies, readings, or which home or
 business an account belongs to. Only staff cancel an invoice, and that's final. Only a supplier's
@@ -288,7 +296,7 @@ With a memory limit under 112 MB, logins can fail while memory is full. Restarti
 is tested, and the rest of the recovery was tried by hand, cancelling 144,000 invoices in two minutes.
 
 **Only tested:** refill dates, the repair list, what levels do to those and to heat, that the order of
-arrival doesn't matter, the doubtful invoices, the fund's totals, closing accounts, and that a safe
+arrival doesn't matter, an invoice's other doubts, the fund's totals, closing accounts, and that a safe
 reading moves a waiting emergency's excess to the household. src/books.tests compares the server with
 a plain version of the books, for two homes and two seasons, and src/clashes.tests does so for
 refusals, prices and doubts, and src/stretches.tests for levels, heat and refill dates. test/run.stet

@@ -113,6 +113,20 @@ pub spec fn State.has_no_other_invoice(self, report: Report, id: Str) -> Bool {
   }
 }
 
+// A payable invoice from before this id, from any business, has this report's details.
+pub spec fn State.has_earlier_copy(self, report: Report, id: Text) -> Bool {
+  any other: Text {
+    other < id
+      and @invoices.row(other) is some(bill)
+      and bill.is_payable()
+      and bill.report.home_id == report.home_id
+      and bill.report.delivery.fuel == report.delivery.fuel
+      and bill.report.delivery.date == report.delivery.date
+      and bill.report.delivery.quantity == report.delivery.quantity
+      and bill.report.amount == report.amount
+  }
+}
+
 // This is "" for an account that isn't a supplier's.
 pub spec fn State.business_of(self, account_id: Str) -> Text {
   some(:supplier(business)) = @roles.row(account_id) else return ""

@@ -1,7 +1,7 @@
 // Finds how a report clashes with the invoices that are on record.
 import time { Date }
 import ./calendar { starting_year }
-import ./invoice { Clashes, Refusal, Report }
+import ./invoice { Clashes, Report }
 import ./state { State, is_overlap }
 
 // For a report that's already stored, pass its id as `before`, to look only at earlier invoices.
@@ -19,14 +19,31 @@ pub fn find(state: State, report: Report, before: Text? = none) -> Clashes {
   }
 }
 
-// What staff should check about a stored report, as the records stand now.
-pub fn doubts_about(state: State, id: Text, report: Report) -> List<Refusal> {
+// The names of what staff should check about a stored report, as the records stand now.
+pub fn doubts_about(state: State, id: Text, report: Report) -> List<Text> {
+  claim result.has("looks_repeated") == state.has_earlier_copy(report, id)
+
   terms = state.policies.get(report.delivery.season())
-  invoice.doubts(report, terms, find(state, report, before: id))
+  var names: List<Text> =
+    invoice.doubts(report, terms, find(state, report, before: id)).map(refusal => refusal.name)
+
+  // Two equal loads in a day do happen, so this is no reason to refuse one.
+  if looks_repeated(state, report, id) { names.push("looks_repeated") }
+  names
 }
 
 // A walk goes in the order reported, so if its first match isn't earlier, none is.
 fn is_earlier(id: Str, before: Text?) -> Bool { id < (before else return true) }
+
+fn looks_repeated(state: State, report: Report, id: Text) -> Bool {
+  claim result == state.has_earlier_copy(report, id)
+
+  for row in state.invoices.all_with_key(it => it.load, report.load_key()) {
+    return is_earlier(row.key(), id)
+  }
+
+  false
+}
 
 fn is_number_used(state: State, report: Report, before: Text?) -> Bool {
   claim if before is none {

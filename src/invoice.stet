@@ -50,6 +50,19 @@ pub fn Report.delivery_key(self) -> DeliveryKey {
   }
 }
 
+// Two reports with the same key may be one load, whoever sent them and under whatever number.
+pub data LoadKey is Ordered { home_id: Text, fuel: Text, date: Date, quantity: Int, amount: Int }
+
+pub fn Report.load_key(self) -> LoadKey {
+  LoadKey {
+    home_id: @home_id,
+    fuel: @delivery.fuel.name,
+    date: @delivery.date,
+    quantity: @delivery.quantity.units,
+    amount: @amount.units,
+  }
+}
+
 // For two reports of one delivery, which may differ in who sent them, how names were typed and the
 // level that they give.
 pub fn Report.has_details_of(self, other: Report) -> Bool {

@@ -10,7 +10,7 @@ import ./calendar { Season }
 import ./delivery { Delivery, Fuel }
 import ./history { History }
 import ./home { Home }
-import ./invoice { DeliveryKey, Invoice, InvoiceNumber, Report, Shares }
+import ./invoice { DeliveryKey, Invoice, InvoiceNumber, LoadKey, Report, Shares }
 import ./level { Level, OnHand }
 import ./policy { Policies, Policy }
 import ./units { Dollars }
@@ -34,6 +34,7 @@ pub data InvoiceIndexes {
   emergency_season: store.Index<Int>,
   number: store.Index<(Text, Text)>,
   delivery: store.Index<DeliveryKey>,
+  load: store.Index<LoadKey>,
   meter: store.Index<(Text, Text, Int)>,
   cancelled: store.Index<DeliveryKey>,
 }
@@ -57,6 +58,7 @@ pub InvoiceIndexes is store.Indexes<Text, Invoice> {
     }
 
     @number.add(report.number_key())
+    @load.add(report.load_key())
     if report.delivery.period_start is some(start) {
       @meter.add(report.meter_key(start))
       @meter.add(report.meter_key(report.delivery.date))

@@ -106,7 +106,7 @@ fn page_for(state: State, caller: SignedIn<Text>, season: Season, paging: Paging
   Invoices { invoices: page.items, next: page.next }
 }
 
-data DoubtfulInvoice { invoice: Flat<InvoiceView>, doubts: List<Refusal> }
+data DoubtfulInvoice { invoice: Flat<InvoiceView>, doubts: List<Text> }
 data DoubtfulInvoices is Json { invoices: List<DoubtfulInvoice>, next: Text? }
 
 fn list_doubtful(_: Staff<Text>, request: Request, paging: Paging) -> DoubtfulInvoices {

@@ -304,7 +304,7 @@ test "the same days' electricity is paid for once, but bills may share the day o
     urgent = Slip { ..town.bill("E", "2026-12-20", "2027-01-05"), is_emergency: true }
     expect town.outcome(urgent) == "201"
     expect numbers_listed(town.office) == "A D E" and town.support("remaining") == "700.00"
-    expect doubts_listed(town) == [`E ["period_overlaps"]`]
+    expect doubts_listed(town) == [`E ["period_overlaps","looks_repeated"]`]
   })
 }
 
