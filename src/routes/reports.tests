@@ -1,7 +1,7 @@
 import server/scenarios
 import /src/delivery { Quantity }
 import /src/samples { date }
-import /src/scenes { Slip, add_home, record_day, set_up, with_server }
+import /src/scenes { Slip, Town, add_home, record_day, set_up, set_up_prairie, with_server }
 
 with scenarios
 
@@ -35,5 +35,56 @@ test "staff get the homes to check, worst first" {
     expect listed.to_check.map(home => "{home.address} {home.percent_of_expected}")
       == ["Holed 300", "Drafty 150"]
     expect listed.not_assessed.map(home => home.address) == ["1 River Road"]
+  })
+}
+
+// Three deliveries of oil, the last of which is still being burned.
+fn fill_tank(town: Town, in_october: Quantity, in_november: Quantity) {
+  fills: List<(Text, Quantity)> = [
+    ("2026-10-01", in_october),
+    ("2026-11-25", in_november),
+    ("2027-01-01", 500),
+  ]
+  for (day, quantity) in fills {
+    expect town.outcome(Slip { ..town.slip(day, 1), date: date(day), quantity }) == "201"
+  }
+}
+
+fn findings(town: Town) -> List<Text> {
+  json.decode<Repairs>(town.office.get("/seasons/2026/repairs").body).to_check.map(home => {
+    Assessment { days, used_kwh, expected_kwh } = home.evidence
+    "{home.percent_of_expected}% on {days} days, {used_kwh} of {expected_kwh} kWh"
+  })
+}
+
+test "a woodpile that isn't known to have been burned leaves a sound oil house off the list" {
+  with_server(() => {
+    town = set_up_prairie()
+    fill_tank(town, 300, 750)
+    expect findings(town).is_empty()
+
+    days = ["2026-10-01", "2026-09-01"]
+    for day in days {
+      town.enter(:wood, day, 4)
+      expect findings(town).is_empty()
+    }
+
+    for day in days {
+      expect town.household.delete(town.level_path(:wood, day)).status() == 204
+    }
+
+    pile = Slip { ..town.slip("pile", 1), fuel: :wood, quantity: 4, date: date("2026-10-01") }
+    expect town.outcome(pile) == "201" and findings(town).is_empty()
+  })
+}
+
+test "a drafty oil house is listed just the same with a woodpile" {
+  with_server(() => {
+    town = set_up_prairie()
+    fill_tank(town, 700, 800)
+    finding = "151% on 92 days, 12840.000 of 8477.000 kWh"
+    expect findings(town) == [finding]
+    town.enter(:wood, "2026-10-01", 4)
+    expect findings(town) == [finding]
   })
 }
