@@ -152,3 +152,66 @@ test "a sound house is judged on just what its levels measured, whenever its nex
       none
     }
 }
+
+// The percentage at which a home is listed, or 0 if it isn't.
+fn listed_at(days: [DayOfHeat]) -> Int {
+  found = assess(days, plain_policy) else return 0
+  if found.needs_check(plain_policy) { found.percent_of_expected() } else { 0 }
+}
+
+test "a tank or woodpile that's only been seen once never makes a home look worse" (
+  fuel: Stored,
+  visits: Visits,
+  bills: List<(Month, Tenths)>,
+  spare: (Month, Tenths),
+) {
+  (house, known) = (plain_house(steady(-2)), history_from(visits, fuel))
+  deliveries = known.deliveries + bills.map(bill => load(:electricity, bill.0, bill.1))
+  without = listed_at(usage.by_day(house, History(deliveries, known.levels), 2026))
+
+  other: Fuel = if fuel is :oil { :wood } else { :oil }
+  delivered = History(deliveries + [load(other, spare.0, spare.1)], known.levels)
+  measured = History(deliveries, known.levels + [level_at(spare.0 * 10, other, spare.1 * 3)])
+  for history in [delivered, measured] {
+    expect listed_at(usage.by_day(house, history, 2026)) <= without
+  }
+}
+
+type RunDays = Int where 1 <= it <= 45
+type DailyKwh = Int where 1 <= it <= 250
+
+// Days that are all alike, on each of which a sound house needs 100 kWh.
+data Run { days: RunDays, known: [DailyKwh?; 3], estimated: DailyKwh? }
+type Runs = List<Run> where it.size <= 8
+
+fn days_of(runs: [Run]) -> List<DayOfHeat> {
+  runs.flat_map(run => {
+    (known, estimated) = (run.known.map(kwh => Kwh(kwh else 0)), Kwh(run.estimated else 0))
+    (oil, wood, electricity) = (known[0], known[1], known[2])
+    List.filled(run.days, DayOfHeat {
+      date: date("2026-11-01"),
+      degree_days: 20,
+      has_reading: true,
+      expected_kwh: 100,
+      oil_kwh: oil,
+      wood_kwh: wood + estimated,
+      electricity_kwh: electricity,
+      estimated_kwh: estimated,
+      is_known: [oil > 0, wood > 0, electricity > 0],
+    })
+  })
+}
+
+test "whatever days they fall on, estimates never make a home look worse" (runs: Runs) {
+  without = runs.map(run => Run { ..run, estimated: none })
+  expect listed_at(days_of(runs)) <= listed_at(days_of(without))
+}
+
+test "no estimate hides a home that's over the threshold while one fuel is known" (runs: Runs) {
+  for fuel in Fuel.all {
+    own = runs.filter(run => run.known[Int(fuel)] is not none)
+    days = own.sum(run => run.days)
+    used = own.sum(run => run.days * run.known.sum(kwh => kwh else 0))
+    if days >= 30 and used > 130 * days { expect listed_at(days_of(runs)) >= used / days }
+  }
+}
