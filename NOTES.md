@@ -2,7 +2,16 @@
 
 ## Open questions
 
-There are none.
+Each says what the service does until the council decides otherwise.
+
+- **Should a level be able to list a home by changing which of its days are known?** It can, since a
+  home that's over the threshold on one fuel's known days stays listed. No estimate's heat is counted,
+  but it sits badly with rule 12. Both of these homes are 100 m², in README.md's normal weather, and
+  are at 106% without their levels:
+  - Oil comes as 300 L on 2026-10-01, 750 L on 11-25 and 500 L on 2027-01-01. Equal wood levels on
+    the last two dates, even of 0, make wood known for just the 37 heavy days. It's listed at 143%.
+  - The 750 L come first and the 300 L second. An oil level of 500 on 2027-01-05 makes the 300 L an
+    estimate, which leaves just the 55 heavy days. It's listed at 160%.
 
 ## Rules that must always hold
 
@@ -20,8 +29,8 @@ There are none.
    unexplained add up to exactly what's burned and the second level.
 10. No level changes anyone's money, and no well-formed one stops my emergency.
 11. Other households can't see or change my levels.
-12. What I had on hand at my latest level never counts against my house for repairs, until another
-    level shows that it was burned.
+12. Fuel that I'm not yet known to have burned never puts my house on the repair list. What I had on
+    hand at my latest level never counts against it, until another level shows that it was burned.
 13. A stretch in which I burned nothing never lowers my home's rate of burning, though its days age
     my home's history like any others.
 14. A report that's refused for its price costs nobody anything, and its supplier can send it again
@@ -152,8 +161,10 @@ There are none.
 - A delivery's heat goes by the policy of its date's season, and a day's cold by that day's. For this,
   a season with no policy takes the latest one before it, or else the first.
 - A home is judged for repairs on days that have a reading, at least 10 degree days and some known
-  heat, and needs 30 of them. An estimate's heat isn't counted, and nor are its days unless the
-  other heat already exceeds what's expected. The latest stock of oil or wood is an estimate, so a
-  home that takes one load of wood a year can only be judged after the next load, or with two levels.
+  heat, and needs 30 of them. An estimate's heat isn't counted. Its days are judged on their other
+  heat, but only count toward the 30 if that already exceeds what's expected. So adding an estimate
+  to the same known heat can leave a home unassessed, but can't list it or raise its percentage.
+- The latest stock of oil or wood is an estimate, so a home that takes one load of wood a year can
+  only be judged after the next load, or with two levels.
 - A home is also listed if it's over the threshold on just the days for which one fuel is known, given
   30 of them. The worst finding is shown.

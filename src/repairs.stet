@@ -13,7 +13,7 @@ pub data Assessment { days: Int, used_kwh: Kwh, expected_kwh: Kwh } where expect
 fn known_heat(day: DayOfHeat) -> Kwh { day.total() - day.estimated_kwh }
 
 // An estimate is never held against a home. But leaving it out makes the day look thrifty, so such
-// a day only counts toward the whole season if the rest of its heat is already too much.
+// a day says nothing about the house unless the rest of its heat is already too much.
 fn is_evidence(day: DayOfHeat) -> Bool {
   day.estimated_kwh == 0 or known_heat(day) > day.expected_kwh
 }
@@ -22,7 +22,9 @@ fn is_evidence(day: DayOfHeat) -> Bool {
 pub fn assess(days: [DayOfHeat], terms: Policy) -> Assessment? {
   heated =
     days.filter(day => day.has_reading and day.degree_days >= min_cold and known_heat(day) > 0)
-  whole_season = add_up(heated.filter(is_evidence))
+
+  // The thrifty days are still added up, or an estimate would leave a home only its worst ones.
+  whole_season = if heated.count(is_evidence) >= min_days { add_up(heated) } else { none }
 
   // A day on which one of its fuels went unreported looks thrifty too. So that those can't hide a
   // home, each fuel's days are also judged by themselves.
