@@ -1,8 +1,11 @@
 import server/scenarios
+import /src/delivery { Quantity }
 import /src/policy { Policy }
 import /src/units { Kwh }
 import /src/samples { date, plain_policy }
-import /src/scenes { Slip, Town, add_home, add_household, record_day, set_up, with_server }
+import /src/scenes {
+  Slip, Town, add_home, add_household, record_day, set_up, set_up_prairie, with_server,
+}
 
 with scenarios
 
@@ -50,6 +53,29 @@ test "a household sees when to refill, by its own deliveries" {
       == `[{"fuel":"oil","likely_date":"2027-04-15","is_overdue":false}]`
     _ = town.cancel(second)
     expect town.support("refills") == overdue
+  })
+}
+
+// What staff see of a new home that has had one delivery of wood.
+fn refills_after(town: Town, cords: Quantity, day: Str) -> Text {
+  name = "{cords} cords on {day}"
+  home_id = add_home(town.office, name)
+  slip = Slip { ..town.slip(name, 1), home_id, fuel: :wood, quantity: cords, date: date(day) }
+  expect town.outcome(slip) == "201"
+  town.office.get("/seasons/2026/homes/{home_id}/support").json_at("refills")
+}
+
+test "a home that buys over a year's wood is told when that runs out" {
+  with_server(() => {
+    town = set_up_prairie()
+    expect refills_after(town, 8, "2025-09-01")
+      == `[{"fuel":"wood","likely_date":"2026-10-20","is_overdue":true}]`
+    expect refills_after(town, 12, "2025-09-01")
+      == `[{"fuel":"wood","likely_date":"2027-02-12","is_overdue":false}]`
+    expect refills_after(town, 8, "2026-09-01")
+      == `[{"fuel":"wood","likely_date":"2027-10-20","is_overdue":false}]`
+    expect refills_after(town, 20, "2026-09-01") == `[{"fuel":"wood","is_overdue":false}]`
+    expect refills_after(town, 8, "2020-09-01") == "[]"
   })
 }
 
