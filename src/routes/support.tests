@@ -1,8 +1,8 @@
 import server/scenarios
-import /src/delivery { Quantity }
-import /src/policy { Policy }
+import /src/delivery { FuelUnits, Quantity }
+import /src/policy { HeatValue, Policy }
 import /src/units { Kwh }
-import /src/samples { date, plain_policy }
+import /src/samples { Stored, date, plain_policy }
 import /src/scenes {
   Slip, Town, add_home, add_household, record_day, set_up, set_up_prairie, with_server,
 }
@@ -152,4 +152,49 @@ test "whatever their policies, the seasons share out a delivery's heat and agree
         == town.support("refills")
     }
   })
+}
+
+// A hundredth of a cord, or of a litre, heats the house for a day.
+const rich_fuel = HeatValue { kwh_per_unit: 10_000, efficiency_percent: 100 }
+const rich_policy = Policy { ..plain_policy, oil: rich_fuel, wood: rich_fuel }
+
+// A stock came or was measured `age` days ago, and is enough for `lasts` days.
+fn expect_refill(fuel: Stored, is_measured: Bool, age: Int, lasts: Int) {
+  with_server(() => {
+    town = set_up()
+    start = date("2027-03-01").plus_days(-age) else panic("it's near 2026")
+    for season in [calendar.starting_year(start), 2026] {
+      set_policy_for(town, season, rich_policy)
+    }
+
+    quantity = FuelUnits(0.01) * lasts
+    if is_measured {
+      town.enter(fuel, "{start}", quantity)
+    } else {
+      expect town.outcome(Slip { ..town.slip("1", 1), fuel, quantity, date: start }) == "201"
+    }
+
+    days_left = lasts - age
+    likely_date = if days_left <= 365 { start.plus_days(lasts) } else { none }
+    refill = RefillView { fuel, likely_date, is_overdue: days_left < 0 }
+    reply = town.household.get("/seasons/2026/homes/{town.home_id}/support")
+    expect json.decode<Support>(reply.body).refills == if days_left < -365 { [] } else { [refill] }
+  })
+}
+
+test "a refill has its date from a year before it's due until a year after" {
+  expect_refill(:wood, is_measured: false, age: 800, lasts: 800 + each(-366, -365, -1, 0, 365, 366))
+}
+
+type Age = Int where 0 <= it <= 2_000
+type Lifetime = Int where 1 <= it <= 2_000
+
+test "however long ago a stock came, it's due on the day that it runs out" (
+  fuel: Stored,
+  is_measured: Bool,
+  age: Age,
+  lasts: Lifetime,
+) {
+  set_time_limit(120s)
+  expect_refill(fuel, is_measured, age, lasts)
 }
