@@ -156,8 +156,9 @@ Each says what the service does until the council decides otherwise.
 - A refill date uses the home's own rate for that fuel over the year before its latest stock, and
   idle days are part of that year. With under 300 degree days of history, it supposes that the fuel
   heats the whole house.
-- A refill has no `likely_date` if the stock should last over a year, and isn't listed once it's
-  over a year overdue.
+- A refill has its `likely_date` whenever that's at most 365 days after today, or has passed, however
+  long ago the fuel came. It isn't listed once it's over a year overdue. A stock that lasts over a
+  year still has its heat spread over just one.
 - A delivery's heat goes by the policy of its date's season, and a day's cold by that day's. For this,
   a season with no policy takes the latest one before it, or else the first.
 - A home is judged for repairs on days that have a reading, at least 10 degree days and some known

@@ -35,7 +35,7 @@ const later_policy = Policy {
 }
 
 const means_c: Map<Date, Celsius> =
-  Map.of(List.filled_by(1_200, day => day), day => (date_of(day), Degrees(18 - cold(day))))
+  Map.of(List.filled_by(1_600, day => day), day => (date_of(day), Degrees(18 - cold(day))))
 
 fn sample_house() -> House {
   policies = Frozen.of(Policies { by_season: [(2025, plain_policy), (2026, later_policy)] })
@@ -132,7 +132,7 @@ fn all_piles(events: [Event]) -> List<Pile> {
   piles
 }
 
-fn refill_day(current: Pile, earlier: [Pile]) -> Int? {
+fn refill_day(current: Pile, earlier: [Pile], today: Int) -> Int? {
   (first, latest) = (current.parts[0].day, current.parts[current.parts.size - 1].day)
   used =
     earlier.filter(pile => not pile.is_estimate and not pile.is_idle and first - pile.last <= 365)
@@ -140,7 +140,7 @@ fn refill_day(current: Pile, earlier: [Pile]) -> Int? {
     (used.sum(pile => pile.heat()), used.sum(pile => cold_before(pile.parts[0].day, pile.last + 1)))
   rate = if total < 300 { watt_hours_per_degree_day } else { (2 * heat + total) / (2 * total) }
   var left = 0
-  for day in first..=current.last {
+  for day in first..=today + 365 {
     left += current.parts.filter(one => one.day == day).sum(one => watt_hours(one.litres, day))
     left -= rate * cold(day)
     if left < 0 and day >= latest { return day }
@@ -167,24 +167,27 @@ fn history_of(events: [Event]) -> History {
 }
 
 type Events = List<Event> where it.size <= 12
+type Today = Int where 831 <= it <= 1_200
 
 test "heat and refill dates agree with a plain version, in whatever order things arrive" (
   events: Events,
+  today: Today,
 ) {
-  house = sample_house()
-  found = house.supply(history_of(events))
-  expect found == house.supply(history_of(events.reversed()))
+  (house, known, reversed) = (sample_house(), history_of(events), history_of(events.reversed()))
+  (spans, due) = (house.spans(known), house.refills(known, date_of(today)))
+  expect spans == house.spans(reversed) and due == house.refills(reversed, date_of(today))
 
   var piles = all_piles(events), refills = List<Date?>()
   if piles.pop() is some(current) {
-    refill = refill_day(current, piles)
+    refill = refill_day(current, piles, today)
     refills.push(refill.map(date_of))
     latest = current.parts[current.parts.size - 1].day
-    piles.push(Pile { ..current, last: refill.map(day => max(day - 1, latest)) else current.last })
+    last = refill.map(day => max(day - 1, latest)) else current.last
+    piles.push(Pile { ..current, last: min(last, current.last) })
   }
 
-  expect found.refills.map(one => one.date) == refills
-  expect found.spans.map(span => (span.first, span.last, span.heat.units, span.is_estimate))
+  expect due.map(one => one.date) == refills
+  expect spans.map(span => (span.first, span.last, span.heat.units, span.is_estimate))
     == piles.flat_map(pile => {
       pile.parts.map(one => {
         (date_of(one.day), date_of(pile.last), watt_hours(one.litres, one.day), pile.is_estimate)

@@ -9,8 +9,11 @@ import ./policy { Policies }
 import ./units { DegreeDays, Kwh }
 import ./weather { Weather }
 
-// Oil or wood lasts no longer than this after its latest delivery.
+// The heat of oil or wood is spread over no more than this, from its latest delivery.
 const max_days_served = 365
+
+// A refill gets a date once that's no more than this after today.
+const max_days_ahead = 365
 
 // A delivery tops up the stock if the house would have had to burn fuel at over this many times the
 // expected rate to have emptied it. That's only assumed for so long, or the houses that most need
@@ -49,39 +52,36 @@ fn House.useful_heat(self, load: Load) -> Kwh {
 pub data Span { fuel: Fuel, heat: Kwh, first: Date, last: Date, is_estimate: Bool }
   where first <= last
 
-// `date` is the first day that the stock won't cover, or none if that's over a year after its
-// latest delivery.
+// `date` is the first day that the stock won't cover, or none if that's over a year from today.
 pub data Refill { fuel: Fuel, date: Date? }
 
-pub data Supply { spans: List<Span> = [], refills: List<Refill> = [] }
-
-pub fn House.supply(self, known: History) -> Supply {
-  var found = Supply {}
+pub fn House.spans(self, known: History) -> List<Span> {
+  var spans = List<Span>()
   for billed in known.deliveries {
     first = billed.period_start else continue
     used = heat.useful(billed.fuel, billed.quantity, @policies.on(billed.date))
-    found.spans.push(Span {
-      fuel: billed.fuel,
-      heat: used,
-      first,
-      last: billed.date,
-      is_estimate: false,
-    })
+    spans.push(Span { fuel: billed.fuel, heat: used, first, last: billed.date, is_estimate: false })
   }
 
   for fuel in [Fuel.oil, Fuel.wood] {
     var stocks = @stocks_in(known.periods(fuel))
     var current = stocks.pop() else continue
-    date = @runs_out(current, @burn_rate(stocks, current.first()))
-    if date is some(empty) { current.end_before(empty) }
+    if @runs_out(current, stocks, by_day: current.last) is some(empty) { current.end_before(empty) }
     current.is_estimate = true
 
-    for earlier in stocks { found.spans.append(earlier.spans(self)) }
-    found.spans.append(current.spans(self))
-    found.refills.push(Refill { fuel, date })
+    for earlier in stocks { spans.append(earlier.spans(self)) }
+    spans.append(current.spans(self))
   }
 
-  found
+  spans
+}
+
+pub fn House.refills(self, known: History, today: Date) -> List<Refill> {
+  [Fuel.oil, Fuel.wood].filter_map(fuel => {
+    var stocks = @stocks_in(known.periods(fuel))
+    current = try stocks.pop()
+    Refill { fuel, date: @runs_out(current, stocks, by_day: shifted(today, max_days_ahead)) }
+  })
 }
 
 // `periods` are all of one fuel's. The last stock is the one that's being burned now.
@@ -210,9 +210,11 @@ fn House.burn_rate(self, earlier: [Stock], day: Date) -> Kwh {
   (recent.sum(stock => stock.heat) * DegreeDays(1).units).div(cold.units, :half_up)
 }
 
-fn House.runs_out(self, stock: Stock, burn_rate: Kwh) -> Date? {
+// Returns none if the stock still covers `by_day`.
+fn House.runs_out(self, stock: Stock, earlier: [Stock], by_day: Date) -> Date? {
+  burn_rate = @burn_rate(earlier, stock.first())
   var left = Kwh(0), arrived = 0
-  for day in stock.first().through(stock.last) {
+  for day in stock.first().through(by_day) {
     while stock.loads.get(arrived) is some(one) and one.date == day {
       left += @useful_heat(one)
       arrived += 1

@@ -4,6 +4,15 @@ import ./samples {
   Stored, Turns, Visit, Visits, date, history_from, measured, plain_house, plain_policy, stocked,
 }
 
+// This is after every delivery and level in these tests.
+const today = Date { year: 2027, month: 7, day: 1 }
+
+data Supply { spans: List<Span> = [], refills: List<Refill> = [] }
+
+fn House.supply(self, known: History) -> Supply {
+  Supply { spans: @spans(known), refills: @refills(known, today) }
+}
+
 fn described(found: Supply) -> List<Text> {
   found.spans.map(span => "{span.first} to {span.last}{if span.is_estimate { "?" } else { "" }}")
 }

@@ -47,7 +47,7 @@ pub fn by_day(house: House, known: History, season: Season) -> List<DayOfHeat> {
   })
 
   (first, last) = (calendar.first_day(season), calendar.last_day(season))
-  for span in house.supply(known).spans {
+  for span in house.spans(known) {
     if span.last < first or span.first > last { continue }
     cold = span.first.through(span.last).map(date => house.cold_on(date))
     start = time.days_between(first, span.first)

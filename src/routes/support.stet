@@ -72,7 +72,7 @@ pub fn support_for(
   terms = state.policy_for(season)
   house = house_in(state, home)
   (balance, days) = (ledger.balance_in(state, id, season, house.winter), calendar.days(season))
-  refills = house.supply(state.history_of(id)).refills
+  refills = house.refills(state.history_of(id), today)
   Support {
     address: home.address,
     allowance: balance.allowance,
