@@ -1,5 +1,6 @@
-import server/scenarios { anonymous }
-import /src/scenes { add_home, log_in, set_up, with_server }
+import tasks
+import server/scenarios { TestClient, anonymous, power_loss, start }
+import /src/scenes { add_home, log_in, outcome_of, set_up, with_server }
 
 with scenarios
 
@@ -26,5 +27,53 @@ test "staff list every home, a household its own, and a supplier just the addres
 
     addresses = town.supplier.get("/homes")
     expect addresses.int_at("homes.size") == 2 and not addresses.contains("floor_area_m2")
+  })
+}
+
+fn form(address: Str, area: Int) -> Text {
+  json.object().put("address", address).put("floor_area_m2", area).finish()
+}
+
+fn try_adding(office: TestClient, address: Str) -> Text {
+  outcome_of(office.post("/homes", form(address, 100)))
+}
+
+fn try_correcting(office: TestClient, id: Str, address: Str, area: Int = 100) -> Text {
+  outcome_of(office.put("/homes/{id}", form(address, area)))
+}
+
+test "a home can't be given another's address, in any case or spacing" {
+  with_server(() => {
+    office = log_in("admin")
+    first = add_home(office, "9 Lake Road")
+    expect try_adding(office, " 9 LAKE road ") == "409 address_used"
+
+    unit = add_home(office, "9 Lake Road, unit B")
+    before = office.get("/homes").body
+    expect try_correcting(office, unit, "9 lake road", 50) == "409 address_used"
+    expect office.put("/homes/nowhere", form("9 Lake Road", 50)).status() == 404
+    expect office.get("/homes").body == before
+
+    expect try_correcting(office, first, "9 LAKE ROAD", 120) == "200"
+    expect try_correcting(office, first, "11 Lake Road") == "200"
+    expect try_adding(office, "9 Lake Road") == "201"
+
+    power_loss()
+    start([])
+    expect try_adding(office, "11 lake road") == "409 address_used"
+  })
+}
+
+test "of several clerks who give out one address at once, just one succeeds" {
+  with_server(() => {
+    office = log_in("admin")
+    id = add_home(office, "1 River Road")
+    outcomes = simulate(only: [], () => tasks.map_index(3, i => {
+      if i > 0 { return try_adding(office, "9 Lake Road") }
+      try_correcting(office, id, "9 Lake Road")
+    }))
+
+    expect outcomes.count(outcome => outcome == "409 address_used") == 2
+    expect office.get("/homes").body.count("9 Lake Road") == 1
   })
 }
