@@ -84,6 +84,20 @@ pub spec fn State.protects_every_emergency(self) -> Bool {
 
 pub proof fn new_state_protects_every_emergency() { claim State {}.protects_every_emergency() }
 
+// No home has been given an address since `was` that another home has.
+pub spec fn State.repeats_no_address(self, was: State) -> Bool {
+  every id: Text {
+    if @homes.row(id) is some(home) and not was.has_address(id, home.address) {
+      every other: Text { other == id or not @has_address(other, home.address) }
+    }
+  }
+}
+
+// Case and outer spaces are ignored.
+pub spec fn State.has_address(self, home_id: Text, address: Text) -> Bool {
+  @homes.row(home_id) is some(home) and unicode.name_key(home.address) == unicode.name_key(address)
+}
+
 pub spec fn is_from(report: Report, business: Text) -> Bool {
   unicode.name_key(report.business) == unicode.name_key(business)
 }

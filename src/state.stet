@@ -267,6 +267,7 @@ pub State is saved_state.Stored {
       proved require after.bills_no_days_twice(before)
       proved require after.undoes_no_cancellation(before)
       proved require after.adds_nothing_over_price(before)
+      proved require after.repeats_no_address(before)
       proved require every id: Text { after.is_fairly_drawn(before, id) }
       proved require every id: Text { before.homes.row(id) is none or homes.row(id) is not none }
 

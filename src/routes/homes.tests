@@ -77,3 +77,42 @@ test "of several clerks who give out one address at once, just one succeeds" {
     expect office.get("/homes").body.count("9 Lake Road") == 1
   })
 }
+
+table Spelling | typed: Str       | meant: Int {
+  plain        | "9 Lake Road"    | 1
+  loud         | " 9 LAKE ROAD  " | 1
+  short        | "9 Lake Rd"      | 2
+  accented     | "2 Île Verte"    | 3
+  lower        | "2 île verte"    | 3
+}
+
+// An entry corrects one of the homes so far, or else adds one.
+data Entry { corrects: u8?, address: Spelling }
+type Entries = List<Entry> where it.size <= 12
+
+test "an address is refused just when another home has it" (entries: Entries) {
+  set_time_limit(120s)
+  with_server(() => {
+    office = log_in("admin")
+    var addresses = Map<Text, Spelling>()
+    for entry in entries {
+      own = addresses.keys().get(entry.corrects.map(choice => Int(choice) % 3) else -1)
+      sent = form(entry.address.typed, 100)
+      reply = if own is some(id) {
+        office.put("/homes/{id}", sent)
+      } else {
+        office.post("/homes", sent)
+      }
+
+      if addresses.any((id, address) => id != own and address.meant == entry.address.meant) {
+        expect outcome_of(reply) == "409 address_used"
+      } else {
+        expect reply.status() == if own is none { 201 } else { 200 }
+        addresses[reply.text_at("id")] = entry.address
+      }
+
+      listed = json.decode<Homes>(office.get("/homes").body).homes
+      expect listed.map(home => home.address) == addresses.map((_, address) => "{address.typed}")
+    }
+  })
+}
