@@ -39,6 +39,7 @@ Each says what the service does until the council decides otherwise.
     answer is as it was before there were limits.
 16. If the same load is on record twice with the same details, staff see the later one as doubtful,
     and no report is refused for it.
+17. No home is given an address that another home has.
 
 ## Other rules
 

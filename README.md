@@ -139,6 +139,11 @@ memory there is. To recover:
 | `GET /seasons/:season/hardship-fund` | staff | Its budget, what it has paid, and what remains |
 | `GET /seasons/:season/repairs` | staff | Homes `to_check`, worst first, and those `not_assessed` for lack of data |
 
+Adding a home, or changing its address, gets 409 `address_used` and saves nothing if another home has
+that address, ignoring case and outer spaces. Another spelling, such as "9 Lake Rd" for "9 Lake Road",
+counts as another home, and gets its own allowance. Homes that were already on record with one address
+stay as they are, and a correction that keeps a home's own address is always accepted.
+
 A `quantity` is litres of `oil`, full cords of `wood` or kWh of `electricity`. An electricity bill
 also needs a `period_start`, and covers the days from then through its `date`. An oil or wood report
 may have a `level_before`, which its invoice shows, and which is a level until that's cancelled.
@@ -281,6 +286,9 @@ The rules:
 16. **Repeated loads.** An invoice's doubts include `looks_repeated` exactly when an earlier
     uncancelled one has its home, fuel, date, quantity and amount. By rules 2 and 5, that refuses no
     report. That it comes last, and that the list leaves no doubtful invoice out, are only tested.
+17. **Addresses.** No route adds a home with an address that another has, or moves one to it, ignoring
+    case and outer spaces. That a free address, or a home's own, is accepted is only tested, and so is
+    the error's code.
 
 **Who may change what.** On every route, only staff change homes, policies, readings, or which home or
 business an account belongs to. Only staff cancel an invoice, and that's final. Only a supplier's

@@ -84,18 +84,21 @@ pub spec fn State.protects_every_emergency(self) -> Bool {
 
 pub proof fn new_state_protects_every_emergency() { claim State {}.protects_every_emergency() }
 
-// No home has been given an address since `was` that another home has.
-pub spec fn State.repeats_no_address(self, was: State) -> Bool {
-  every id: Text {
-    if @homes.row(id) is some(home) and not was.has_address(id, home.address) {
-      every other: Text { other == id or not @has_address(other, home.address) }
-    }
+// Case and outer spaces are ignored.
+pub spec fn is_at(stored: Home?, address: Address) -> Bool {
+  home = stored else return false
+  if unicode.name_key(home.address) returns own and unicode.name_key(address) returns asked {
+    own == asked
   }
 }
 
-// Case and outer spaces are ignored.
-pub spec fn State.has_address(self, home_id: Text, address: Text) -> Bool {
-  @homes.row(home_id) is some(home) and unicode.name_key(home.address) == unicode.name_key(address)
+// No home has been given an address since `was` that another home has.
+pub spec fn State.repeats_no_address(self, was: State) -> Bool {
+  every id: Text {
+    if @homes.row(id) is some(home) and not is_at(was.homes.row(id), home.address) {
+      every other: Text { other == id or not is_at(@homes.row(other), home.address) }
+    }
+  }
 }
 
 pub spec fn is_from(report: Report, business: Text) -> Bool {

@@ -9,7 +9,7 @@ import server/store
 import ./calendar { Season }
 import ./delivery { Delivery, Fuel }
 import ./history { History }
-import ./home { Home }
+import ./home { Address, Home }
 import ./invoice { DeliveryKey, Invoice, InvoiceNumber, LoadKey, Report, Shares }
 import ./level { Level, OnHand }
 import ./policy { Policies, Policy }
@@ -69,9 +69,16 @@ pub InvoiceIndexes is store.Indexes<Text, Invoice> {
   }
 }
 
+pub data HomeIndexes { address: store.Index<Text> }
+
+pub HomeIndexes is store.Indexes<Text, Home> {
+  // A unique key would stop older data from opening, since homes there may share an address.
+  fn add_keys(edit self, _id: Text, home: Home) { @address.add(home.address_key()) }
+}
+
 pub type State {
   pub roles: store.Table<Text, Role> = store.Table(),  // by account
-  pub homes: store.Table<Text, Home> = store.Table(),
+  pub homes: store.Table<Text, Home, store.InMemory, HomeIndexes> = store.Table(),
   pub policies: store.Table<Int, Policy> = store.Table(),  // by season
   pub readings: store.Table<Date, Reading> = store.Table(),
   pub invoices: store.Table<Text, Invoice, store.InMemory, InvoiceIndexes> = store.Table(),

@@ -84,7 +84,7 @@ test "however accounts came to be, a new admin from the settings can close them 
     for number, arrival in arrivals {
       name = "person{number}"
       match arrival {
-        :household => _ = add_household(office, name, add_home(office, "1 River Road"))
+        :household => _ = add_household(office, name, add_home(office, "{number} River Road"))
         :supplier => _ = add_supplier(office, name)
         :staff | :admin =>
           _ = open_account(office, name, json.object().put("role", arrival.name).finish())

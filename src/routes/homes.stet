@@ -5,7 +5,7 @@ import server/http { Created, Reply, Request, Response, SignedIn, Staff }
 import server/verbs { Verbs }
 import /src/access
 import /src/home { Address, FloorArea, Home }
-import /src/state { State, database, staff_rank }
+import /src/state { State, database, is_at, staff_rank }
 
 pub fn add_routes(edit router: http.Router<Text>) {
   router.read("GET /homes", list)
@@ -63,6 +63,7 @@ spec fn is_just(listed: [HomeView], id: Str, stored: Home?) -> Bool {
 
 fn create(staff: Staff<Text>, request: Request, form: HomeForm) -> Response {
   database.write(request, staff, (state, tx) => {
+    check_address_is_free(state, form.home())
     id = tx.new_id()
     state.homes.insert(id, form.home())
     Created(view(id, form.home())).respond()
@@ -71,8 +72,17 @@ fn create(staff: Staff<Text>, request: Request, form: HomeForm) -> Response {
 
 fn correct(staff: Staff<Text>, request: Request, id: Str, form: HomeForm) -> Response {
   database.write(request, staff, (state, _) => {
-    if not state.homes.has(id) { fail error.not_found() }
-    state.homes.put(id, form.home())
-    http.json_of(200, view(id, form.home()))
+    (was, now) = (error.found(state.homes.get(id)), form.home())
+    if now.address_key() != was.address_key() { check_address_is_free(state, now) }
+    state.homes.put(id, now)
+    http.json_of(200, view(id, now))
   })
+}
+
+fn check_address_is_free(state: State, home: Home) {
+  claim fails == any id: Text { is_at(state.homes.row(id), home.address) }
+
+  if state.homes.count_by(it => it.address, home.address_key()) > 0 {
+    fail error.conflict("Another home has that address.", code: "address_used")
+  }
 }

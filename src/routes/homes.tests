@@ -1,6 +1,13 @@
 import tasks
+import server/rules
+import server/saved_state
 import server/scenarios { TestClient, anonymous, power_loss, start }
-import /src/scenes { add_home, log_in, outcome_of, set_up, with_server }
+import server/store
+import /src/main
+import /src/samples { flat_policy }
+import /src/scenes {
+  Slip, add_home, add_supplier, log_in, outcome_of, set_policy, set_up, with_server,
+}
 
 with scenarios
 
@@ -114,5 +121,52 @@ test "an address is refused just when another home has it" (entries: Entries) {
       listed = json.decode<Homes>(office.get("/homes").body).homes
       expect listed.map(home => home.address) == addresses.map((_, address) => "{address.typed}")
     }
+  })
+}
+
+// The register as it was saved while homes could share an address.
+type OldState { homes: store.Table<Text, Home> = store.Table() }
+OldState is store.Tables
+
+OldState is saved_state.Stored {
+  keeps_members = true
+  fn rules(_before: OldState, _after: OldState, edit _tx: saved_state.Tx) {}
+}
+
+fn save_one_address_twice() {
+  old_database = saved_state.Database<OldState>.new()
+  with saved_state.Store = old_database.open() {
+    old_database.change(rules.no_caller(), (state, _) => {
+      for id in ["a", "b"] {
+        state.homes.insert(id, Home { address: "9 Lake Road", floor_area_m2: 100 })
+      }
+    })
+  }
+}
+
+fn either_build() -> u8 {
+  if Env.get("ADMIN_NAME") is not none { return main.main() }
+  save_one_address_twice() catch _ { return 1 }
+  0
+}
+
+test "homes that already share an address keep it, and each its own allowance" {
+  scenarios.run(either_build, autostart: false, scene: () => {
+    expect scenarios.run_command("").exit_code == 0
+    start(["ADMIN_NAME=admin", "ADMIN_PASSWORD=admin passphrase"])
+    office = log_in("admin")
+    set_policy(office, flat_policy)
+    supplier = add_supplier(office, "north")
+    for id in ["a", "b"] {
+      slip = Slip { invoice_number: id, home_id: id, amount: 900 }
+      expect supplier.post("/deliveries", json.encode(slip)).status() == 201
+      expect try_correcting(office, id, "9 Lake Road", 120) == "200"
+      expect try_correcting(office, id, "9 LAKE ROAD ", 80) == "200"
+      expect office.get("/seasons/2026/homes/{id}/support").json_at("remaining") == "100.00"
+    }
+
+    expect try_adding(office, "9 Lake Road") == "409 address_used"
+    expect try_correcting(office, "a", "11 Lake Road") == "200"
+    expect try_correcting(office, "a", "9 Lake Road") == "409 address_used"
   })
 }
