@@ -1,5 +1,5 @@
 import tasks
-import server/scenarios { TestClient, anonymous, start }
+import server/scenarios { TestClient, anonymous, checkpoint, send_sigterm, start }
 import /src/scenes { add_home, add_household, add_supplier, log_in, open_account, with_server }
 
 with scenarios
@@ -68,6 +68,29 @@ test "an admin who leaves can be shut out, even the first one" {
     expect first.delete("/accounts/{first_id}").status() == 403  // That would leave no admin.
     expect restart_with_admin("successor").delete("/accounts/{first_id}").status() == 204
     expect first.get("/homes").status() == 401
+  })
+}
+
+fn restart_warns(name: Str) -> Bool {
+  send_sigterm()
+  since = checkpoint()
+  start(["ADMIN_NAME={name}", "ADMIN_PASSWORD={name} passphrase"])
+  since.was_logged("no working admin has the admin's name")
+}
+
+test "a restart only warns if no working admin has the name in the settings" {
+  with_server(() => {
+    expect not restart_warns("admin")
+    first = log_in("admin")
+    first_id = first.get("/accounts").text_at("accounts.0.id")
+
+    expect open_account(first, "clerk", `{"role":"staff"}`).status() == 201
+    expect restart_warns("clerk")
+    expect log_in("clerk").get("/accounts").text_at("accounts.1.access.role") == "staff"
+
+    expect not restart_warns("successor") and not restart_warns("successor")
+    expect log_in("successor").delete("/accounts/{first_id}").status() == 204
+    expect restart_warns("admin")
   })
 }
 
