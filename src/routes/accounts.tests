@@ -94,6 +94,43 @@ test "a restart only warns if no working admin has the name in the settings" {
   })
 }
 
+table Name | typed: Str {
+  first    | "admin"
+  loud     | "ADMIN"
+  other    | "pat"
+  address  | "pat@example.com"
+}
+
+type Turnover = restart(Name) | open(Name, is_admin: Bool) | close(Name)
+type Turnovers = List<Turnover> where it.size <= 6
+
+test "whoever has come and gone, a start warns just when no admin has its name" (steps: Turnovers) {
+  set_time_limit(120s)
+  with_server(() => {
+    var office = log_in("admin")
+    for number, step in steps {
+      match step {
+        :restart(name) => for _ in 0..2 {
+          expect restart_warns(name.typed) == (account_of(office, name)?.access is not some(:admin))
+        }
+        :open(name, is_admin) => {
+          access = if is_admin { `{"role":"admin"}` } else { `{"role":"staff"}` }
+          _ = open_account(office, name.typed, access)
+        }
+        :close(name) => if account_of(office, name) is some(account) {
+          office = restart_with_admin("successor{number}")
+          expect office.delete("/accounts/{account.id}").status() == 204
+        }
+      }
+    }
+  })
+}
+
+fn account_of(office: TestClient, name: Name) -> AccountView? {
+  accounts = json.decode<Accounts>(office.get("/accounts").body).accounts
+  accounts.first_where(account => account.name.equals_no_case_ascii(name.typed))
+}
+
 type Arrival = household | supplier | staff | admin | admin_from_settings
 type Arrivals = List<Arrival> where it.size <= 5
 
