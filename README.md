@@ -48,7 +48,10 @@ api GET /seasons/2026/homes/$home/support
 
 The admin from the settings outranks the admins that are added through the API, and can close their
 accounts. To replace that admin, or if their password is lost, restart with an `ADMIN_NAME` that's
-never been used. The new admin outranks everyone so far.
+never been used. The new admin outranks everyone so far. If the name belongs to someone who isn't an
+admin, or to an admin from the settings whose account was closed, nobody is added, and the log warns
+that "no working admin has the admin's name". A working admin's name adds nobody and logs no warning,
+and that admin keeps their password and rank.
 
 ### Taking a level
 

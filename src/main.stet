@@ -42,9 +42,12 @@ fn sign_in(request: http.SignInRequest) -> auth.SignIn<Text> {
 }
 
 // Only a higher rank can close an account, so a new name in the settings outranks everyone so far.
+// A name that's taken adds nobody, and logs a warning unless its member has at least `role`.
 fn add_admin() {
-  highest = database.members().list().items.map(member => member.role).max() else 0
-  role = max(highest, admin_rank) + 1
+  everyone = database.members()
+  highest = everyone.list().items.map(member => member.role).max() else 0
+  is_taken = settings.text("ADMIN_NAME") is some(name) and everyone.any_by_name(name) is not none
+  role = if is_taken { admin_rank } else { max(highest, admin_rank) + 1 }
   members.add_admin_from_env("ADMIN_NAME", "ADMIN_PASSWORD", database, role)
 }
 

@@ -94,6 +94,13 @@ test "a restart only warns if no working admin has the name in the settings" {
   })
 }
 
+test "an admin who was added through the API works, even under an email address" {
+  with_server(() => {
+    expect open_account(log_in("admin"), "pat@example.com", `{"role":"admin"}`).status() == 201
+    expect not restart_warns("pat@example.com")
+  })
+}
+
 table Name | typed: Str {
   first    | "admin"
   loud     | "ADMIN"
