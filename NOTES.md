@@ -36,7 +36,7 @@ Each says what the service does until the council decides otherwise.
 14. A report that's refused for its price costs nobody anything, and its supplier can send it again
     corrected, under the same number.
 15. In a season without price limits, no report is refused or doubted for its price, and every other
-    answer is as it was before there were limits.
+    answer is as it would be if there were no such thing as a limit.
 16. If the same load is on record twice with the same details, staff see the later one as doubtful,
     and no report is refused for it.
 17. No home is given an address that another home has.

@@ -99,7 +99,7 @@ They can err late in two:
 ### If the store fills up
 
 A supplier's reports are unlimited, since a limit could refuse a real emergency. So a faulty or
-stolen account can fill the store in minutes: about 140,000 reports at a memory limit of 112 MB.
+stolen account can fill the store in minutes: about 150,000 short reports at a memory limit of 112 MB.
 Writes then get 507, including everyone's emergencies once a small reserve is gone. A flood of
 emergencies can also make that season's temperatures and policy get 422 `over_cpu`, however much
 memory there is. To recover:
@@ -285,7 +285,7 @@ The rules:
     other is. Saving a policy that differs only in its limits changes no invoice. The error's code
     and message are only tested.
 15. **No limits.** Without a limit for its fuel and season, no report is refused for its price. That
-    such a season's other answers are as they were before there were limits is only tested.
+    limits make no difference to such a season's other answers is only tested.
 16. **Repeated loads.** An invoice's doubts include `looks_repeated` exactly when an earlier
     uncancelled one has its home, fuel, date, quantity and amount. By rules 2 and 5, that refuses no
     report. That it comes last, and that the list leaves no doubtful invoice out, are only tested.
@@ -307,14 +307,14 @@ held about 1,600. Once it's used up, or if the disk takes no write at all, an em
 With a memory limit under 112 MB, logins can fail while memory is full. Restarting with more memory
 is tested, and the rest of the recovery was tried by hand, cancelling 144,000 invoices in two minutes.
 
-**Only tested:** refill dates, the repair list, what levels do to those and to heat, that the order of
-arrival doesn't matter, an invoice's other doubts, the fund's totals, closing accounts, and that a safe
-reading moves a waiting emergency's excess to the household. src/books.tests compares the server with
-a plain version of the books, for two homes and two seasons, and src/clashes.tests does so for
-refusals, prices and doubts, and src/stretches.tests for levels, heat and refill dates. test/run.stet
-runs the built server with 1,000 homes. Tried by hand with 3,000 homes and 185,000 invoices, an
-earlier version used about 180 MB and listed repairs in under a second. With 3,000 homes and 180,000
-invoices, this one searched for doubts in about a second, and took 5 s to refund them all in one
-settlement. Other writes wait for a settlement, and one that needs over 10 s is refused and changes
-nothing. With 180,000 levels as well, the repair list took about a second, and a home with 19,000
-levels and 40,000 deliveries was shown in under 0.1 s.
+**Only tested:** refill dates, the repair list, what levels do to those and to heat, that the order
+of arrival doesn't matter, an invoice's other doubts, the fund's totals, closing accounts, the
+warning about the admin's name, and that a safe reading moves a waiting emergency's excess to the
+household. src/books.tests compares the server with a plain version of the books, for two homes and
+two seasons, and src/clashes.tests does so for refusals, prices and doubts, and src/stretches.tests
+for levels, heat and refill dates. test/run.stet runs the built server with 1,000 homes. Tried by
+hand with 3,000 homes and 185,000 invoices, an earlier version used about 180 MB and listed repairs
+in under a second. With 3,000 homes and 180,000 invoices, this one searched for doubts in about a
+second, and took 5 s to refund them all in one settlement. Other writes wait for a settlement, and
+one that needs over 10 s is refused and changes nothing. With 180,000 levels as well, the repair list
+took about a second, and a home with 19,000 levels and 40,000 deliveries was shown in under 0.1 s.

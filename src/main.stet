@@ -46,6 +46,8 @@ fn sign_in(request: http.SignInRequest) -> auth.SignIn<Text> {
 fn add_admin() {
   everyone = database.members()
   highest = everyone.list().items.map(member => member.role).max() else 0
+
+  // Nobody confirms an email address here, so `by_name` would miss an admin who goes by one.
   is_taken = settings.text("ADMIN_NAME") is some(name) and everyone.any_by_name(name) is not none
   role = if is_taken { admin_rank } else { max(highest, admin_rank) + 1 }
   members.add_admin_from_env("ADMIN_NAME", "ADMIN_PASSWORD", database, role)
