@@ -1,18 +1,5 @@
 # Notes
 
-## Open questions
-
-Each says what the service does until the council decides otherwise.
-
-- **Should a level be able to list a home by changing which of its days are known?** It can, since a
-  home that's over the threshold on one fuel's known days stays listed. No estimate's heat is counted,
-  but it sits badly with rule 12. Both of these homes are 100 m², in README.md's normal weather, and
-  are at 106% without their levels:
-  - Oil comes as 300 L on 2026-10-01, 750 L on 11-25 and 500 L on 2027-01-01. Equal wood levels on
-    the last two dates, even of 0, make wood known for just the 37 heavy days. It's listed at 143%.
-  - The 750 L come first and the 300 L second. An oil level of 500 on 2027-01-05 makes the 300 L an
-    estimate, which leaves just the 55 heavy days. It's listed at 160%.
-
 ## Rules that must always hold
 
 1. A colder winter never lowers my home's allowance.
@@ -29,8 +16,11 @@ Each says what the service does until the council decides otherwise.
    unexplained add up to exactly what's burned and the second level.
 10. No level changes anyone's money, and no well-formed one stops my emergency.
 11. Other households can't see or change my levels.
-12. Fuel that I'm not yet known to have burned never puts my house on the repair list. What I had on
-    hand at my latest level never counts against it, until another level shows that it was burned.
+12. An estimate's heat never counts against my home, and adding an estimate to the same known heat
+    never puts it on the repair list. What I had on hand at my latest level is an estimate until
+    another level shows that it was burned. A level may still change which days are known, and so
+    list my home: delivery dates can't settle when fuel was burned, and a needless visit costs less
+    than a missed repair.
 13. A stretch in which I burned nothing never lowers my home's rate of burning, though its days age
     my home's history like any others.
 14. A report that's refused for its price costs nobody anything, and its supplier can send it again

@@ -276,7 +276,7 @@ The rules:
     report's `level_before`. That anyone else's attempt to enter or remove one gets 404 is only tested.
 12. **Fuel on hand.** That it doesn't count against a house, and that adding an estimate to the same
     known heat neither lists a home nor raises its percentage, are only tested, with random histories.
-    A level can still change which days are known, as NOTES.md's open question says.
+    A level can still change which days are known.
 13. **Idle stretches.** That they don't lower the rate is only tested, with random histories of oil
     and wood that span under a year. Older history still expires, as NOTES.md says.
 14. **Prices.** No route adds an invoice that's over its own season's limit, except a protected
