@@ -2,20 +2,27 @@
 
 ## Rules that must always hold
 
+README.md says how each of these is checked, under the same numbers.
+
 1. A colder winter never lowers my home's allowance.
-2. My emergency delivery in dangerous cold is never refused, and the hardship fund pays whatever
-   my allowance doesn't.
+2. My emergency delivery in dangerous cold is never refused, whatever well-formed level comes with it,
+   and the hardship fund pays whatever my allowance doesn't.
 3. Every invoice is divided to the cent among the allowance, the hardship fund and the household.
-4. I'm not billed while my allowance has money left, and it never pays more than it has left.
-5. No delivery is paid for twice, and none that was accepted is lost.
+4. I'm not billed while my allowance has money left, and it never pays more than it has left or takes
+   back what it has paid. Once a cancellation or a settlement has dealt with my home, neither I nor
+   the fund pays anything of that season while my allowance has money left, and neither pays more
+   than before.
+5. No delivery is paid for twice, and none that was accepted is lost. If two invoices have the same
+   home, fuel, date, quantity and amount, staff see the later one as doubtful, and no report is
+   refused for that.
 6. Spreading a delivery over its days neither adds heat nor loses any.
-7. Other households can't see my home's support, deliveries or heat.
-8. Once a cancellation or a settlement has dealt with my home, neither I nor the fund pays anything of
-   that season while my allowance has money left, and neither pays more than before.
-9. Between two levels, no fuel is lost or counted twice: the first level, the deliveries and what's
+7. Other households can't see my home's support, deliveries, heat or levels, or change my levels.
+8. Between two levels, no fuel is lost or counted twice: the first level, the deliveries and what's
    unexplained add up to exactly what's burned and the second level.
-10. No level changes anyone's money, and no well-formed one stops my emergency.
-11. Other households can't see or change my levels.
+9. No level changes anyone's money.
+10. A report is refused or doubted for its price only if it's over its own season's limit. One that's
+    refused costs nobody anything, and its supplier can send it again corrected, under the same number.
+11. No home is given an address that another home has.
 12. An estimate's heat never counts against my home, and adding an estimate to the same known heat
     never puts it on the repair list. What I had on hand at my latest level is an estimate until
     another level shows that it was burned. A level may still change which days are known, and so
@@ -23,24 +30,16 @@
     than a missed repair.
 13. A stretch in which I burned nothing never lowers my home's rate of burning, though its days age
     my home's history like any others.
-14. A report that's refused for its price costs nobody anything, and its supplier can send it again
-    corrected, under the same number.
-15. In a season without price limits, no report is refused or doubted for its price, and every other
-    answer is as it would be if there were no such thing as a limit.
-16. If the same load is on record twice with the same details, staff see the later one as doubtful,
-    and no report is refused for it.
-17. No home is given an address that another home has.
 
 ## Other rules
+
+These are the ones that neither SPEC.md nor README.md gives.
 
 ### Allowances
 
 - A day counts as normal for its month until it has a reading, so a mild winter lowers an allowance.
-  It never falls below the base amount, and what it has already paid is never taken back.
-- A rise alone refunds nothing, so that a typing slip can be corrected before staff settle.
 - What's left on June 30 doesn't carry over.
 - A change to a home's size applies to every season's allowance, but divides no invoice again.
-  Homes are never removed.
 
 ### Invoices
 
@@ -48,61 +47,40 @@
   Invoices draw on the allowance in the order that they're reported.
 - Accounts with the same `business` are one supplier, with one set of invoice numbers. Each account
   lists only the invoices that it reported.
-- Reports are about the same delivery if they have the same supplier, invoice number, home, fuel and
-  date. Case and outer spaces are ignored, in a number and in a business's name.
-- An electricity bill is refused if it shares two or more days with an uncancelled bill from the same
-  business for the same home, in any season. Overlapping bills that are on record, such as an
-  emergency's or another business's, are each paid and counted as heat.
-- A doubt can't be dismissed. An invoice is listed for as long as one is true of it, so of two
-  identical invoices, cancel the later. If both loads were real, the later stays listed.
+- Case and outer spaces are ignored, in an invoice's number and in a business's name.
+- Overlapping electricity bills that are on record, such as an emergency's or another business's, are
+  each paid and counted as heat.
+- A doubt can't be dismissed, so of two identical invoices, cancel the later. If both loads were real,
+  the later stays listed.
 - Electricity bills can look repeated too, even if their periods start on different days.
-- A supplier's reports are unlimited, since a limit could refuse a real emergency.
 - A cancelled invoice stays in the lists with its reason and its last shares, but counts toward no
   total and no heat.
-- A report that repeats a cancelled invoice unchanged is refused, and a corrected one is accepted. To
-  undo a mistaken cancellation, the supplier uses a new number.
 - After a cancellation, what that home has left for the season pays the household's shares first and
   then the fund's, each in the order reported. Settling a season does that for every home. So a
   cancellation that's made while a typing slip has raised the allowance spends the slip.
-- Unless it's an emergency, a retry with the same `idempotency-key` gets its first reply for a day,
-  and not `was_cancelled`. Nothing is paid.
-
-### Prices
-
-- A report is over the price if its amount is more than its quantity times its own season's limit
-  for that fuel, rounded up to a cent. A season never takes another's limits.
-- That's the last reason to refuse a report. A repeat of an uncancelled invoice still gets 200.
-- Setting, changing or removing a limit changes no invoice, so long as the rest of the policy stays
-  the same. That goes even for an emergency that's awaiting its weather.
-- A household pays for an overpriced emergency whose day proves safe, as for any other, until staff
-  cancel it. It's listed as doubtful from the start.
 
 ### Emergencies
 
-- The supplier says whether a delivery is an emergency, at any quantity. Staff can cancel the
-  invoice afterward. On a day that's known to have been safe, the top price applies to it.
+- The supplier says whether a delivery is an emergency, at any quantity.
 - Even an emergency has to be well formed, be for a known home and not be dated in the future.
-- An emergency that repeats a recorded delivery with other details gets 409. So a second load that
-  day needs its own number, and one that was wrongly reported as routine has to be cancelled first.
-- In dangerous or still unknown cold, an emergency is accepted and paid even if it reuses a number,
-  repeats a cancelled invoice, overlaps another bill or is over the price. It's then listed as
-  doubtful, for staff to cancel if it's wrong.
-- An emergency that can't be saved gets 507, and has to be sent again.
+- Since an emergency can get `already_recorded`, a second load that day needs its own number, and one
+  that was wrongly reported as routine has to be cancelled first.
 - The hardship fund covers the excess until the day's reading and the season's policy are entered,
   which is the whole invoice if there's no policy. If the day was safe, the excess then goes to the
   household.
-- An emergency that's awaiting its weather is divided afresh whenever the season's readings or
-  policy change, other than in its price limits. It takes what the allowance then has left, ahead of
-  the household's bills and with no settlement. So a typing slip can move the fund's share to the
-  allowance for good.
+- An emergency that's awaiting its weather is divided afresh whenever one of the season's readings or
+  its policy is saved. It takes what the allowance then has left, ahead of the household's bills and
+  with no settlement. So a typing slip can move the fund's share to the allowance for good.
+- The exception is a policy that sets, changes, repeats or removes a price limit, and is otherwise as
+  it was. That changes no invoice. An unchanged policy that has no limit does divide them afresh.
 - A corrected reading or policy that makes a day dangerous moves its emergencies' excess to the
   fund. One that makes a dangerous day safe doesn't move it back.
-- A fund that runs out is overdrawn, and staff see a negative balance.
+- A fund that runs out is overdrawn, and staff see a negative balance. A season without a policy has a
+  budget of 0.
 
 ### Who sees what
 
-- A supplier sees its own invoices' shares, so as to know whom to bill. It can report for any home,
-  and so can learn what's left of any allowance.
+- A supplier can report for any home, and so can learn from its shares what's left of any allowance.
 - A household that moves in sees the home's earlier invoices and levels, and inherits what's left of
   its allowance.
 - Staff and the household can each replace or remove a level that the other entered. A supplier sees
@@ -111,22 +89,18 @@
 
 ### Levels
 
-- One level counts for each fuel and date: the entered one, or else the lowest on an uncancelled
-  invoice. Levels and deliveries may arrive in any order, with the same result.
+- Levels and deliveries may arrive in any order, with the same result.
 - A `level_before` plays no part in whether a report is a repeat or `was_cancelled`. A repeat keeps
   the first report's level, or its lack of one.
 - Only entering a level needs a policy. An emergency's level counts, and is listed, without one.
 - Removing a level of electricity, or one dated in the future or before July 2000, gets 400, as
   entering it does. An unknown fuel or an impossible date gets 404.
-- Consecutive levels of a fuel, at most 400 days apart, make a stretch, even across seasons. It runs
-  from the first one's date to the day before the second's, and burned the first level, plus the
-  uncancelled deliveries dated within it, less the second level.
+- A stretch may cross seasons. It runs from its first level's date to the day before its second's.
 - What a stretch burned becomes heat by the policy of its first day, and is spread over its days by
   cold. It counts as a used-up stock does, for repairs and for the home's rate. If it burned 0, it
   still counts for repairs, but neither its heat nor its cold counts toward the rate.
-- A stretch that burned something counts toward the rate with all of its cold, even if it ends empty.
-- If what it burned comes out negative, it's `unexplained`. The stretch then has no heat, doesn't
-  count toward the rate, and for repairs is as if that fuel went unreported.
+- A stretch with `unexplained` fuel has no heat, doesn't count toward the rate, and for repairs is as
+  if that fuel went unreported.
 - A level that begins no stretch is treated as a delivery of that much, which begins a new stock. So
   refill dates start from the latest level. That stock, with its top-ups, always stays an estimate,
   whether or not the level ends a stretch. The stocks after it count as any others do.
@@ -155,7 +129,7 @@
 - A home is judged for repairs on days that have a reading, at least 10 degree days and some known
   heat, and needs 30 of them. An estimate's heat isn't counted. Its days are judged on their other
   heat, but only count toward the 30 if that already exceeds what's expected. So adding an estimate
-  to the same known heat can leave a home unassessed, but can't list it or raise its percentage.
+  to the same known heat can leave a home unassessed, but can't raise its percentage.
 - The latest stock of oil or wood is an estimate, so a home that takes one load of wood a year can
   only be judged after the next load, or with two levels.
 - A home is also listed if it's over the threshold on just the days for which one fuel is known, given

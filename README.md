@@ -11,8 +11,8 @@ A season runs from July 1 to June 30, and is named by the year that it starts in
 
 where a day's degree days are how far its mean was below 18 °C. The allowance pays each invoice until
 it runs out, and the household pays the rest. For an emergency in dangerous cold, the hardship fund
-pays the rest instead. If an allowance rises later, staff settle the season to give back what's owed.
-NOTES.md has the finer rules.
+pays the rest instead. If an allowance rises later, nothing is refunded until staff settle the season,
+so that a typing slip can be corrected first. NOTES.md has the finer rules.
 
 ## Running it
 
@@ -225,24 +225,35 @@ The rules:
    policy and floor area, it's no lower in a winter that's as cold or colder on every day, or has
    more degree days in all. It's never below the base amount.
 2. **Emergencies.** `POST /deliveries` accepts a well-formed, protected emergency for a known home,
-   unless that delivery is already on record (rule 5). Once the request reaches the handler, only the
-   store can refuse it (see below). No route makes a household pay for a protected emergency, though
-   the emergency can use up its allowance. The fund pays nothing of a routine delivery.
+   with any well-formed level, unless that delivery is already on record (rule 5). Once the request
+   reaches the handler, only the store can refuse it. No route makes a household pay for a protected
+   emergency, though the emergency can use up its allowance. The fund pays nothing of a routine
+   delivery.
 3. **Shares.** Every invoice's three shares add up to its amount, and none is negative.
 4. **Balances.** What a home is shown as paid and remaining adds up just its own uncancelled
-   invoices of that season. On every route, an allowance pays more only out of what it has left, and
-   takes nothing back, and a household or the fund is charged more only if the allowance is spent. A
-   delivery or a cancellation changes no invoice of another home or season. Which of several
-   invoices draws first is only tested. If the allowance rises afterward, a bill stands until staff
-   settle.
+   invoices of that season.
+   - On every route, an allowance pays more only out of what it has left, and takes nothing back, and
+     a household or the fund is charged more only if the allowance is spent.
+   - A delivery or a cancellation changes no invoice of another home or season.
+   - After a cancellation, neither the household nor the fund pays anything of that home's season
+     unless its allowance is spent, and neither pays more of any invoice than before.
+   - A settlement does the same for every home, and changes no other season. Each entry of its `moved`
+     is what that invoice's shares fell by.
+   - Which of several invoices draws first, the order of repayment, and that `moved` is complete and
+     in order, are only tested.
 5. **Repeats.** No route adds a second uncancelled invoice for a delivery, or alters or removes a
    report. A delivery is known by its business, invoice number, home, fuel and date, so the same oil
-   or wood under another number is paid again. Except as a protected emergency, no route adds a
-   cancelled invoice unchanged, or an electricity bill that overlaps one from the same business for
-   that home. An accepted report is on record with the details that were sent, and a repeat or a
-   refusal changes no record. A well-formed report is accepted if its season has a policy and its
-   business hasn't used its number, unless it overlaps a bill, repeats a cancelled invoice or is over
-   the price. That a repeat gets 200, and surviving crashes, retries and races, are only tested.
+   or wood under another number is paid again.
+   - An invoice's doubts include `looks_repeated` exactly when an earlier uncancelled one has its home,
+     fuel, date, quantity and amount.
+   - Except as a protected emergency, no route adds a cancelled invoice unchanged, or an electricity
+     bill that overlaps one from the same business for that home.
+   - An accepted report is on record with the details that were sent, and a repeat or a refusal changes
+     no record.
+   - A well-formed report is accepted if its season has a policy and its business hasn't used its
+     number, unless it overlaps a bill, repeats a cancelled invoice or is over the price.
+   - That a repeat gets 200, surviving crashes, retries and races, that `looks_repeated` comes last,
+     and that the list leaves no doubtful invoice out, are only tested.
 6. **Heat.** A delivery's or a stretch's daily shares of heat add up to the heat that was spread,
    and none is negative. Converting the fuel, choosing the days, weighting them by cold and adding
    up a season's days are only tested.
@@ -252,46 +263,34 @@ The rules:
    - A supplier learns nothing of other businesses' invoices or of entered levels from those routes,
      or from whether and why a report is refused. But its own `shares` do show what others left of
      an allowance.
-   - The other routes, the pages' cursors, that pages leave nothing out, and that a supplier sees
-     only homes' addresses are only tested. Nothing checks how long a reply takes, or what an
-     invoice's id tells of the order in which reports arrived.
-8. **Giving back.** After a cancellation, neither the household nor the fund pays anything of that
-   home's season unless its allowance is spent, and neither pays more of any invoice than before. A
-   settlement does the same for every home, and changes no other season. Each entry of `moved` is
-   what its invoice's shares fell by. The order of repayment, and that `moved` is complete and in
-   order, are only tested.
-9. **Stretches.** Of a home's levels, just one counts for each fuel and date: an entered one, or else
+   - On every route, only staff and the home's household change its entered levels. Any supplier can
+     still add a level to any home, as a report's `level_before`.
+   - The other routes, the pages' cursors, that pages leave nothing out, that a supplier sees only
+     homes' addresses, and that an outsider's attempt to enter or remove a level gets 404 are only
+     tested. Nothing checks how long a reply takes, or what an invoice's id tells of the order in
+     which reports arrived.
+8. **Stretches.** Of a home's levels, just one counts for each fuel and date: an entered one, or else
    the lowest. Two consecutive ones make a stretch exactly when they're at most 400 days apart. For
    each stretch, first level + deliveries + `unexplained` = `burned` + second level, exactly. The
    deliveries are that fuel's, from the first level's date to the day before the second's. One of
    `burned` and `unexplained` is 0, and neither is negative. Gathering a home's levels and uncancelled
    deliveries from the store, and that the list is complete and in order, are only tested.
-10. **Levels and money.** On every route, a change to the entered levels changes no other record.
-    Allowances and balances don't depend on entered levels. Whether a new invoice is accepted, and
-    its shares, depend neither on those nor on its `level_before`. Rule 2 holds for an emergency with
-    any well-formed level. That a `level_before` makes no difference to the shares when an invoice
-    is later divided again is only tested.
-11. **Others' levels.** Rule 7 covers reading them. On every route, only staff and the home's
-    household change its entered levels. Any supplier can still add a level to any home, as a
-    report's `level_before`. That anyone else's attempt to enter or remove one gets 404 is only tested.
-12. **Fuel on hand.** That it doesn't count against a house, and that adding an estimate to the same
-    known heat neither lists a home nor raises its percentage, are only tested, with random histories.
-    A level can still change which days are known.
-13. **Idle stretches.** That they don't lower the rate is only tested, with random histories of oil
-    and wood that span under a year. Older history still expires, as NOTES.md says.
-14. **Prices.** No route adds an invoice that's over its own season's limit, except a protected
-    emergency. A report is refused for its price only if it's over the limit and no other reason
+9. **Levels and money.** On every route, a change to the entered levels changes no other record.
+   Allowances and balances don't depend on entered levels. Whether a new invoice is accepted, and
+   its shares, depend neither on those nor on its `level_before`. That a `level_before` makes no
+   difference to the shares when an invoice is later divided again is only tested.
+10. **Prices.** No route adds an invoice that's over its own season's limit, except a protected
+    emergency. A report is refused for its price only if it's over that limit and no other reason
     applies. By rule 5, a refused report changes no record, and a corrected one is accepted as any
     other is. Saving a policy that differs only in its limits changes no invoice. The error's code
-    and message are only tested.
-15. **No limits.** Without a limit for its fuel and season, no report is refused for its price. That
-    limits make no difference to such a season's other answers is only tested.
-16. **Repeated loads.** An invoice's doubts include `looks_repeated` exactly when an earlier
-    uncancelled one has its home, fuel, date, quantity and amount. By rules 2 and 5, that refuses no
-    report. That it comes last, and that the list leaves no doubtful invoice out, are only tested.
-17. **Addresses.** No route adds a home with an address that another has, or moves one to it, ignoring
+    and message, and that limits make no difference to other answers, are only tested.
+11. **Addresses.** No route adds a home with an address that another has, or moves one to it, ignoring
     case and outer spaces. That a free address, or a home's own, is accepted is only tested, and so is
     the error's code.
+12. **Fuel on hand.** That it doesn't count against a house, and that adding an estimate to the same
+    known heat neither lists a home nor raises its percentage, are only tested, with random histories.
+13. **Idle stretches.** That they don't lower the rate is only tested, with random histories of oil
+    and wood that span under a year. Older history still expires, as NOTES.md says.
 
 **Who may change what.** On every route, only staff change homes, policies, readings, or which home or
 business an account belongs to. Only staff cancel an invoice, and that's final. Only a supplier's
