@@ -5,7 +5,9 @@ import ./invoice { Shares }
 import ./level { OnHand }
 import ./model { Books, Day, Place, Step, Winter }
 import ./samples { date }
-import ./scenes { Slip, add_home, add_supplier, log_in, record_day, record_days, with_server }
+import ./scenes {
+  Slip, add_home, add_supplier, log_in, record_day, record_days, set_policy, with_server,
+}
 import ./units { Dollars }
 
 with scenarios
@@ -30,10 +32,8 @@ fn Server.apply(self, number: Int, step: Step, books: Books, level: OnHand?) -> 
     }
     :record(day, cold) => record_day(@office, day.text, cold.celsius)
     :record_all(cold) => record_days(@office, Day.all.map(day => day.text), cold.celsius)
-    :set_policy(winter, threshold) => {
-      terms = json.encode(model.policy_with(threshold))
-      expect @office.put("/seasons/{winter.season}/policy", terms).status() == 200
-    }
+    :set_policy(winter, threshold) =>
+      set_policy(@office, model.policy_with(threshold), winter.season)
     :resize(place, area) => {
       home = json.object().put("address", place.name).put("floor_area_m2", area.square_metres)
       expect @office.put("/homes/{@home_ids[Int(place)]}", home.finish()).status() == 200

@@ -208,7 +208,7 @@ fn Server.set_policy(self, edit books: Books, season: Int, limits: Limits) {
     max_dollars_per_cord: limits.wood.per_unit,
   }
 
-  expect @town.office.put("/seasons/{season}/policy", json.encode(terms)).status() == 200
+  scenes.set_policy(@town.office, terms, season)
   books.policies[season] = limits
 }
 

@@ -3,12 +3,15 @@
 import json { Json }
 import time { Date }
 import server/scenarios { Reply, TestClient, anonymous, as_user, move_clock }
+import ./calendar { Season }
 import ./delivery { Fuel, Quantity }
 import ./level { OnHand }
 import ./main
 import ./policy { Policy }
+import ./routes/support { DailyHeat }
 import ./samples { date, flat_policy, plain_policy, prairie_policy }
-import ./units { Amount }
+import ./units { Amount, Celsius, Degrees }
+import ./usage { DayOfHeat }
 
 pub fn with_server(scene: fn()) {
   scenarios.run(
@@ -29,18 +32,20 @@ pub fn add_home(office: TestClient, address: Str) -> Text {
   office.post("/homes", home).text_at("id")
 }
 
-pub fn set_policy(office: TestClient, terms: Policy) {
-  expect office.put("/seasons/2026/policy", json.encode(terms)).status() == 200
+pub fn set_policy(office: TestClient, terms: Policy, season: Season = 2026) {
+  expect office.put("/seasons/{season}/policy", json.encode(terms)).status() == 200
+}
+
+data Day is Json { date: Date, mean_c: Celsius, low_c: Celsius }
+
+fn record_batch(office: TestClient, days: List<Day>) {
+  expect office.post("/temperatures", json.object().put("days", days).finish()).status() == 204
 }
 
 // Records one batch of days, whose means and lows are all `celsius`.
 pub fn record_days(office: TestClient, dates: [Str], celsius: Int) {
-  days = dates.map(date => {
-    "{json.object().put("date", date).put("mean_c", celsius).put("low_c", celsius).finish()}"
-  })
-
-  batch = `{"days":[DAYS]}`.replace("DAYS", days.join(","))
-  expect office.post("/temperatures", batch).status() == 204
+  degrees = Degrees(celsius)
+  record_batch(office, dates.map(day => Day { date: date(day), mean_c: degrees, low_c: degrees }))
 }
 
 pub fn record_day(office: TestClient, date: Str, celsius: Int) {
@@ -85,13 +90,11 @@ pub fn set_up() -> Town {
 pub fn set_up_cold_snap() -> Town {
   town = set_up()
   set_policy(town.office, flat_policy)
-  days = [
-    `{"date":"2027-01-04","mean_c":-38,"low_c":-42}`,
-    `{"date":"2027-01-05","mean_c":-35,"low_c":-40}`,
-    `{"date":"2027-01-06","mean_c":-10,"low_c":-15}`,
-  ]
-  batch = `{"days":[DAYS]}`.replace("DAYS", days.join(","))
-  expect town.office.post("/temperatures", batch).status() == 204
+  record_batch(town.office, [
+    Day { date: date("2027-01-04"), mean_c: -38, low_c: -42 },
+    Day { date: date("2027-01-05"), mean_c: -35, low_c: -40 },
+    Day { date: date("2027-01-06"), mean_c: -10, low_c: -15 },
+  ])
   town
 }
 
@@ -99,23 +102,39 @@ pub fn set_up_cold_snap() -> Town {
 pub fn set_up_prairie() -> Town {
   move_clock(24h * -52)
   town = set_up()
-  for season in [2020, 2025, 2026] {
-    expect town.office.put("/seasons/{season}/policy", json.encode(prairie_policy)).status() == 200
-  }
+  for season in [2020, 2025, 2026] { set_policy(town.office, prairie_policy, season) }
 
   days = date("2025-07-01").through(date("2027-01-07")).map(day => {
     mean = prairie_policy.normal_means_c[day.month - 1]
-    "{json.object().put("date", day).put("mean_c", mean).put("low_c", mean).finish()}"
+    Day { date: day, mean_c: mean, low_c: mean }
   })
 
-  batch = `{"days":[DAYS]}`.replace("DAYS", days.join(","))
-  expect town.office.post("/temperatures", batch).status() == 204
+  record_batch(town.office, days)
   town
 }
 
 // One field of what the household sees, as JSON.
 pub fn Town.support(self, field: Str) -> Text {
   @household.get("/seasons/2026/homes/{@home_id}/support").json_at(field)
+}
+
+pub fn Town.heat(self, season: Season = 2026) -> List<DayOfHeat> {
+  json.decode<DailyHeat>(@household.get("/seasons/{season}/homes/{@home_id}/heat").body).days
+}
+
+// The household's first `likely_date`.
+pub fn Town.refill(self) -> Text { @support("refills.0.likely_date").trim_chars("\"") }
+
+// What the repair list says of a town's only home.
+pub fn Town.finding(self) -> Text {
+  reply = @office.get("/seasons/2026/repairs")
+  if reply.int_at("to_check.size") == 0 {
+    return if reply.int_at("not_assessed.size") == 0 { "sound" } else { "not assessed" }
+  }
+
+  expect reply.int_at("to_check.size") == 1 and reply.int_at("not_assessed.size") == 0
+  percent = reply.int_at("to_check.0.percent_of_expected")
+  "{percent}% on {reply.int_at("to_check.0.evidence.days")} days"
 }
 
 // What a supplier sends.
@@ -139,6 +158,28 @@ pub fn Town.emergency(self, invoice_number: Str, amount: Amount) -> Slip {
   Slip { ..@slip(invoice_number, amount), is_emergency: true }
 }
 
+pub fn Town.oil(
+  self,
+  invoice_number: Str,
+  day: Str,
+  litres: Quantity,
+  amount: Amount = 600,
+  level_before: OnHand? = none,
+) -> Slip {
+  Slip { ..@slip(invoice_number, amount), date: date(day), quantity: litres, level_before }
+}
+
+pub fn Town.wood(
+  self,
+  invoice_number: Str,
+  day: Str,
+  cords: Quantity,
+  amount: Amount = 600,
+  level_before: OnHand? = none,
+) -> Slip {
+  Slip { ..@oil(invoice_number, day, cords, amount, level_before), fuel: :wood }
+}
+
 // An electricity bill of $100.
 pub fn Town.bill(self, invoice_number: Str, first_day: Str, last_day: Str) -> Slip {
   (period_start, fuel) = (date(first_day), Fuel.electricity)
@@ -158,6 +199,11 @@ pub fn outcome_of(reply: Reply) -> Text {
 
 pub fn Town.report(self, slip: Slip) -> Reply { @supplier.post("/deliveries", json.encode(slip)) }
 
+// Each of these is new, and is accepted.
+pub fn Town.deliver(self, slips: [Slip]) {
+  for slip in slips { expect @outcome(slip) == "201" }
+}
+
 // The household enters a level.
 pub fn Town.enter(self, fuel: Fuel, day: Str, quantity: OnHand) {
   form = json.object().put("quantity", quantity).finish()
@@ -171,6 +217,12 @@ pub fn Town.level_path(self, fuel: Fuel, day: Str) -> Text {
 // What the allowance, the hardship fund and the household pay, in that order.
 pub fn shares(reply: Reply, at: Str = "shares") -> Text {
   ["allowance", "hardship_fund", "household"].map(payer => reply.json_at("{at}.{payer}")).join(" ")
+}
+
+// How each of the season's invoices is divided now, in the order that they were reported.
+pub fn Town.all_shares(self) -> List<Text> {
+  page = @office.get("/seasons/2026/invoices")
+  List.filled_by(page.int_at("invoices.size"), at => shares(page, "invoices.{at}.shares"))
 }
 
 pub fn Town.cancel(self, reported: Reply) -> Reply {

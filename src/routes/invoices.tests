@@ -176,22 +176,18 @@ test "households and suppliers list their own invoices, and staff list all of th
   })
 }
 
-fn current_shares(town: Town, position: Int) -> Text {
-  shares(town.office.get("/seasons/2026/invoices"), "invoices.{position}.shares")
-}
-
 test "the fund covers an emergency until its day is known to have been safe" {
   with_server(() => {
     town = set_up()
     expect shares(town.report(town.emergency("1", 4_500))) == "4000.00 500.00 0.00"
     record_day(town.office, "2027-01-05", -12)
-    expect current_shares(town, 0) == "4005.00 0.00 495.00"
+    expect town.all_shares()[0] == "4005.00 0.00 495.00"
 
     // That was a typing mistake. A second correction doesn't take the fund's help back.
     record_day(town.office, "2027-01-05", -42)
-    expect current_shares(town, 0) == "4020.00 480.00 0.00"
+    expect town.all_shares()[0] == "4020.00 480.00 0.00"
     record_day(town.office, "2027-01-05", -12)
-    expect current_shares(town, 0) == "4020.00 480.00 0.00"
+    expect town.all_shares()[0] == "4020.00 480.00 0.00"
   })
 }
 
@@ -201,7 +197,7 @@ test "a more cautious policy covers the season's earlier emergencies" {
     record_day(town.office, "2027-01-05", -22)
     expect shares(town.report(town.emergency("1", 4_500))) == "4010.00 0.00 490.00"
     set_policy(town.office, Policy { ..plain_policy, dangerous_cold_c: -20 })
-    expect current_shares(town, 0) == "4010.00 490.00 0.00"
+    expect town.all_shares()[0] == "4010.00 490.00 0.00"
   })
 }
 
@@ -211,7 +207,7 @@ test "an emergency that came before the policy moves to the allowance once there
     record_day(town.office, "2026-01-05", -42)
     early = Slip { ..town.emergency("1", 500), date: date("2026-01-05") }
     expect shares(town.report(early)) == "0.00 500.00 0.00"
-    expect town.office.put("/seasons/2025/policy", json.encode(plain_policy)).status() == 200
+    set_policy(town.office, plain_policy, season: 2025)
     expect shares(town.report(early)) == "500.00 0.00 0.00"
   })
 }
@@ -225,7 +221,7 @@ test "waiting emergencies draw on a new allowance in the order that they were re
     second = Slip { ..town.emergency("2", 3_000), date: date("2026-01-05") }
     for slip in [first, second] { expect shares(town.report(slip)) == "0.00 3000.00 0.00" }
 
-    expect town.office.put("/seasons/2025/policy", json.encode(plain_policy)).status() == 200
+    set_policy(town.office, plain_policy, season: 2025)
     expect shares(town.report(first)) == "3000.00 0.00 0.00"
     expect shares(town.report(second)) == "1020.00 1980.00 0.00"
   })
@@ -243,7 +239,7 @@ test "an emergency and its day's reading may arrive in either order" {
       }
     }))
 
-    expect current_shares(town, 0) == "4020.00 480.00 0.00"
+    expect town.all_shares()[0] == "4020.00 480.00 0.00"
   })
 }
 
@@ -253,8 +249,8 @@ test "cancelling a mistake frees the allowance, first for what the household was
     mistake = town.report(town.slip("1", 9_000))
     for number in ["2", "3"] { _ = town.report(town.slip(number, 2_500)) }
     expect town.cancel(mistake).text_at("cancelled_because") == "a mistake"
-    expect current_shares(town, 1) == "2500.00 0.00 0.00"
-    expect current_shares(town, 2) == "1500.00 0.00 1000.00"
+    expect town.all_shares()[1] == "2500.00 0.00 0.00"
+    expect town.all_shares()[2] == "1500.00 0.00 1000.00"
     expect town.cancel(mistake).status() == 409
 
     expect town.report(town.slip("1", 90)).status() == 201
@@ -268,7 +264,7 @@ test "a cancellation repays the hardship fund" {
     mistake = town.report(town.slip("A", 1_000))
     expect shares(town.report(town.emergency("B", 800))) == "0.00 800.00 0.00"
     expect town.cancel(mistake).status() == 200
-    expect current_shares(town, 1) == "800.00 0.00 0.00" and town.support("remaining") == "200.00"
+    expect town.all_shares()[1] == "800.00 0.00 0.00" and town.support("remaining") == "200.00"
   })
 }
 
@@ -278,8 +274,8 @@ test "a cancellation repays the household before the fund, even for a later invo
     mistake = town.report(town.slip("A", 1_000))
     for slip in [town.emergency("B", 800), town.slip("C", 300)] { _ = town.report(slip) }
     expect town.cancel(mistake).status() == 200
-    expect current_shares(town, 2) == "300.00 0.00 0.00"
-    expect current_shares(town, 1) == "700.00 100.00 0.00"
+    expect town.all_shares()[2] == "300.00 0.00 0.00"
+    expect town.all_shares()[1] == "700.00 100.00 0.00"
     expect town.support("remaining") == "0.00"
     expect town.office.get("/seasons/2026/hardship-fund").json_at("remaining") == "4900.00"
   })
@@ -311,7 +307,7 @@ test "the same days' electricity is paid for once, but bills may share the day o
 test "overlapping bills are refused across seasons, and when they arrive together" {
   with_server(() => {
     town = set_up_cold_snap()
-    expect town.office.put("/seasons/2025/policy", json.encode(plain_policy)).status() == 200
+    set_policy(town.office, plain_policy, season: 2025)
     bills = [town.bill("A", "2026-05-30", "2026-06-30"), town.bill("B", "2026-06-29", "2026-07-29")]
     outcomes = simulate(only: [], () => tasks.map_index(2, i => town.outcome(bills[i])))
     expect outcomes.sorted() == ["201", "409 period_overlaps"]
@@ -358,7 +354,7 @@ test "staff are told of an emergency that's resent with a corrected date, or has
 
     expect shares(second) == "300.00 400.00 0.00"
     expect town.cancel(first).status() == 200
-    expect current_shares(town, 1) == "700.00 0.00 0.00" and town.support("remaining") == "300.00"
+    expect town.all_shares()[1] == "700.00 0.00 0.00" and town.support("remaining") == "300.00"
     expect doubts_listed(town) == [`B ["no_policy"]`]
   })
 }
@@ -414,14 +410,6 @@ fn set_up_prices() -> Town {
   town
 }
 
-fn oil(town: Town, invoice_number: Str, quantity: Quantity, amount: Amount) -> Slip {
-  Slip { ..town.slip(invoice_number, amount), quantity, date: date("2026-12-01") }
-}
-
-fn wood(town: Town, invoice_number: Str, quantity: Quantity, amount: Amount) -> Slip {
-  Slip { ..oil(town, invoice_number, quantity, amount), fuel: :wood }
-}
-
 test "a report that's over the price costs nothing, and can be corrected under its number" {
   has_key = each(false, true)
   with_server(() => {
@@ -430,13 +418,13 @@ test "a report that's over the price costs nothing, and can be corrected under i
       town.supplier = town.supplier.with_header("idempotency-key", "A")
     }
 
-    mistake = town.report(Slip { ..oil(town, "A", 500, 9_295), level_before: 100 })
+    mistake = town.report(town.oil("A", "2026-12-01", 500, 9_295, level_before: 100))
     expect scenes.outcome_of(mistake) == "409 price_too_high"
     expect mistake.text_at("message") == "The most that this delivery may cost is $929.50."
     expect numbers_listed(town.office) == "" and town.support("remaining") == "2000.00"
     expect town.office.get("/seasons/2026/homes/{town.home_id}/levels").int_at("levels.size") == 0
 
-    expect town.outcome(oil(town, "A", 500, 929.50)) == "201"
+    expect town.outcome(town.oil("A", "2026-12-01", 500, 929.50)) == "201"
     expect doubts_listed(town).is_empty() and town.support("remaining") == "1070.50"
   })
 }
@@ -444,21 +432,21 @@ test "a report that's over the price costs nothing, and can be corrected under i
 test "the most that a delivery may cost is rounded up to a cent" {
   with_server(() => {
     town = set_up_prices()
-    expect town.outcome(oil(town, "A", 333.3, 619.62)) == "409 price_too_high"
-    expect town.outcome(oil(town, "B", 333.3, 619.61)) == "201"
+    expect town.outcome(town.oil("A", "2026-12-01", 333.3, 619.62)) == "409 price_too_high"
+    expect town.outcome(town.oil("B", "2026-12-01", 333.3, 619.61)) == "201"
   })
 }
 
 test "wood has its own limit until a policy leaves it out, and electricity has none" {
   with_server(() => {
     town = set_up_prices()
-    expect town.outcome(wood(town, "A", 2.5, 1_000.01)) == "409 price_too_high"
-    expect town.outcome(wood(town, "B", 2.5, 1_000)) == "201"
+    expect town.outcome(town.wood("A", "2026-12-01", 2.5, 1_000.01)) == "409 price_too_high"
+    expect town.outcome(town.wood("B", "2026-12-01", 2.5, 1_000)) == "201"
     power = Slip { ..town.bill("C", "2026-11-01", "2026-12-01"), quantity: 10, amount: 500 }
     expect town.outcome(power) == "201"
 
     set_policy(town.office, Policy { ..priced_policy, max_dollars_per_cord: none })
-    dear = town.report(wood(town, "D", 1, 900))
+    dear = town.report(town.wood("D", "2026-12-01", 1, 900))
     expect dear.status() == 201 and shares(dear) == "500.00 0.00 400.00"
   })
 }
@@ -468,11 +456,11 @@ test "an invoice on record stands, but is doubtful for as long as it's over the 
     town = set_up()
     unlimited = Policy { ..priced_policy, max_dollars_per_litre: none, max_dollars_per_cord: none }
     set_policy(town.office, unlimited)
-    first = town.report(oil(town, "A", 500, 1_000))
+    first = town.report(town.oil("A", "2026-12-01", 500, 1_000))
     set_policy(town.office, priced_policy)
-    expect current_shares(town, 0) == "1000.00 0.00 0.00"
+    expect town.all_shares()[0] == "1000.00 0.00 0.00"
     expect doubts_listed(town) == [`A ["price_too_high"]`]
-    again = town.report(oil(town, "A", 500, 1_000))
+    again = town.report(town.oil("A", "2026-12-01", 500, 1_000))
     expect again.status() == 200 and again.body == first.body
 
     set_policy(town.office, Policy { ..priced_policy, max_dollars_per_litre: 2 })
@@ -486,8 +474,8 @@ test "an invoice on record stands, but is doubtful for as long as it's over the 
 test "the price is the last reason to refuse a report" {
   with_server(() => {
     town = set_up_prices()
-    expect town.outcome(oil(town, "A", 500, 900)) == "201"
-    dear = oil(town, "A", 500, 9_000)
+    expect town.outcome(town.oil("A", "2026-12-01", 500, 900)) == "201"
+    dear = town.oil("A", "2026-12-01", 500, 9_000)
     expect town.outcome(dear) == "409 already_recorded"
     expect town.outcome(Slip { ..dear, date: date("2026-12-02") }) == "409 invoice_number_used"
   })
@@ -497,10 +485,9 @@ test "a report goes by its own season's limit" {
   with_server(() => {
     town = set_up_prices()
     unlimited = Policy { ..priced_policy, max_dollars_per_litre: none, max_dollars_per_cord: none }
-    expect town.office.put("/seasons/2025/policy", json.encode(unlimited)).status() == 200
-    (june, july) = (date("2026-06-30"), date("2026-07-01"))
-    expect town.outcome(Slip { ..oil(town, "A", 500, 1_500), date: june }) == "201"
-    expect town.outcome(Slip { ..oil(town, "B", 500, 1_500), date: july }) == "409 price_too_high"
+    set_policy(town.office, unlimited, season: 2025)
+    expect town.outcome(town.oil("A", "2026-06-30", 500, 1_500)) == "201"
+    expect town.outcome(town.oil("B", "2026-07-01", 500, 1_500)) == "409 price_too_high"
   })
 }
 
@@ -509,7 +496,7 @@ test "a limit still applies after a restart" {
     town = set_up_prices()
     power_loss()
     start([])
-    expect town.outcome(oil(town, "A", 500, 929.51)) == "409 price_too_high"
+    expect town.outcome(town.oil("A", "2026-12-01", 500, 929.51)) == "409 price_too_high"
   })
 }
 
@@ -528,7 +515,7 @@ test "the price only stops an emergency on a day that's known to have been safe"
 
     // It stands until staff cancel it, even once its day turns out to have been safe.
     record_day(town.office, "2027-01-07", -12)
-    expect current_shares(town, 1) == "0.00 0.00 1000.00" and doubts_listed(town) == doubts
+    expect town.all_shares()[1] == "0.00 0.00 1000.00" and doubts_listed(town) == doubts
   })
 }
 
@@ -536,7 +523,7 @@ test "a report that arrives along with a limit is either refused or doubtful" {
   with_server(() => {
     town = set_up()
     outcomes = simulate(only: [], () => tasks.map_index(2, i => {
-      if i == 0 { return town.outcome(oil(town, "A", 500, 1_000)) }
+      if i == 0 { return town.outcome(town.oil("A", "2026-12-01", 500, 1_000)) }
       set_policy(town.office, priced_policy)
       ""
     }))
@@ -560,12 +547,12 @@ test "a change to just the limits doesn't divide a waiting emergency again" {
     wood_limited = Policy { ..plain_policy, max_dollars_per_cord: 400 }
     for terms in [oil_limited, oil_limited, wood_limited, plain_policy] {
       set_policy(town.office, terms)
-      expect current_shares(town, 0) == "4000.00 500.00 0.00"
+      expect town.all_shares()[0] == "4000.00 500.00 0.00"
     }
 
     // A change to anything else does, and so does saving a policy again that has no limits.
     set_policy(town.office, each(Policy { ..oil_limited, hardship_budget: 9 }, plain_policy))
-    expect current_shares(town, 0) == "4500.00 0.00 0.00"
+    expect town.all_shares()[0] == "4500.00 0.00 0.00"
   })
 }
 
@@ -573,19 +560,19 @@ test "a load that's reported again under another number is paid, and doubtful wh
   with_server(() => {
     town = set_up_prairie()
     south = Town { ..town, supplier: add_supplier(town.office, "south") }
-    first = town.report(oil(town, "a", 500, 900))
-    expect first.status() == 201 and town.outcome(oil(town, "a.", 500, 900)) == "201"
+    first = town.report(town.oil("a", "2026-12-01", 500, 900))
+    expect first.status() == 201 and town.outcome(town.oil("a.", "2026-12-01", 500, 900)) == "201"
     expect town.support("remaining") == "200.00"
     expect doubts_listed(town) == [`a. ["looks_repeated"]`]
-    expect town.outcome(oil(town, "a.", 500, 900)) == "200"
+    expect town.outcome(town.oil("a.", "2026-12-01", 500, 900)) == "200"
 
-    third = south.report(oil(town, "s", 500, 900))
+    third = south.report(town.oil("s", "2026-12-01", 500, 900))
     expect third.status() == 201 and shares(third) == "200.00 0.00 700.00"
     expect doubts_listed(town) == [`a. ["looks_repeated"]`, `s ["looks_repeated"]`]
 
     expect town.cancel(first).status() == 200
     expect doubts_listed(town) == [`s ["looks_repeated"]`]
-    expect current_shares(town, 2) == "900.00 0.00 0.00"
+    expect town.all_shares()[2] == "900.00 0.00 0.00"
     expect town.cancel(third).status() == 200 and doubts_listed(town).is_empty()
   })
 }
@@ -593,7 +580,7 @@ test "a load that's reported again under another number is paid, and doubtful wh
 test "a load only looks repeated if its details are the same, and that's its last doubt" {
   with_server(() => {
     town = set_up_prairie()
-    load = oil(town, "A", 500, 900)
+    load = town.oil("A", "2026-12-01", 500, 900)
     for slip in [
       load,
       Slip { ..load, invoice_number: "B", amount: 900.01 },
@@ -616,8 +603,10 @@ test "a load only looks repeated if its details are the same, and that's its las
 test "of two copies of a load that arrive together, both are accepted and the later is doubtful" {
   with_server(() => {
     town = set_up_prices()
-    outcomes =
-      simulate(only: [], () => tasks.map_index(2, i => town.outcome(oil(town, "{i}", 500, 900))))
+    outcomes = simulate(
+      only: [],
+      () => tasks.map_index(2, i => town.outcome(town.oil("{i}", "2026-12-01", 500, 900))),
+    )
     expect outcomes == ["201", "201"]
     later = town.office.get("/seasons/2026/invoices").text_at("invoices.1.invoice_number")
     expect doubts_listed(town) == ["{later} [\"looks_repeated\"]"]

@@ -1,15 +1,12 @@
 import tasks
 import server/scenarios { TestClient, anonymous, power_loss, start }
 import /src/delivery { FuelUnits, Quantity }
-import /src/level { OnHand }
 import /src/policy { HeatValue, Policy }
-import /src/routes/support { DailyHeat }
 import /src/samples { date, flat_policy }
 import /src/scenes {
   Slip, Town, add_home, add_household, outcome_of, record_days, set_policy, set_up, with_server,
 }
 import /src/units { Kwh }
-import /src/usage { DayOfHeat }
 
 with scenarios
 
@@ -31,18 +28,6 @@ fn with_town(scene: fn(Town)) {
   })
 }
 
-fn Town.oil(self, number: Str, day: Str, quantity: Quantity, level_before: OnHand? = none) -> Slip {
-  Slip { ..@slip(number, 600), date: date(day), quantity, level_before }
-}
-
-fn Town.wood(self, number: Str, day: Str, cords: Quantity, level_before: OnHand? = none) -> Slip {
-  Slip { ..@oil(number, day, cords, level_before), fuel: :wood }
-}
-
-fn Town.deliver(self, slips: [Slip]) {
-  for slip in slips { expect @outcome(slip) == "201" }
-}
-
 fn Town.levels(self, season: Season = 2026) -> List<Text> {
   reply = @household.get("/seasons/{season}/homes/{@home_id}/levels")
   json.decode<Levels>(reply.body).levels.map(one => {
@@ -51,10 +36,6 @@ fn Town.levels(self, season: Season = 2026) -> List<Text> {
     if one.unexplained is some(extra) { line += ", unexplained {short(extra)}" }
     line
   })
-}
-
-fn Town.heat(self, season: Season = 2026) -> List<DayOfHeat> {
-  json.decode<DailyHeat>(@household.get("/seasons/{season}/homes/{@home_id}/heat").body).days
 }
 
 // Each of these days has so much heat from `fuel`, and none from any other.
@@ -67,16 +48,6 @@ fn Town.expect_heat(self, first: Str, last: Str, fuel: Fuel, kwh: Kwh, is_estima
     expect day.estimated_kwh == if is_estimate { kwh } else { 0 }
   }
 }
-
-fn Town.finding(self) -> Text {
-  reply = @office.get("/seasons/2026/repairs")
-  if reply.int_at("not_assessed.size") == 1 { return "not assessed" }
-  if reply.int_at("to_check.size") == 0 { return "sound" }
-  percent = reply.int_at("to_check.0.percent_of_expected")
-  "{percent}% on {reply.int_at("to_check.0.evidence.days")} days"
-}
-
-fn Town.refill(self) -> Text { @support("refills.0.likely_date").trim_chars("\"") }
 
 fn short(quantity: FuelUnits) -> Text { quantity.text().without_trailing_zeros() }
 
@@ -286,7 +257,7 @@ test "a first level is taken off the latest deliveries, and the stocks beside it
 
 test "a stretch may cross seasons, but not last over 400 days" {
   with_town(town => {
-    expect town.office.put("/seasons/2025/policy", json.encode(terms)).status() == 200
+    set_policy(town.office, terms, season: 2025)
     town.enter(:wood, "2025-11-01", 9)
     town.enter(:wood, "2026-12-06", 1)
     expect town.levels() == ["2026-12-06 wood 1 entered, burned 8, unexplained 0"]
@@ -307,7 +278,7 @@ test "the largest levels and deliveries, under the richest policy, break no repl
     richest = HeatValue { kwh_per_unit: 20_000, efficiency_percent: 100 }
     set_policy(town.office, Policy { ..terms, wood: richest })
     for number in 0..9 {
-      town.deliver([town.wood("{number}", "2026-11-01", 1_000_000, 1_000_000)])
+      town.deliver([town.wood("{number}", "2026-11-01", 1_000_000, level_before: 1_000_000)])
     }
 
     town.enter(:wood, "2026-12-11", 0)

@@ -40,41 +40,31 @@ test "staff get the homes to check, worst first" {
 
 // Three deliveries of oil, the last of which is still being burned.
 fn fill_tank(town: Town, in_october: Quantity, in_november: Quantity) {
-  fills: List<(Text, Quantity)> = [
-    ("2026-10-01", in_october),
-    ("2026-11-25", in_november),
-    ("2027-01-01", 500),
-  ]
-  for (day, quantity) in fills {
-    expect town.outcome(Slip { ..town.slip(day, 1), date: date(day), quantity }) == "201"
-  }
-}
-
-fn findings(town: Town) -> List<Text> {
-  json.decode<Repairs>(town.office.get("/seasons/2026/repairs").body).to_check.map(home => {
-    Assessment { days, used_kwh, expected_kwh } = home.evidence
-    "{home.percent_of_expected}% on {days} days, {used_kwh} of {expected_kwh} kWh"
-  })
+  town.deliver([
+    town.oil("1", "2026-10-01", in_october, 1),
+    town.oil("2", "2026-11-25", in_november, 1),
+    town.oil("3", "2027-01-01", 500, 1),
+  ])
 }
 
 test "a woodpile that isn't known to have been burned leaves a sound oil house off the list" {
   with_server(() => {
     town = set_up_prairie()
     fill_tank(town, 300, 750)
-    expect findings(town).is_empty()
+    expect town.finding() == "sound"
 
     days = ["2026-10-01", "2026-09-01"]
     for day in days {
       town.enter(:wood, day, 4)
-      expect findings(town).is_empty()
+      expect town.finding() == "sound"
     }
 
     for day in days {
       expect town.household.delete(town.level_path(:wood, day)).status() == 204
     }
 
-    pile = Slip { ..town.slip("pile", 1), fuel: :wood, quantity: 4, date: date("2026-10-01") }
-    expect town.outcome(pile) == "201" and findings(town).is_empty()
+    town.deliver([town.wood("pile", "2026-10-01", 4, 1)])
+    expect town.finding() == "sound"
   })
 }
 
@@ -82,9 +72,11 @@ test "a drafty oil house is listed just the same with a woodpile" {
   with_server(() => {
     town = set_up_prairie()
     fill_tank(town, 700, 800)
-    finding = "151% on 92 days, 12840.000 of 8477.000 kWh"
-    expect findings(town) == [finding]
-    town.enter(:wood, "2026-10-01", 4)
-    expect findings(town) == [finding]
+    for has_woodpile in [false, true] {
+      if has_woodpile { town.enter(:wood, "2026-10-01", 4) }
+      expect town.finding() == "151% on 92 days"
+      expect town.office.get("/seasons/2026/repairs").json_at("to_check.0.evidence")
+        == `{"days":92,"used_kwh":12840.000,"expected_kwh":8477.000}`
+    }
   })
 }

@@ -26,11 +26,6 @@ fn moved(reported: Reply, from_household: Str, from_hardship_fund: Str) -> Text 
     .replace("FUND", from_hardship_fund)
 }
 
-fn all_shares(town: Town) -> List<Text> {
-  page = town.office.get("/seasons/2026/invoices")
-  List.filled_by(page.int_at("invoices.size"), at => shares(page, "invoices.{at}.shares"))
-}
-
 test "a raised allowance refunds nothing until staff settle, and is never taken back" {
   with_server(() => {
     town = set_up_cold_snap()
@@ -38,11 +33,11 @@ test "a raised allowance refunds nothing until staff settle, and is never taken 
     b = town.report(town.slip("B", 300))
     c = town.report(town.slip("C", 400))
     set_base(town, 1_500)
-    expect all_shares(town) == ["1000.00 200.00 0.00", "0.00 0.00 300.00", "0.00 0.00 400.00"]
+    expect town.all_shares() == ["1000.00 200.00 0.00", "0.00 0.00 300.00", "0.00 0.00 400.00"]
     expect town.support("remaining") == "500.00"
 
     expect settle(town) == "[{moved(b, "300.00", "0.00")},{moved(c, "200.00", "0.00")}]"
-    expect all_shares(town) == ["1000.00 200.00 0.00", "300.00 0.00 0.00", "200.00 0.00 200.00"]
+    expect town.all_shares() == ["1000.00 200.00 0.00", "300.00 0.00 0.00", "200.00 0.00 200.00"]
     expect settle(town) == "[]"
 
     set_base(town, 2_000)
@@ -51,7 +46,7 @@ test "a raised allowance refunds nothing until staff settle, and is never taken 
 
     set_base(town, 1_000)
     expect settle(town) == "[]" and town.support("remaining") == "0.00"
-    expect all_shares(town) == ["1200.00 0.00 0.00", "300.00 0.00 0.00", "400.00 0.00 0.00"]
+    expect town.all_shares() == ["1200.00 0.00 0.00", "300.00 0.00 0.00", "400.00 0.00 0.00"]
   })
 }
 
@@ -68,7 +63,7 @@ test "settling gives back what a late reading adds to the allowance" {
     expect town.office.post("/temperatures", late).status() == 204
     expect town.support("remaining") == "6.00"
     _ = settle(town)
-    expect all_shares(town) == ["145.40 0.00 54.60"]
+    expect town.all_shares() == ["145.40 0.00 54.60"]
   })
 }
 

@@ -4,7 +4,7 @@ import /src/policy { HeatValue, Policy }
 import /src/units { Kwh }
 import /src/samples { Stored, date, plain_policy }
 import /src/scenes {
-  Slip, Town, add_home, add_household, record_day, set_up, set_up_prairie, with_server,
+  Slip, Town, add_home, add_household, record_day, set_policy, set_up, set_up_prairie, with_server,
 }
 
 with scenarios
@@ -60,7 +60,7 @@ test "a household sees when to refill, by its own deliveries" {
 fn refills_after(town: Town, cords: Quantity, day: Str) -> Text {
   name = "{cords} cords on {day}"
   home_id = add_home(town.office, name)
-  slip = Slip { ..town.slip(name, 1), home_id, fuel: :wood, quantity: cords, date: date(day) }
+  slip = Slip { ..town.wood(name, day, cords, 1), home_id }
   expect town.outcome(slip) == "201"
   town.office.get("/seasons/2026/homes/{home_id}/support").json_at("refills")
 }
@@ -95,30 +95,20 @@ test "a colder day takes more of each fuel's heat" {
       date: date("2026-07-02"),
     })
 
-    reply = town.household.get("/seasons/2026/homes/{town.home_id}/heat")
-    days = json.decode<DailyHeat>(reply.body).days
+    days = town.heat()
     expect days.size == 365
     expect days[..3].map(day => day.oil_kwh) == [100, 300, 100]
     expect days[..3].map(day => day.electricity_kwh) == [20, 60, 0]
   })
 }
 
-fn set_policy_for(town: Town, season: Season, terms: Policy) {
-  expect town.office.put("/seasons/{season}/policy", json.encode(terms)).status() == 200
-}
-
-fn heat_in(town: Town, season: Season) -> List<DayOfHeat> {
-  reply = town.household.get("/seasons/{season}/homes/{town.home_id}/heat")
-  json.decode<DailyHeat>(reply.body).days
-}
-
 test "a new season's policy loses none of the heat that was delivered in June" {
   with_server(() => {
     town = set_up()
-    set_policy_for(town, 2025, plain_policy)
-    set_policy_for(town, 2026, Policy { ..plain_policy, kwh_per_m2_degree_day: 0.1 })
+    set_policy(town.office, plain_policy, season: 2025)
+    set_policy(town.office, Policy { ..plain_policy, kwh_per_m2_degree_day: 0.1 })
     _ = town.report(Slip { ..town.slip("1", 900), date: date("2026-06-21") })
-    expect (heat_in(town, 2025) + heat_in(town, 2026)).sum(day => day.oil_kwh) == 4_000
+    expect (town.heat(2025) + town.heat(2026)).sum(day => day.oil_kwh) == 4_000
   })
 }
 
@@ -133,7 +123,7 @@ test "whatever their policies, the seasons share out a delivery's heat and agree
   with_server(() => {
     town = set_up()
     seasons: [Season; 3] = [2024, 2025, 2026]
-    for at, season in seasons { set_policy_for(town, season, policies[at]) }
+    for at, season in seasons { set_policy(town.office, policies[at], season) }
 
     var delivered = Kwh(0)
     for number, (fuel, offset) in loads {
@@ -146,7 +136,7 @@ test "whatever their policies, the seasons share out a delivery's heat and agree
       delivered += value.kwh_per_unit * value.efficiency_percent
     }
 
-    expect seasons.sum(season => heat_in(town, season).sum(day => day.total())) == delivered
+    expect seasons.sum(season => town.heat(season).sum(day => day.total())) == delivered
     for season in seasons {
       expect town.household.get("/seasons/{season}/homes/{town.home_id}/support").json_at("refills")
         == town.support("refills")
@@ -164,7 +154,7 @@ fn expect_refill(fuel: Stored, is_measured: Bool, age: Int, lasts: Int) {
     town = set_up()
     start = date("2027-03-01").plus_days(-age) else panic("it's near 2026")
     for season in [calendar.starting_year(start), 2026] {
-      set_policy_for(town, season, rich_policy)
+      set_policy(town.office, rich_policy, season)
     }
 
     quantity = FuelUnits(0.01) * lasts
