@@ -176,6 +176,17 @@ test "households and suppliers list their own invoices, and staff list all of th
   })
 }
 
+test "a page's limit is from 1 to 500" {
+  with_server(() => {
+    town = set_up_prairie()
+    town.deliver([town.oil("1", "2026-12-01", 500, 900)])
+    for path in ["/seasons/2026/invoices", "/doubtful-invoices"] {
+      statuses = [0, 1, 500, 501].map(limit => town.office.get("{path}?limit={limit}").status())
+      expect statuses == [400, 200, 200, 400]
+    }
+  })
+}
+
 test "the fund covers an emergency until its day is known to have been safe" {
   with_server(() => {
     town = set_up()
@@ -281,6 +292,37 @@ test "a cancellation repays the household before the fund, even for a later invo
   })
 }
 
+test "a cancellation needs a reason, and an invoice that still stands" {
+  with_server(() => {
+    town = set_up_prairie()
+    load = town.report(town.oil("1", "2026-12-01", 500, 900))
+    path = "/invoices/{load.text_at("id")}/cancel"
+    for blank in [`{"reason":""}`, `{"reason":" "}`] {
+      expect town.office.post(path, blank).status() == 400
+    }
+
+    expect town.office.post("/invoices/unknown/cancel", `{"reason":"a mistake"}`).status() == 404
+    expect town.support("remaining") == "1100.00"
+
+    expect town.cancel(load).status() == 200
+    expect scenes.outcome_of(town.cancel(load)) == "409 already_cancelled"
+  })
+}
+
+test "a cancellation spends a mistyped allowance, even if that's then corrected" {
+  with_server(() => {
+    town = set_up_prairie()
+    small = town.report(town.oil("a", "2026-12-01", 500, 100))
+    expect shares(town.report(town.oil("b", "2026-12-02", 2_000, 3_000))) == "1900.00 0.00 1100.00"
+    set_policy(town.office, Policy { ..prairie_policy, base_dollars: 20_000 })
+    expect town.all_shares()[1] == "1900.00 0.00 1100.00"
+
+    expect town.cancel(small).status() == 200
+    set_policy(town.office, prairie_policy)
+    expect town.all_shares()[1] == "3000.00 0.00 0.00" and town.support("remaining") == "0.00"
+  })
+}
+
 // Each doubtful invoice's number and doubts.
 fn doubts_listed(town: Town) -> List<Text> {
   page = town.office.get("/doubtful-invoices")
@@ -326,6 +368,21 @@ test "a supplier's retry doesn't undo a cancellation, unless it's an emergency" 
     _ = town.cancel(town.report(town.emergency("B", 300)))
     expect town.outcome(town.emergency("B", 300)) == "201"
     expect doubts_listed(town) == [`B ["was_cancelled"]`]
+  })
+}
+
+test "a retry with its idempotency key gets the first reply, even after a cancellation" {
+  with_server(() => {
+    town = set_up_prairie()
+    keyed = Town { ..town, supplier: town.supplier.with_header("idempotency-key", "first try") }
+    load = town.oil("a", "2026-12-01", 500, 900)
+    first = keyed.report(load)
+    expect first.status() == 201 and town.cancel(first).status() == 200
+
+    again = keyed.report(load)
+    expect again.status() == 201 and again.body == first.body
+    expect numbers_listed(town.office) == "a" and town.support("remaining") == "2000.00"
+    expect town.outcome(load) == "409 was_cancelled"
   })
 }
 

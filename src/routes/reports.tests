@@ -1,7 +1,10 @@
 import server/scenarios
 import /src/delivery { Quantity }
-import /src/samples { date }
-import /src/scenes { Slip, Town, add_home, record_day, set_up, set_up_prairie, with_server }
+import /src/policy { Policy }
+import /src/samples { date, prairie_policy }
+import /src/scenes {
+  Slip, Town, add_home, record_day, set_policy, set_up, set_up_prairie, with_server,
+}
 
 with scenarios
 
@@ -15,6 +18,15 @@ test "staff see how far emergencies have overdrawn the fund" {
     _ = town.cancel(town.report(town.emergency("4", 900)))
     expect town.office.get("/seasons/2026/hardship-fund").body
       == `{"budget":1000.00,"paid":1280.00,"awaiting_weather":300.00,"remaining":-280.00}`
+  })
+}
+
+test "a season without a policy has no budget, and its fund still pays for an emergency" {
+  with_server(() => {
+    town = set_up_prairie()
+    town.deliver([Slip { ..town.oil("1", "2025-01-05", 500, 900), is_emergency: true }])
+    expect town.office.get("/seasons/2024/hardship-fund").body
+      == `{"budget":0.00,"paid":900.00,"awaiting_weather":900.00,"remaining":-900.00}`
   })
 }
 
@@ -78,5 +90,36 @@ test "a drafty oil house is listed just the same with a woodpile" {
       expect town.office.get("/seasons/2026/repairs").json_at("to_check.0.evidence")
         == `{"days":92,"used_kwh":12840.000,"expected_kwh":8477.000}`
     }
+  })
+}
+
+test "levels of another fuel can list a home, by making that fuel known on just its heavy days" {
+  with_server(() => {
+    town = set_up_prairie()
+    fill_tank(town, 300, 750)
+    expect town.finding() == "sound"
+    for day in ["2026-11-25", "2027-01-01"] { town.enter(:wood, day, 0) }
+    expect town.finding() == "143% on 37 days"
+  })
+}
+
+test "a level can list a home, by turning its thrifty days into an estimate" {
+  with_server(() => {
+    town = set_up_prairie()
+    fill_tank(town, 750, 300)
+    expect town.finding() == "sound"
+    town.enter(:oil, "2027-01-05", 500)
+    expect town.finding() == "160% on 55 days"
+  })
+}
+
+test "a home that's a fraction over the council's threshold is listed" {
+  with_server(() => {
+    town = set_up_prairie()
+    fill_tank(town, 700, 800)
+    set_policy(town.office, Policy { ..prairie_policy, repair_threshold_percent: 151 })
+    expect town.finding() == "151% on 92 days"
+    set_policy(town.office, Policy { ..prairie_policy, repair_threshold_percent: 152 })
+    expect town.finding() == "sound"
   })
 }

@@ -56,6 +56,16 @@ test "a household sees when to refill, by its own deliveries" {
   })
 }
 
+test "a home that ran dry with no levels seems thrifty, and so gets a later date" {
+  with_server(() => {
+    town = set_up_prairie()
+    town.deliver([town.oil("1", "2027-01-05", 200, 1)])
+    expect town.refill() == "2027-01-17"
+    town.deliver([town.oil("2", "2026-10-01", 200, 1)])
+    expect town.refill() == "2027-03-17"
+  })
+}
+
 // What staff see of a new home that has had one delivery of wood.
 fn refills_after(town: Town, cords: Quantity, day: Str) -> Text {
   name = "{cords} cords on {day}"
