@@ -310,7 +310,7 @@ is tested, and the rest of the recovery was tried by hand, cancelling 144,000 in
 of arrival doesn't matter, an invoice's other doubts, the fund's totals, closing accounts, the
 warning about the admin's name, and that a safe reading moves a waiting emergency's excess to the
 household. src/books.tests compares the server with a plain version of the books, for two homes and
-two seasons, and src/clashes.tests does so for refusals, prices and doubts, and src/stretches.tests
+two seasons, and src/doubts.tests does so for refusals, prices and doubts, and src/stretches.tests
 for levels, heat and refill dates. test/run.stet runs the built server with 1,000 homes. Tried by
 hand with 3,000 homes and 185,000 invoices, an earlier version used about 180 MB and listed repairs
 in under a second. With 3,000 homes and 180,000 invoices, this one searched for doubts in about a

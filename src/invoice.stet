@@ -1,4 +1,4 @@
-// Whether a delivery is accepted, and who pays for it.
+// What a supplier reports, and who pays for it.
 import time { Date }
 import unicode
 import server/store
@@ -156,60 +156,21 @@ pub spec fn Report.is_over_price(self, terms: Policy?) -> Bool {
   policy.is_over_price(terms, @delivery.fuel, @delivery.quantity, @amount)
 }
 
-// What the invoices on record say against a report.
-pub data Clashes {
-  is_number_used: Bool = false,
-  was_cancelled: Bool = false,
-  is_overlapping: Bool = false,
-}
-
-pub type Refusal =
-  | no_policy
-  | invoice_number_used
-  | was_cancelled
-  | period_overlaps
-  | price_too_high
-
-// Each reason to refuse a report, in the order that they apply. `terms` are those of its season.
-pub fn doubts(report: Report, terms: Policy?, clashes: Clashes) -> List<Refusal> {
-  claim result.has(:price_too_high) == report.is_over_price(terms)
-  claim if report.is_over_price(terms) { result.last() is some(:price_too_high) }
-
-  var found = List<Refusal>()
-  if terms is none { found.push(:no_policy) }
-  if clashes.is_number_used { found.push(:invoice_number_used) }
-  if clashes.was_cancelled { found.push(:was_cancelled) }
-  if clashes.is_overlapping { found.push(:period_overlaps) }
-  if terms?.max_amount(report.delivery) is some(most) and report.amount > most {
-    found.push(:price_too_high)
-  }
-
-  found
-}
-
-pub fn accept(report: Report, known: Circumstances, clashes: Clashes) -> Invoice {
+pub fn Invoice.new(report: Report, known: Circumstances) -> Invoice {
   spec may_be_in_danger = report.is_emergency and not is_known_safe(known.terms, known.reading)
-  claim succeeds
-    == (may_be_in_danger
-      or (known.terms is not none
-        and clashes == Clashes {}
-        and not report.is_over_price(known.terms)))
-  claim if succeeds {
-    result.report == report and result.shares.allowance == min(report.amount, known.allowance_left)
-  }
-
-  claim if succeeds {
-    if may_be_in_danger { result.shares.household == 0 } else { result.shares.hardship_fund == 0 }
+  claim result.urgency.is_protected == may_be_in_danger
+  claim result.report == report
+  claim result.shares.allowance == min(report.amount, known.allowance_left)
+  claim if may_be_in_danger {
+    result.shares.household == 0
+  } else {
+    result.shares.hardship_fund == 0
   }
 
   urgency: Urgency = if report.is_emergency {
     emergency_urgency(known.terms, known.reading)
   } else {
     :routine
-  }
-
-  if not urgency.is_protected and doubts(report, known.terms, clashes).first() is some(doubt) {
-    fail doubt
   }
 
   Invoice { report, urgency, shares: divide(report.amount, known.allowance_left, urgency) }

@@ -4,7 +4,7 @@ import error
 import time { Date }
 import ./allowance
 import ./calendar { Season }
-import ./clashes
+import ./doubts
 import ./invoice { Cancellation, Circumstances, Invoice, Payer, Report, Shares }
 import ./level { OnHand }
 import ./state {
@@ -153,7 +153,7 @@ pub fn earlier_invoice(state: State, report: Report) -> (Text, Invoice)? {
   earlier.first_where(row => row.1.report.has_details_of(report)) else earlier.first()
 }
 
-// Saves a new delivery's invoice under `id`, or fails with an invoice.Refusal.
+// Saves a new delivery's invoice under `id`, or fails with the Doubt that refuses it.
 pub fn charge(edit state: State, id: Str, report: Report) -> Invoice {
   spec may_be_in_danger = report.is_emergency
     and not invoice.is_known_safe(
@@ -207,7 +207,8 @@ pub fn charge(edit state: State, id: Str, report: Report) -> Invoice {
   claim state.adds_nothing_over_price(old state)
 
   left = balance(state, report.home_id, report.delivery.season()).remaining()
-  bill = invoice.accept(report, circumstances(state, report, left), clashes.find(state, report))
+  bill = Invoice(report, circumstances(state, report, left))
+  if not bill.urgency.is_protected and doubts.refusal(state, report) is some(doubt) { fail doubt }
   state.invoices.insert(id, bill)
   proof saving_one_invoice(old state, state, id)
   bill

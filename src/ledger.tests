@@ -2,9 +2,42 @@ import time { Date }
 import ./delivery { Delivery }
 import ./home { Home }
 import ./policy { Policy }
-import ./samples { oil_report, plain_policy }
+import ./samples { oil_report, plain_policy, stocked }
 import ./units { Celsius }
 import ./weather { Reading }
+
+const routine = oil_report(500)
+const emergency = Report { ..routine, is_emergency: true }
+
+fn with_one_home() -> State {
+  var state = State {}
+  state.homes.put("h", Home { address: "1 River Road", floor_area_m2: 100 })
+  state
+}
+
+fn record(edit state: State, day: Date, temperature: Celsius) {
+  reading = Reading { mean_c: temperature, low_c: temperature }
+  record_readings(edit state, Map.of_pairs([(day, reading)]))
+}
+
+test "an emergency needs neither a policy nor a reading" {
+  var state = with_one_home()
+  expect charge(edit state, "1", routine) fails :no_policy
+  expect charge(edit state, "1", emergency).shares
+    == Shares { allowance: 0, hardship_fund: 500, household: 0 }
+}
+
+test "a reused invoice number doesn't stop an emergency in dangerous cold" {
+  var state = with_one_home()
+  set_policy(edit state, 2026, plain_policy)
+  _ = charge(edit state, "1", Report { ..routine, delivery: stocked(:oil, 500, "2026-12-01") })
+
+  record(edit state, routine.delivery.date, -5)
+  expect charge(edit state, "2", emergency) fails :invoice_number_used
+  record(edit state, routine.delivery.date, -40)
+  expect charge(edit state, "2", routine) fails :invoice_number_used
+  expect charge(edit state, "2", emergency).urgency is :dangerous_cold
+}
 
 // Few days and large amounts, so that steps collide and the allowance runs out.
 type DayOfMonth = Int where 1 <= it <= 3
@@ -55,8 +88,7 @@ fn take_step(edit state: State, number: Int, step: Step) {
 test "no order of events overspends an allowance, or sends an excess to the wrong payer" (
   steps: List<Step>,
 ) {
-  var state = State {}, known_dangerous = Set<Text>()
-  state.homes.put("h", Home { address: "1 River Road", floor_area_m2: 100 })
+  var state = with_one_home(), known_dangerous = Set<Text>()
   for number, step in steps {
     paid_before = balance(state, "h", 2026).paid
     take_step(edit state, number, step)

@@ -1,6 +1,6 @@
 // These tests break each rule in `State.rules` on purpose. The routes never do, so nothing else
 // would notice if a rule were weakened or removed.
-import ./invoice { Circumstances, Clashes, Report }
+import ./invoice { Circumstances, Report }
 import ./samples { date, oil_report, plain_policy }
 import ./units { Amount }
 
@@ -25,7 +25,7 @@ test "only staff change the office's records" {
 
 fn oil_invoice(amount: Amount) -> Invoice {
   known = Circumstances { terms: plain_policy, reading: none, allowance_left: 0 }
-  invoice.accept(oil_report(amount), known, Clashes {}) catch _ { panic("it has a policy") }
+  Invoice(oil_report(amount), known)
 }
 
 fn with_an_invoice() -> State {
@@ -70,7 +70,7 @@ test "no household pays for an emergency in dangerous cold" {
   (day, mild) = (report.delivery.date, Reading { mean_c: -5, low_c: -10 })
   bitter = Reading { mean_c: -35, low_c: -40 }
   known = Circumstances { terms: plain_policy, reading: mild, allowance_left: 0 }
-  billed = invoice.accept(report, known, Clashes {})
+  billed = Invoice(report, known)
 
   var before = State {}
   before.roles.put("north", :supplier("Fuels"))

@@ -10,11 +10,9 @@ import server/saved_state { Tx }
 import server/verbs { Verbs }
 import /src/access
 import /src/calendar { Season }
-import /src/clashes
 import /src/delivery { Delivery, Fuel, Quantity }
-import /src/invoice {
-  Cancellation, Invoice, InvoiceNumber, Reason, Refusal, Report, Shares, Urgency,
-}
+import /src/doubts { Doubt }
+import /src/invoice { Cancellation, Invoice, InvoiceNumber, Reason, Report, Shares, Urgency }
 import /src/ledger
 import /src/level { OnHand }
 import /src/local_time
@@ -106,16 +104,16 @@ fn page_for(state: State, caller: SignedIn<Text>, season: Season, paging: Paging
   Invoices { invoices: page.items, next: page.next }
 }
 
-data DoubtfulInvoice { invoice: Flat<InvoiceView>, doubts: List<Text> }
+data DoubtfulInvoice { invoice: Flat<InvoiceView>, doubts: List<Doubt> }
 data DoubtfulInvoices is Json { invoices: List<DoubtfulInvoice>, next: Text? }
 
 fn list_doubtful(_: Staff<Text>, request: Request, paging: Paging) -> DoubtfulInvoices {
   database.read(request, state => {
     page = state.invoices.all().page(paging.from, paging.limit, (id, bill) => {
       if not bill.is_payable() { return none }
-      doubts = clashes.doubts_about(state, id, bill.report)
-      if doubts.is_empty() { return none }
-      some(DoubtfulInvoice { invoice: Flat(view(id, bill)), doubts })
+      found = doubts.about(state, id, bill.report)
+      if found.is_empty() { return none }
+      some(DoubtfulInvoice { invoice: Flat(view(id, bill)), doubts: found })
     })
 
     DoubtfulInvoices { invoices: page.items, next: page.next }
@@ -313,7 +311,7 @@ fn answer_repeat(id: Str, earlier: Invoice, report: Report) -> Response {
   http.json_of(200, view(id, earlier))
 }
 
-fn refused(refusal: Refusal, delivered: Delivery, terms: Policy?) -> error.Error {
+fn refused(refusal: Doubt, delivered: Delivery, terms: Policy?) -> error.Error {
   match refusal {
     :no_policy => error.conflict("That season has no policy yet.", code: "no_policy")
     :invoice_number_used =>
@@ -326,6 +324,7 @@ fn refused(refusal: Refusal, delivered: Delivery, terms: Policy?) -> error.Error
         else panic("a report is only over the price if there's a limit")
       error.conflict("The most that this delivery may cost is ${most}.", code: "price_too_high")
     }
+    :looks_repeated => panic("that doubt refuses no report")
   }
 }
 
