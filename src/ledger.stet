@@ -312,27 +312,45 @@ pub fn review_emergencies(edit state: State, season: Season) {
   }
 }
 
-// A limit has no bearing on who pays, so setting one leaves even a waiting emergency as it is.
+// Whether saving `now` over `was` divides the season's emergencies again. That can move money even
+// if the two are equal, since a waiting emergency takes whatever its allowance has gained.
+fn needs_review(was: Policy?, now: Policy) -> Bool {
+  earlier = was else return true
+  if earlier.without_limits() != now.without_limits() { return true }
+
+  // Only the limits can differ. They have no bearing on who pays, so a save that sets, changes or
+  // removes one moves no money. Nor does one that repeats a limit, which may be the same request
+  // sent again. With no limit on either side, the save isn't about limits, so it's like any other.
+  not earlier.has_limits() and not now.has_limits()
+}
+
+// For claims: the season has a policy, and it agrees with `now` on all but perhaps the price
+// limits.
+spec fn agrees_but_for_limits(was: Policy?, now: Policy) -> Bool {
+  was is some(earlier)
+    and now == (Policy {
+      ..earlier,
+      max_dollars_per_litre: now.max_dollars_per_litre,
+      max_dollars_per_cord: now.max_dollars_per_cord,
+    })
+}
+
 pub fn set_policy(edit state: State, season: Season, terms: Policy) {
+  spec was = (old state).policies.row(season)
+  spec changes_only_limits = was != terms and agrees_but_for_limits(was, terms)
+  spec repeats_a_limit = was == terms
+    and (terms.max_dollars_per_litre is not none or terms.max_dollars_per_cord is not none)
   claim state.policies.row(season) == terms
-  claim if (old state).policies.row(season) is some(was)
-      and (terms != was
-        or terms.max_dollars_per_litre is not none
-        or terms.max_dollars_per_cord is not none)
-      and terms == (Policy {
-        ..was,
-        max_dollars_per_litre: terms.max_dollars_per_litre,
-        max_dollars_per_cord: terms.max_dollars_per_cord,
-      }) {
+  claim if changes_only_limits or repeats_a_limit {
     identical(state.invoices, (old state).invoices)
   }
 
   claim state.is_redivided_from(State { ..old state, policies: state.policies })
   claim if (old state).protects_every_emergency() { state.protects_every_emergency() }
 
-  only_sets_limits = state.policies.get(season) is some(was) and terms.only_sets_limits(was)
+  is_reviewed = needs_review(state.policies.get(season), terms)
   state.policies.put(season, terms)
-  if not only_sets_limits { review_emergencies(edit state, season) }
+  if is_reviewed { review_emergencies(edit state, season) }
 }
 
 // Adds or corrects some days' readings.

@@ -39,6 +39,17 @@ test "a reused invoice number doesn't stop an emergency in dangerous cold" {
   expect charge(edit state, "2", emergency).urgency is :dangerous_cold
 }
 
+const limited_policy = Policy { ..plain_policy, max_dollars_per_litre: 2 }
+
+test needs_review {
+  none, limited_policy           => true
+  plain_policy, Policy { ..limited_policy, hardship_budget: 9 } => true
+  plain_policy, limited_policy   => false
+  limited_policy, limited_policy => false
+  limited_policy, plain_policy   => false
+  plain_policy, plain_policy     => true
+}
+
 // Few days and large amounts, so that steps collide and the allowance runs out.
 type DayOfMonth = Int where 1 <= it <= 3
 type Thousands = Int where 0 <= it <= 5

@@ -73,13 +73,11 @@ pub fn Policy.max_amount(self, delivered: Delivery) -> Dollars? {
   Dollars.units((limit.units * delivered.quantity.units).ceil_div(10_000))
 }
 
-// This sets, changes or removes a price limit, and otherwise repeats `was`.
-pub fn Policy.only_sets_limits(self, was: Policy) -> Bool {
-  unlimited = @without_limits()
-  was.without_limits() == unlimited and (self != unlimited or was != unlimited)
+pub fn Policy.has_limits(self) -> Bool {
+  @max_dollars_per_litre is not none or @max_dollars_per_cord is not none
 }
 
-fn Policy.without_limits(self) -> Policy {
+pub fn Policy.without_limits(self) -> Policy {
   Policy { ..self, max_dollars_per_litre: none, max_dollars_per_cord: none }
 }
 
