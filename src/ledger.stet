@@ -466,7 +466,7 @@ pub fn settle(edit state: State, season: Season) -> List<Refund> {
     every refund in result { refund.is_true_of(old state, state) }
   }
 
-  _ = state.policy_for(season)  // This fails if the season has none.
+  state.check_has_policy(season)
   (winter, owed) = (state.weather_in(season), owed_invoices(state, season))
   home_ids = Set.of(owed.map(((_, bill)) => bill.report.home_id)).keys()
   prove every (_, bill) in owed { home_ids.has(bill.report.home_id) }

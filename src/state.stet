@@ -90,12 +90,19 @@ pub State is store.Tables
 
 pub const database = saved_state.Database<State>.new()
 
-pub fn State.policy_for(self, season: Season) -> Policy {
-  @policies.get(season)
-    else fail error.conflict("That season has no policy yet.", code: "no_policy")
+pub fn no_policy_error() -> error.Error {
+  error.conflict("That season has no policy yet.", code: "no_policy")
 }
 
-// Some season has to have a policy, so call `policy_for` first.
+pub fn State.check_has_policy(self, season: Season) {
+  if not @policies.has(season) { fail no_policy_error() }
+}
+
+pub fn State.policy_for(self, season: Season) -> Policy {
+  @policies.get(season) else fail no_policy_error()
+}
+
+// Some season has to have a policy, so check for one first.
 pub fn State.all_policies(self) -> Policies { Policies { by_season: @policies.all().to_list() } }
 
 pub fn State.weather_in(self, season: Season) -> Weather {

@@ -17,7 +17,7 @@ import /src/ledger
 import /src/level { OnHand }
 import /src/local_time
 import /src/policy { Policy }
-import /src/state { State, database, is_from, staff_rank }
+import /src/state { State, database, is_from, no_policy_error, staff_rank }
 import /src/units { Amount }
 
 pub fn add_routes(edit router: http.Router<Text>) {
@@ -313,7 +313,7 @@ fn answer_repeat(id: Str, earlier: Invoice, report: Report) -> Response {
 
 fn refused(refusal: Doubt, delivered: Delivery, terms: Policy?) -> error.Error {
   match refusal {
-    :no_policy => error.conflict("That season has no policy yet.", code: "no_policy")
+    :no_policy => no_policy_error()
     :invoice_number_used =>
       error.conflict("Another delivery has that invoice number.", code: "invoice_number_used")
     :was_cancelled => error.conflict("Staff have cancelled that invoice.", code: "was_cancelled")

@@ -94,7 +94,7 @@ fn enter(
     key = checked_key(state, tx, id, fuel, date)
     quantity = form.read().quantity
     season = calendar.season_of(date) else panic("a checked date is in a season")
-    _ = state.policy_for(season)  // This fails if the season has none.
+    state.check_has_policy(season)
     state.levels.put(key, quantity)
     http.empty(204)
   })

@@ -93,7 +93,7 @@ fn show_heat(caller: SignedIn<Text>, request: Request, season: Season, id: Str) 
 
 pub fn heat_for(state: State, caller: SignedIn<Text>, season: Season, id: Str) -> DailyHeat {
   home = access.visible_home(state, caller, id)
-  _ = state.policy_for(season)  // This fails if the season has none of its own.
+  state.check_has_policy(season)
   house = house_in(state, home)
   DailyHeat { address: home.address, days: usage.by_day(house, state.history_of(id), season) }
 }
