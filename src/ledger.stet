@@ -1,12 +1,12 @@
-// Charges invoices to the stored allowances. No balance is stored, so none can go stale: each is
-// added up from the invoices.
+// Changes to the invoices that are already on record.
 import error
 import time { Date }
 import ./allowance
 import ./calendar { Season }
 import ./doubts
 import ./invoice { Cancellation, Circumstances, Invoice, Payer, Report, Shares }
-import ./level { OnHand }
+import ./ledger/balances { balance_in, payable_invoices }
+import ./ledger/dividing { circumstances, redivide }
 import ./state {
   State, counts_for, is_same_delivery, levels_change_no_balance, redividing_twice,
   saving_one_invoice,
@@ -14,31 +14,6 @@ import ./state {
 import ./units { Dollars }
 import ./weather { Reading, Weather }
 import ./policy { Policy }
-
-// In the order that they were reported.
-fn payable_invoices(state: State, home_id: Str, season: Season) -> List<(Text, Invoice)> {
-  spec counted = state.invoices.entries().filter(row => counts_for(row.1, home_id, season))
-  claim identical(result, counted)
-  claim result.strictly_sorted((a, b) => a.0 < b.0)
-  claim every (id, bill) in result {
-    state.invoices.row(id) == bill and counts_for(bill, home_id, season)
-  }
-
-  claim every id: Text {
-    if state.invoices.row(id) is some(bill) and counts_for(bill, home_id, season) {
-      result.map(row => row.0).has(id)
-    }
-  }
-
-  found = state.invoices
-    .all_with_key(it => it.home, (home_id, season))
-    .to_list()
-    .filter(((_, bill)) => bill.is_payable())
-  prove every row in found { counted.has(row) }
-  prove every row in counted { found.has(row) }
-  proof same_members_sorted(found, counted, (a, b) => a.0 < b.0)
-  found
-}
 
 // In the order that they were reported.
 fn payable_emergencies(state: State, season: Season) -> List<(Text, Invoice)> {
@@ -57,214 +32,6 @@ fn payable_emergencies(state: State, season: Season) -> List<(Text, Invoice)> {
   }
 
   state.invoices.all_with_key(it => it.emergency_season, season).to_list()
-}
-
-pub data Balance { allowance: Dollars, paid: Shares }
-
-// A mild spell can lower an allowance to less than it has already paid. Nothing is taken back.
-pub fn Balance.remaining(self) -> Dollars { max(@allowance - @paid.allowance, 0) }
-
-pub spec fn Balance.is_true_of(self, state: State, home_id: Str, season: Season) -> Bool {
-  @allowance.units == state.cents_granted(home_id, season)
-    and @paid.allowance.units == state.cents_paid(home_id, season, shares => shares.allowance)
-    and @paid.hardship_fund.units
-      == state.cents_paid(home_id, season, shares => shares.hardship_fund)
-    and @paid.household.units == state.cents_paid(home_id, season, shares => shares.household)
-}
-
-pub fn balance(state: State, home_id: Str, season: Season) -> Balance {
-  claim result.is_true_of(state, home_id, season)
-
-  balance_in(state, home_id, season, state.weather_in(season))
-}
-
-// For a caller that has already read the weather.
-pub fn balance_in(state: State, home_id: Str, season: Season, winter: Weather) -> Balance {
-  proved require state.has_weather(season, winter)
-  claim result.is_true_of(state, home_id, season)
-
-  shares = payable_invoices(state, home_id, season).map(((_, bill)) => bill.shares)
-  Balance { allowance: granted(state, home_id, season, winter), paid: invoice.total(shares) }
-}
-
-// A season has no allowance until it has a policy.
-fn granted(state: State, home_id: Str, season: Season, winter: Weather) -> Dollars {
-  proved require state.has_weather(season, winter)
-  claim result.units == state.cents_granted(home_id, season)
-
-  home = state.homes.get(home_id) else panic("a home that's been found is never removed")
-  terms = state.policies.get(season) else return 0
-  spec days = calendar.days(season)
-  proof sum_same(
-    days,
-    day => winter.degree_days_on(day, terms).units,
-    day => max(terms.base_temperature_c.units - state.mean_on(day, terms), 0),
-  )
-  allowance.for_season(terms, home.floor_area_m2, season, winter)
-}
-
-// Of two sets of records for the same home and policy, the one whose season is as cold or colder on
-// every day has no less of an allowance. Their invoices and other seasons may differ in any way.
-pub proof fn colder_readings_never_lower_it(
-  mild: State,
-  cold: State,
-  home_id: Str,
-  season: Season,
-  terms: Policy,
-) {
-  require mild.homes.row(home_id) == cold.homes.row(home_id)
-  require mild.policies.row(season) == terms and cold.policies.row(season) == terms
-
-  spec is_colder_each_day = every day in calendar.days(season) {
-    cold.mean_on(day, terms) <= mild.mean_on(day, terms)
-  }
-
-  spec is_colder_in_all = cold.degree_days(season, terms) >= mild.degree_days(season, terms)
-  claim if is_colder_each_day or is_colder_in_all {
-    cold.cents_granted(home_id, season) >= mild.cents_granted(home_id, season)
-  }
-}
-
-fn circumstances(state: State, report: Report, allowance_left: Dollars) -> Circumstances {
-  Circumstances {
-    terms: state.policies.get(report.delivery.season()),
-    reading: state.readings.get(report.delivery.date),
-    allowance_left,
-  }
-}
-
-// Returns the invoice for this delivery, if it has been reported before. Data from an earlier build
-// can have several, so this prefers one that has the report's details.
-pub fn earlier_invoice(state: State, report: Report) -> (Text, Invoice)? {
-  claim if result is some((id, bill)) {
-    state.invoices.row(id) == bill and bill.is_payable() and is_same_delivery(bill.report, report)
-  }
-
-  claim every id: Text {
-    if state.invoices.row(id) is some(bill)
-        and bill.is_payable()
-        and is_same_delivery(bill.report, report) {
-      result is some((_, found))
-        and (found.report.has_details_of(report) or not bill.report.has_details_of(report))
-    }
-  }
-
-  earlier = state.invoices.all_with_key(it => it.delivery, report.delivery_key()).to_list()
-  earlier.first_where(row => row.1.report.has_details_of(report)) else earlier.first()
-}
-
-// Saves a new delivery's invoice under `id`, or fails with the Doubt that refuses it.
-pub fn charge(edit state: State, id: Str, report: Report) -> Invoice {
-  spec may_be_in_danger = report.is_emergency
-    and not invoice.is_known_safe(
-      (old state).policies.row(report.delivery.season()),
-      (old state).readings.row(report.delivery.date),
-    )
-  claim if may_be_in_danger { succeeds and result.shares.household == 0 }
-  spec has_policy = (old state).policies.row(report.delivery.season()) is not none
-  spec is_number_free = (old state).is_number_free(report.business, report.number)
-  spec is_period_free = (old state).is_period_free(report)
-  spec was_cancelled = (old state).has_cancelled(report)
-  spec is_over_price = (old state).is_over_price(report)
-  claim succeeds
-    == (may_be_in_danger
-      or (has_policy
-        and is_number_free
-        and not was_cancelled
-        and is_period_free
-        and not is_over_price))
-  claim if fails {
-    if not has_policy {
-      fails :no_policy
-    } else if not is_number_free {
-      fails :invoice_number_used
-    } else if was_cancelled {
-      fails :was_cancelled
-    } else if not is_period_free {
-      fails :period_overlaps
-    } else {
-      fails :price_too_high
-    }
-  }
-
-  claim if succeeds { result.report == report and state.invoices.row(id) == result }
-  claim if succeeds {
-    result.is_payable() and result.urgency.is_protected == may_be_in_danger
-  } else {
-    identical(state, old state)
-  }
-
-  spec was_left = (old state).cents_left(report.home_id, report.delivery.season())
-  claim if succeeds {
-    result.shares.allowance.units == min(report.amount.units, max(was_left, 0))
-  }
-
-  claim every key: Text { state.is_fairly_drawn(old state, key) }
-  claim state.differs_only_for(old state, report.home_id, report.delivery.season())
-  claim if (old state).has_no_other_invoice(report, id) { state.repeats_no_delivery(old state) }
-  claim state.bills_no_days_twice(old state)
-  claim state.undoes_no_cancellation(old state)
-  claim state.adds_nothing_over_price(old state)
-
-  left = balance(state, report.home_id, report.delivery.season()).remaining()
-  bill = Invoice(report, circumstances(state, report, left))
-  if not bill.urgency.is_protected and doubts.refusal(state, report) is some(doubt) { fail doubt }
-  state.invoices.insert(id, bill)
-  proof saving_one_invoice(old state, state, id)
-  bill
-}
-
-// Reports a delivery twice, with any two levels, to records whose entered levels differ in any way.
-// Both are refused or both are divided alike. Nothing runs this.
-pub fn levels_change_no_charge(
-  edit a: State,
-  edit b: State,
-  id: Str,
-  report: Report,
-  level_before: OnHand?,
-) -> Bool fails nothing {
-  proved require identical(b, State { ..a, levels: b.levels })
-  claim result
-
-  proof levels_change_no_balance(a, b, report.home_id, report.delivery.season())
-  first: Shares? = some(charge(edit a, id, report).shares) catch _ { none }
-  second: Shares? = some(charge(edit b, id, Report { ..report, level_before }).shares) catch _ {
-    none
-  }
-
-  first == second
-}
-
-// Saves a new division of a stored invoice, and takes what it draws from `left`.
-fn redivide(edit state: State, id: Str, was: Invoice, now: Invoice, edit left: Dollars) {
-  spec own = (was.report.home_id, was.report.delivery.season())
-  spec drawn = now.shares.allowance.units - was.shares.allowance.units
-  proved require state.invoices.row(id) == was and was.is_payable()
-  proved require now.report == was.report and now.is_payable()
-  proved require left.units == max(state.cents_left(own.0, own.1), 0)
-  proved require now == was
-    or now.shares.allowance.units
-      == min(was.report.amount.units, was.shares.allowance.units + left.units)
-  claim state.invoices.row(id) == now
-  claim every other: Text {
-    other == id or state.invoices.row(other) == (old state).invoices.row(other)
-  }
-
-  claim every home_id: Text {
-    every season: Season {
-      state.cents_left(home_id, season)
-        == (old state).cents_left(home_id, season)
-          - if counts_for(was, home_id, season) { drawn } else { 0 }
-    }
-  }
-
-  claim left.units == max(state.cents_left(own.0, own.1), 0)
-  claim state.is_redivided_from(old state)
-
-  left -= now.shares.allowance - was.shares.allowance
-  if now == was { return }
-  state.invoices.put(id, now)
-  proof saving_one_invoice(old state, state, id)
 }
 
 // Call this after changing one of the season's readings, or its policy. The emergencies draw on

@@ -1,6 +1,9 @@
 import time { Date }
 import ./delivery { Delivery }
 import ./home { Home }
+import ./invoice { Report, Shares }
+import ./ledger/balances { balance }
+import ./ledger/charging { charge }
 import ./policy { Policy }
 import ./samples { oil_report, plain_policy, stocked }
 import ./units { Celsius }

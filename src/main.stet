@@ -9,6 +9,7 @@ import server/config
 import server/http
 import server/members
 import server/saved_state
+import ./ledger/guarantees
 import ./local_time
 import ./privacy
 import ./routes/accounts

@@ -6,7 +6,8 @@ import server/http { SignedIn }
 import server/saved_state { Tx }
 import ./calendar { Season }
 import ./invoice { Report, Shares }
-import ./ledger
+import ./ledger/balances { Balance }
+import ./ledger/charging
 import ./routes/homes
 import ./routes/invoices { DeliveryForm }
 import ./routes/levels
@@ -181,8 +182,8 @@ pub fn refusals_hide_other_suppliers(
 
   prove every report: Report {
     if is_from(report, business)
-        and ledger.earlier_invoice(a, report) returns in_a
-        and ledger.earlier_invoice(b, report) returns in_b {
+        and charging.earlier_invoice(a, report) returns in_a
+        and charging.earlier_invoice(b, report) returns in_b {
       (in_a is none) == (in_b is none)
         and in_a?.1.report.has_details_of(report) == in_b?.1.report.has_details_of(report)
     }
@@ -214,7 +215,7 @@ proof fn same_balance(a: State, b: State, own: Str, season: Season) {
   require a.homes.row(own) == b.homes.row(own),
     identical(a.policies, b.policies),
     identical(a.readings, b.readings)
-  claim every balance: ledger.Balance {
+  claim every balance: Balance {
     balance.is_true_of(a, own, season) == balance.is_true_of(b, own, season)
   }
 

@@ -14,6 +14,7 @@ import /src/delivery { Delivery, Fuel, Quantity }
 import /src/doubts { Doubt }
 import /src/invoice { Cancellation, Invoice, InvoiceNumber, Reason, Report, Shares, Urgency }
 import /src/ledger
+import /src/ledger/charging
 import /src/level { OnHand }
 import /src/local_time
 import /src/policy { Policy }
@@ -286,12 +287,12 @@ pub fn take_report(edit state: State, edit tx: Tx, form: DeliveryForm, today: Da
   }
 
   error.check(state.homes.has(report.home_id), "There's no such home.", code: "unknown_home")
-  if ledger.earlier_invoice(state, report) is some((id, earlier)) {
+  if charging.earlier_invoice(state, report) is some((id, earlier)) {
     return answer_repeat(id, earlier, report)
   }
 
   id = tx.new_id()
-  bill = ledger.charge(edit state, id, report) catch refusal {
+  bill = charging.charge(edit state, id, report) catch refusal {
     fail refused(refusal, report.delivery, state.policies.get(report.delivery.season()))
   }
 

@@ -9,7 +9,7 @@ import /src/calendar { Season }
 import /src/delivery { Fuel }
 import /src/home { Home }
 import /src/invoice { Shares }
-import /src/ledger
+import /src/ledger/balances { Balance, balance_in }
 import /src/local_time
 import /src/state { State, database }
 import /src/supply { House, Refill }
@@ -64,14 +64,14 @@ pub fn support_for(
   today: Date,
 ) -> Support {
   claim if succeeds {
-    ledger.Balance { allowance: result.allowance, paid: result.paid }.is_true_of(state, id, season)
+    Balance { allowance: result.allowance, paid: result.paid }.is_true_of(state, id, season)
       and result.remaining.units == max(state.cents_left(id, season), 0)
   }
 
   home = access.visible_home(state, caller, id)
   terms = state.policy_for(season)
   house = house_in(state, home)
-  (balance, days) = (ledger.balance_in(state, id, season, house.winter), calendar.days(season))
+  (balance, days) = (balance_in(state, id, season, house.winter), calendar.days(season))
   refills = house.refills(state.history_of(id), today)
   Support {
     address: home.address,
