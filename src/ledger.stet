@@ -36,7 +36,7 @@ fn payable_emergencies(state: State, season: Season) -> List<(Text, Invoice)> {
 
 // Call this after changing one of the season's readings, or its policy. The emergencies draw on
 // their allowances in the order that they were reported.
-pub fn review_emergencies(edit state: State, season: Season) {
+fn review_emergencies(edit state: State, season: Season) {
   claim state.is_redivided_from(old state)
   claim every id: Text {
     if state.is_wrongly_billed(id) {

@@ -80,14 +80,9 @@ fn take_step(edit state: State, number: Int, step: Step) {
         expect not is_emergency and not state.policies.has(2026)
       }
     }
-    :record(day, temperature) => {
-      state.readings.put(january(day), Reading { mean_c: temperature, low_c: temperature })
-      review_emergencies(edit state, 2026)
-    }
-    :set_threshold(dangerous_cold_c) => {
-      state.policies.put(2026, Policy { ..plain_policy, dangerous_cold_c })
-      review_emergencies(edit state, 2026)
-    }
+    :record(day, temperature) => record(edit state, january(day), temperature)
+    :set_threshold(dangerous_cold_c) =>
+      set_policy(edit state, 2026, Policy { ..plain_policy, dangerous_cold_c })
     :cancel_oldest => {
       (id, _) = payable_invoices(state, "h", 2026).first() else return
       _ = cancel(edit state, id, Cancellation {
