@@ -20,7 +20,7 @@ pub spec fn Balance.is_true_of(self, state: State, home_id: Str, season: Season)
     and @paid.household.units == state.cents_paid(home_id, season, shares => shares.household)
 }
 
-pub fn balance(state: State, home_id: Str, season: Season) -> Balance {
+internal fn balance(state: State, home_id: Str, season: Season) -> Balance {
   claim result.is_true_of(state, home_id, season)
 
   balance_in(state, home_id, season, state.weather_in(season))
@@ -52,7 +52,7 @@ fn granted(state: State, home_id: Str, season: Season, winter: Weather) -> Dolla
 }
 
 // In the order that they were reported.
-pub fn payable_invoices(state: State, home_id: Str, season: Season) -> List<(Text, Invoice)> {
+internal fn payable_invoices(state: State, home_id: Str, season: Season) -> List<(Text, Invoice)> {
   spec counted = state.invoices.entries().filter(row => counts_for(row.1, home_id, season))
   claim identical(result, counted)
   claim result.strictly_sorted((a, b) => a.0 < b.0)

@@ -4,7 +4,7 @@ import /src/invoice { Circumstances, Invoice, Report }
 import /src/state { State, counts_for, saving_one_invoice }
 import /src/units { Dollars }
 
-pub fn circumstances(state: State, report: Report, allowance_left: Dollars) -> Circumstances {
+internal fn circumstances(state: State, report: Report, allowance_left: Dollars) -> Circumstances {
   Circumstances {
     terms: state.policies.get(report.delivery.season()),
     reading: state.readings.get(report.delivery.date),
@@ -13,7 +13,7 @@ pub fn circumstances(state: State, report: Report, allowance_left: Dollars) -> C
 }
 
 // Saves a new division of a stored invoice, and takes what it draws from `left`.
-pub fn redivide(edit state: State, id: Str, was: Invoice, now: Invoice, edit left: Dollars) {
+internal fn redivide(edit state: State, id: Str, was: Invoice, now: Invoice, edit left: Dollars) {
   spec own = (was.report.home_id, was.report.delivery.season())
   spec drawn = now.shares.allowance.units - was.shares.allowance.units
   proved require state.invoices.row(id) == was and was.is_payable()

@@ -13,7 +13,7 @@ import /src/calendar { Season }
 import /src/delivery { Delivery, Fuel, Quantity }
 import /src/doubts { Doubt }
 import /src/invoice { Cancellation, Invoice, InvoiceNumber, Reason, Report, Shares, Urgency }
-import /src/ledger
+import /src/ledger/cancelling
 import /src/ledger/charging
 import /src/level { OnHand }
 import /src/local_time
@@ -334,6 +334,6 @@ data CancelForm is Json { reason: Reason }
 fn cancel(staff: Staff<Text>, request: Request, id: Str, form: CancelForm) -> Response {
   database.write(request, staff, (state, tx) => {
     cancellation = Cancellation { reason: form.reason, staff_id: tx.user_id, at: tx.now }
-    http.json_of(200, view(id, ledger.cancel(edit state, id, cancellation)))
+    http.json_of(200, view(id, cancelling.cancel(edit state, id, cancellation)))
   })
 }

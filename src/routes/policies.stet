@@ -3,7 +3,7 @@ import error
 import server/http { Request, Response, SignedIn, Staff }
 import server/verbs { Verbs }
 import /src/calendar { Season }
-import /src/ledger
+import /src/ledger/emergencies
 import /src/policy { Policy }
 import /src/state { database }
 
@@ -20,7 +20,7 @@ fn show(_: SignedIn<Text>, season: Season) -> Policy {
 
 fn set(staff: Staff<Text>, request: Request, season: Season, new: Policy) -> Response {
   database.write(request, staff, (state, _) => {
-    ledger.set_policy(edit state, season, new)
+    emergencies.set_policy(edit state, season, new)
     http.json_of(200, new)
   })
 }

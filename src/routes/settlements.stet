@@ -3,7 +3,7 @@ import json { Json }
 import server/http { Request, Response, Staff }
 import server/verbs { Verbs }
 import /src/calendar { Season }
-import /src/ledger { Refund }
+import /src/ledger/settling { Refund }
 import /src/state { database }
 
 pub fn add_routes(edit router: http.Router<Text>) {
@@ -17,6 +17,6 @@ data Settlement is Json { moved: List<Refund> }
 
 fn settle_season(staff: Staff<Text>, request: Request, season: Season) -> Response {
   database.write(request, staff, (state, _) => {
-    http.json_of(200, Settlement { moved: ledger.settle(edit state, season) })
+    http.json_of(200, Settlement { moved: settling.settle(edit state, season) })
   })
 }

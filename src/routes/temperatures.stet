@@ -5,7 +5,7 @@ import time { Date }
 import server/http { Request, Response, SignedIn, Staff }
 import server/verbs { Verbs }
 import /src/calendar { Season }
-import /src/ledger
+import /src/ledger/emergencies
 import /src/local_time
 import /src/state { database }
 import /src/units { Celsius }
@@ -39,7 +39,7 @@ fn record(staff: Staff<Text>, request: Request, sent: Days) -> Response {
   error.check(readings.size == sent.days.size, "A day is listed twice.", code: "repeated_date")
   database.write(request, staff, (state, tx) => {
     sent.check_past(local_time.date_at(tx.now))
-    ledger.record_readings(edit state, readings)
+    emergencies.record_readings(edit state, readings)
     http.empty(204)
   })
 }

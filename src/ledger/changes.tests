@@ -1,13 +1,17 @@
+// Makes the ledger's changes to a State directly, with no server.
 import time { Date }
-import ./delivery { Delivery }
-import ./home { Home }
-import ./invoice { Report, Shares }
-import ./ledger/balances { balance }
-import ./ledger/charging { charge }
-import ./policy { Policy }
-import ./samples { oil_report, plain_policy, stocked }
-import ./units { Celsius }
-import ./weather { Reading }
+import /src/delivery { Delivery }
+import /src/home { Home }
+import /src/invoice { Cancellation, Report, Shares }
+import /src/policy { Policy }
+import /src/samples { oil_report, plain_policy, stocked }
+import /src/state { State }
+import /src/units { Celsius, Dollars }
+import /src/weather { Reading }
+import ./balances { balance, payable_invoices }
+import ./cancelling { cancel }
+import ./charging { charge }
+import ./emergencies { record_readings, set_policy }
 
 const routine = oil_report(500)
 const emergency = Report { ..routine, is_emergency: true }
@@ -40,17 +44,6 @@ test "a reused invoice number doesn't stop an emergency in dangerous cold" {
   record(edit state, routine.delivery.date, -40)
   expect charge(edit state, "2", routine) fails :invoice_number_used
   expect charge(edit state, "2", emergency).urgency is :dangerous_cold
-}
-
-const limited_policy = Policy { ..plain_policy, max_dollars_per_litre: 2 }
-
-test needs_review {
-  none, limited_policy           => true
-  plain_policy, Policy { ..limited_policy, hardship_budget: 9 } => true
-  plain_policy, limited_policy   => false
-  limited_policy, limited_policy => false
-  limited_policy, plain_policy   => false
-  plain_policy, plain_policy     => true
 }
 
 // Few days and large amounts, so that steps collide and the allowance runs out.
