@@ -13,6 +13,7 @@ import ./ledger/guarantees
 import ./local_time
 import ./privacy
 import ./routes/accounts
+import ./routes/deliveries
 import ./routes/homes
 import ./routes/invoices
 import ./routes/levels
@@ -32,6 +33,7 @@ fn add_routes(edit router: http.Router<Text>) {
   accounts.add_routes(edit router)
   support.add_routes(edit router)
   levels.add_routes(edit router)
+  deliveries.add_routes(edit router)
   invoices.add_routes(edit router)
   settlements.add_routes(edit router)
   reports.add_routes(edit router)

@@ -8,8 +8,8 @@ import ./calendar { Season }
 import ./invoice { Report, Shares }
 import ./ledger/balances { Balance }
 import ./ledger/charging
+import ./routes/deliveries { DeliveryForm }
 import ./routes/homes
-import ./routes/invoices { DeliveryForm }
 import ./routes/levels
 import ./routes/support
 import ./state { State, counts_for, is_from, staff_rank }
@@ -189,8 +189,8 @@ pub fn refusals_hide_other_suppliers(
     }
   }
 
-  first = outcome(() => invoices.take_report(edit a, edit a_tx, form, today).status)
-  second = outcome(() => invoices.take_report(edit b, edit b_tx, form, today).status)
+  first = outcome(() => deliveries.take_report(edit a, edit a_tx, form, today).status)
+  second = outcome(() => deliveries.take_report(edit b, edit b_tx, form, today).status)
   proof_only(identical(first, second))
 }
 
