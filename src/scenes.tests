@@ -8,6 +8,7 @@ import ./delivery { Fuel, Quantity }
 import ./level { OnHand }
 import ./main
 import ./policy { Policy }
+import ./routes/invoices { Invoices }
 import ./routes/support { DailyHeat }
 import ./samples { date, flat_policy, plain_policy, prairie_policy }
 import ./units { Amount, Celsius, Degrees }
@@ -223,6 +224,20 @@ pub fn shares(reply: Reply, at: Str = "shares") -> Text {
 pub fn Town.all_shares(self) -> List<Text> {
   page = @office.get("/seasons/2026/invoices")
   List.filled_by(page.int_at("invoices.size"), at => shares(page, "invoices.{at}.shares"))
+}
+
+pub fn numbers_listed(client: TestClient, query: Str = "") -> Text {
+  page = json.decode<Invoices>(client.get("/seasons/2026/invoices{query}").body)
+  page.invoices.map(bill => bill.invoice_number).join(" ")
+}
+
+// Each doubtful invoice's number and doubts.
+pub fn Town.doubts_listed(self) -> List<Text> {
+  page = @office.get("/doubtful-invoices")
+  expect page.status() == 200
+  List.filled_by(page.int_at("invoices.size"), at => {
+    "{page.text_at("invoices.{at}.invoice_number")} {page.json_at("invoices.{at}.doubts")}"
+  })
 }
 
 pub fn Town.cancel(self, reported: Reply) -> Reply {

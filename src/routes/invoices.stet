@@ -62,7 +62,7 @@ pub fn view(id: Str, bill: Invoice) -> InvoiceView {
 
 type PageSize = Int where 1 <= it <= 500
 data Paging is http.Query { from: Text = "", limit: PageSize = 100 }
-data Invoices is Json { invoices: List<InvoiceView>, next: Text? }
+pub data Invoices is Json { invoices: List<InvoiceView>, next: Text? }
 
 fn list(caller: SignedIn<Text>, request: Request, season: Season, paging: Paging) -> Invoices {
   database.read(request, state => page_for(state, caller, season, paging))
