@@ -1,5 +1,8 @@
 // Works out which days each delivery served, and when a home's oil or wood is likely to run out.
 // Between two levels, what was burned is known. Elsewhere it comes from the rhythm of deliveries.
+//
+// A fuel's history is first divided into stocks, each of which is burned before the next. `spans`
+// gives the days that they served, and `refills` the day that the current one runs out.
 import time { Date }
 import ./delivery { Fuel, FuelUnits }
 import ./heat
@@ -14,6 +17,9 @@ const max_days_served = 365
 
 // A refill gets a date once that's no more than this after today.
 const max_days_ahead = 365
+
+// A stock counts toward a home's rate if it ended no more than this before the current one began.
+const max_days_of_history = 365
 
 // A delivery tops up the stock if the house would have had to burn fuel at over this many times the
 // expected rate to have emptied it. That's only assumed for so long, or the houses that most need
@@ -64,13 +70,14 @@ pub fn House.spans(self, known: History) -> List<Span> {
   }
 
   for fuel in [Fuel.oil, Fuel.wood] {
-    var stocks = @stocks_in(known.periods(fuel))
-    var current = stocks.pop() else continue
-    if @runs_out(current, stocks, by_day: current.last) is some(empty) { current.end_before(empty) }
-    current.is_estimate = true
+    var stocks = @stocks_of(known, fuel) else continue
+    if @runs_out(stocks, by_day: stocks.current.last) is some(empty) {
+      stocks.current.end_before(empty)
+    }
 
-    for earlier in stocks { spans.append(earlier.spans(self)) }
-    spans.append(current.spans(self))
+    stocks.current.is_estimate = true
+    for stock in stocks.earlier { spans.append(stock.spans(self)) }
+    spans.append(stocks.current.spans(self))
   }
 
   spans
@@ -78,34 +85,65 @@ pub fn House.spans(self, known: History) -> List<Span> {
 
 pub fn House.refills(self, known: History, today: Date) -> List<Refill> {
   [Fuel.oil, Fuel.wood].filter_map(fuel => {
-    var stocks = @stocks_in(known.periods(fuel))
-    current = try stocks.pop()
-    Refill { fuel, date: @runs_out(current, stocks, by_day: shifted(today, max_days_ahead)) }
+    stocks = try @stocks_of(known, fuel)
+    Refill { fuel, date: @runs_out(stocks, by_day: shifted(today, max_days_ahead)) }
   })
 }
 
-// `periods` are all of one fuel's. The last stock is the one that's being burned now.
-fn House.stocks_in(self, periods: [Period]) -> List<Stock> {
+// One load and those that topped it up, oldest first. They're all used up on `last`.
+data Stock { loads: List<Load>, heat: Kwh, last: Date, is_estimate: Bool = false }
+
+fn Stock.first(self) -> Date { @loads[0].date }
+
+fn Stock.latest(self) -> Date { @loads[@loads.size - 1].date }
+
+// A stretch that burned nothing doesn't show what the house needs, since it may have run dry. That
+// goes by the fuel, as a very little of it can round to no heat.
+fn Stock.counts_toward_rate(self) -> Bool {
+  not @is_estimate and @loads.any(one => one.quantity > 0)
+}
+
+// A load always serves its own day, however small it is.
+fn Stock.end_before(edit self, day: Date) {
+  if day <= @last {
+    @last = if day > @latest() { shifted(day, -1) } else { @latest() }
+  }
+}
+
+fn Stock.spans(self, house: House) -> List<Span> {
+  is_estimate = @is_estimate
+  @loads.map(one => {
+    Span { fuel: one.fuel, heat: house.useful_heat(one), first: one.date, last: @last, is_estimate }
+  })
+}
+
+// All of one fuel's stocks, oldest first. `current` is the one that's being burned now.
+data Stocks { earlier: List<Stock>, current: Stock }
+
+// Returns none if the home has never had this fuel.
+fn House.stocks_of(self, known: History, fuel: Fuel) -> Stocks? {
   var stocks = List<Stock>()
-  for period in periods {
+  for period in known.periods(fuel) {
     match period.stretch() {
-      some(stretch) => if stretch.unexplained == 0 { stocks.push(@measured_stock(stretch)) }
-      none => stocks.append(@unmeasured_stocks(period))
+      some(stretch) => if stretch.unexplained == 0 { stocks.push(@stock_of_stretch(stretch)) }
+      none => stocks.append(@stocks_outside_stretch(period))
     }
   }
 
-  stocks
+  current = try stocks.pop()
+  Stocks { earlier: stocks, current }
 }
 
-fn House.measured_stock(self, stretch: Stretch) -> Stock {
+// All that a stretch burned is one stock, however many deliveries brought it.
+fn House.stock_of_stretch(self, stretch: Stretch) -> Stock {
   load = Load { fuel: stretch.opening.fuel, quantity: stretch.burned, date: stretch.opening.date }
   Stock { loads: [load], heat: @useful_heat(load), last: shifted(stretch.closing.date, -1) }
 }
 
 // For a period that isn't a stretch. Nothing shows when the fuel on hand at its opening level was
 // burned, or the last of the fuel before its closing one, so those stocks stay estimates.
-fn House.unmeasured_stocks(self, period: Period) -> List<Stock> {
-  var stocks = @stocks(loads_to_burn(period))
+fn House.stocks_outside_stretch(self, period: Period) -> List<Stock> {
+  var stocks = @group_top_ups(loads_to_burn(period))
   if stocks.is_empty() { return stocks }
   if period.opening is not none { stocks[0].is_estimate = true }
   if period.closing is some(level) {
@@ -141,35 +179,9 @@ fn loads_to_burn(period: Period) -> List<Load> {
   loads
 }
 
-// One load and those that topped it up, oldest first. They're all used up on `last`.
-data Stock { loads: List<Load>, heat: Kwh, last: Date, is_estimate: Bool = false }
-
-fn Stock.first(self) -> Date { @loads[0].date }
-
-fn Stock.latest(self) -> Date { @loads[@loads.size - 1].date }
-
-// A stretch that burned nothing doesn't show what the house needs, since it may have run dry. That
-// goes by the fuel, as a very little of it can round to no heat.
-fn Stock.counts_toward_rate(self) -> Bool {
-  not @is_estimate and @loads.any(one => one.quantity > 0)
-}
-
-// A load always serves its own day, however small it is.
-fn Stock.end_before(edit self, day: Date) {
-  if day <= @last {
-    @last = if day > @latest() { shifted(day, -1) } else { @latest() }
-  }
-}
-
-fn Stock.spans(self, house: House) -> List<Span> {
-  is_estimate = @is_estimate
-  @loads.map(one => {
-    Span { fuel: one.fuel, heat: house.useful_heat(one), first: one.date, last: @last, is_estimate }
-  })
-}
-
-// `loads` are of one fuel, oldest first.
-fn House.stocks(self, loads: [Load]) -> List<Stock> {
+// Each load either tops up the stock before it, or ends that and begins another. `loads` are of one
+// fuel, oldest first.
+fn House.group_top_ups(self, loads: [Load]) -> List<Stock> {
   var stocks = List<Stock>()
   for one in loads {
     (added, last) = (@useful_heat(one), shifted(one.date, max_days_served - 1))
@@ -203,16 +215,18 @@ fn House.is_top_up(self, stock: Stock, day: Date) -> Bool {
 // several fuels is warned early rather than late.
 fn House.burn_rate(self, earlier: [Stock], day: Date) -> Kwh {
   recent = earlier.filter(
-    stock => stock.counts_toward_rate() and time.days_between(stock.last, day) <= 365
+    stock => stock.counts_toward_rate()
+      and time.days_between(stock.last, day) <= max_days_of_history
   )
   cold = recent.sum(stock => @cold(stock.first(), stock.last))
   if cold < min_history { return @expected_heat(1, day) }
   (recent.sum(stock => stock.heat) * DegreeDays(1).units).div(cold.units, :half_up)
 }
 
-// Returns none if the stock still covers `by_day`.
-fn House.runs_out(self, stock: Stock, earlier: [Stock], by_day: Date) -> Date? {
-  burn_rate = @burn_rate(earlier, stock.first())
+// The first day that the current stock doesn't cover, or none if it still covers `by_day`.
+fn House.runs_out(self, stocks: Stocks, by_day: Date) -> Date? {
+  stock = stocks.current
+  burn_rate = @burn_rate(stocks.earlier, stock.first())
   var left = Kwh(0), arrived = 0
   for day in stock.first().through(by_day) {
     while stock.loads.get(arrived) is some(one) and one.date == day {

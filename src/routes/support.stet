@@ -36,10 +36,12 @@ pub data Support is Json {
 // The deliveries behind this date are from any season, so it's always the refill that comes next.
 pub data RefillView { fuel: Fuel, likely_date: Date?, is_overdue: Bool }
 
-// A fuel that ran out over a year ago is one that the home has stopped using.
+// A fuel that ran out longer ago than this is one that the home has stopped using.
+const max_days_overdue = 365
+
 fn refill_view(refill: Refill, today: Date) -> RefillView? {
   days_overdue = time.days_between(refill.date else today, today)
-  if days_overdue > 365 { return none }
+  if days_overdue > max_days_overdue { return none }
   RefillView { fuel: refill.fuel, likely_date: refill.date, is_overdue: days_overdue > 0 }
 }
 
