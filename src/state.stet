@@ -13,6 +13,7 @@ import ./home { Address, Home }
 import ./invoice { DeliveryKey, Invoice, InvoiceNumber, LoadKey, Report, Shares }
 import ./level { Level, OnHand }
 import ./policy { Policies, Policy }
+import ./supply { Climate }
 import ./units { Dollars }
 import ./weather { Reading, Weather }
 
@@ -102,9 +103,6 @@ pub fn State.policy_for(self, season: Season) -> Policy {
   @policies.get(season) else fail no_policy_error()
 }
 
-// Some season has to have a policy, so check for one first.
-pub fn State.all_policies(self) -> Policies { Policies { by_season: @policies.all().to_list() } }
-
 pub fn State.weather_in(self, season: Season) -> Weather {
   claim @has_weather(season, result)
 
@@ -127,10 +125,16 @@ pub fn State.weather_in(self, season: Season) -> Weather {
   winter
 }
 
-pub fn State.all_weather(self) -> Weather {
+fn State.all_weather(self) -> Weather {
   claim every day: Date { result.means_c.get(day) == @readings.row(day)?.mean_c }
 
   Weather { means_c: Map.of(@readings.all().to_list(), ((day, reading)) => (day, reading.mean_c)) }
+}
+
+// Some season has to have a policy, so check for one first.
+pub fn State.climate(self) -> Climate {
+  policies = Policies { by_season: @policies.all().to_list() }
+  Climate { policies: Frozen.of(policies), winter: Frozen.of(@all_weather()) }
 }
 
 // From every season, in the order that they were reported.

@@ -7,7 +7,7 @@ import time { Date }
 import ./delivery { Fuel, FuelUnits }
 import ./heat
 import ./history { History, Period, Stretch }
-import ./home { FloorArea }
+import ./home { FloorArea, Home }
 import ./policy { Policies }
 import ./units { DegreeDays, Kwh }
 import ./weather { Weather }
@@ -33,6 +33,13 @@ const min_history: DegreeDays = 300
 // Each day goes by its own season's policy, so a delivery is spread the same way whichever season
 // is asked about.
 pub data House { area: FloorArea, policies: Frozen<Policies>, winter: Frozen<Weather> }
+
+// The policies and weather of every season. These take a while to gather, so houses share them.
+pub data Climate { policies: Frozen<Policies>, winter: Frozen<Weather> }
+
+pub fn Climate.house(self, home: Home) -> House {
+  House { area: home.floor_area_m2, policies: @policies, winter: @winter }
+}
 
 pub fn House.cold_on(self, day: Date) -> DegreeDays {
   @winter.degree_days_on(day, @policies.on(day))

@@ -5,7 +5,6 @@ import server/verbs { Verbs }
 import /src/calendar { Season }
 import /src/repairs { Assessment }
 import /src/state { database }
-import /src/supply { House }
 import /src/units { Dollars }
 import /src/usage
 
@@ -42,10 +41,10 @@ data Repairs is Json { to_check: List<HomeToCheck> = [], not_assessed: List<Unas
 fn list_repairs(_: Staff<Text>, request: Request, season: Season) -> Repairs {
   database.read(request, state => {
     terms = state.policy_for(season)
-    (policies, winter) = (Frozen.of(state.all_policies()), Frozen.of(state.all_weather()))
+    climate = state.climate()
     var listed = Repairs {}
     for (home_id, home) in state.homes.all().to_list() {
-      (address, house) = (home.address, House { area: home.floor_area_m2, policies, winter })
+      (address, house) = (home.address, climate.house(home))
       match repairs.assess(usage.by_day(house, state.history_of(home_id), season), terms) {
         none => listed.not_assessed.push(UnassessedHome { home_id, address })
         some(evidence) => if evidence.needs_check(terms) {

@@ -7,7 +7,6 @@ import /src/access
 import /src/allowance
 import /src/calendar { Season }
 import /src/delivery { Fuel }
-import /src/home { Home }
 import /src/invoice { Shares }
 import /src/ledger/balances { Balance, balance_in }
 import /src/local_time
@@ -45,14 +44,6 @@ fn refill_view(refill: Refill, today: Date) -> RefillView? {
   RefillView { fuel: refill.fuel, likely_date: refill.date, is_overdue: days_overdue > 0 }
 }
 
-fn house_in(state: State, home: Home) -> House {
-  House {
-    area: home.floor_area_m2,
-    policies: Frozen.of(state.all_policies()),
-    winter: Frozen.of(state.all_weather()),
-  }
-}
-
 fn show_support(caller: SignedIn<Text>, request: Request, season: Season, id: Str) -> Support {
   today = local_time.date_at(Clock.now())
   database.read(request, state => support_for(state, caller, season, id, today))
@@ -72,7 +63,7 @@ pub fn support_for(
 
   home = access.visible_home(state, caller, id)
   terms = state.policy_for(season)
-  house = house_in(state, home)
+  house = state.climate().house(home)
   (balance, days) = (balance_in(state, id, season, house.winter), calendar.days(season))
   refills = house.refills(state.history_of(id), today)
   Support {
@@ -96,6 +87,6 @@ fn show_heat(caller: SignedIn<Text>, request: Request, season: Season, id: Str) 
 pub fn heat_for(state: State, caller: SignedIn<Text>, season: Season, id: Str) -> DailyHeat {
   home = access.visible_home(state, caller, id)
   state.check_has_policy(season)
-  house = house_in(state, home)
+  house = state.climate().house(home)
   DailyHeat { address: home.address, days: usage.by_day(house, state.history_of(id), season) }
 }
