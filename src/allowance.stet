@@ -1,5 +1,4 @@
 // What a home may spend on heating in a season.
-import time
 import ./calendar { Season }
 import ./home { FloorArea }
 import ./policy { Policy }
@@ -23,35 +22,4 @@ pub fn for_season(terms: Policy, area: FloorArea, season: Season, winter: Weathe
   claim result >= terms.base_dollars
 
   for_cold(terms, area, winter.degree_days(calendar.days(season), terms))
-}
-
-// Here "colder" means more degree days in all, even if some days were warmer.
-pub proof fn more_degree_days_never_lower_it(
-  terms: Policy,
-  area: FloorArea,
-  season: Season,
-  mild: Weather,
-  cold: Weather,
-) {
-  spec days = calendar.days(season)
-  claim if cold.degree_days(days, terms) >= mild.degree_days(days, terms) {
-    for_season(terms, area, season, cold) >= for_season(terms, area, season, mild)
-  }
-}
-
-// This speaks only of the thermometer, so it doesn't rely on how degree days are counted. A day
-// that has no reading is compared by its month's normal.
-pub proof fn colder_days_never_lower_it(
-  terms: Policy,
-  area: FloorArea,
-  season: Season,
-  mild: Weather,
-  cold: Weather,
-) {
-  require every day: time.Date {
-    (cold.means_c.get(day) else terms.normal_means_c[day.month - 1])
-      <= (mild.means_c.get(day) else terms.normal_means_c[day.month - 1])
-  }
-
-  claim for_season(terms, area, season, cold) >= for_season(terms, area, season, mild)
 }

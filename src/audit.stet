@@ -130,7 +130,8 @@ pub spec fn State.has_no_other_invoice(self, report: Report, id: Str) -> Bool {
   }
 }
 
-// A payable invoice from before this id, from any business, has this report's details.
+// A payable invoice from before this id, from any business, has this report's home, fuel, date,
+// quantity and amount. Its number, period and emergency flag may differ.
 pub spec fn State.has_earlier_copy(self, report: Report, id: Text) -> Bool {
   any other: Text {
     other < id

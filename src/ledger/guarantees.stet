@@ -8,7 +8,8 @@ import /src/state { State, levels_change_no_balance }
 import ./charging { charge }
 
 // Of two sets of records for the same home and policy, the one whose season is as cold or colder on
-// every day has no less of an allowance. Their invoices and other seasons may differ in any way.
+// every day, or has more degree days in all, has no less of an allowance. Their invoices and other
+// seasons may differ in any way. `balances.granted` claims that this is the allowance that's used.
 pub proof fn colder_readings_never_lower_it(
   mild: State,
   cold: State,
