@@ -5,6 +5,7 @@ import time { Date }
 import server/http { SignedIn }
 import server/saved_state { Tx }
 import ./calendar { Season }
+import ./doubts
 import ./invoice { Report, Shares }
 import ./ledger/balances { Balance }
 import ./ledger/charging
@@ -170,11 +171,11 @@ pub fn refusals_hide_other_suppliers(
 
   // A report can only clash with, or repeat, an invoice of its own supplier.
   spec business = a.business_of(a_tx.user_id)
-  prove a.is_number_free(business, form.invoice_number)
-    == b.is_number_free(business, form.invoice_number)
   prove every report: Report {
     if is_from(report, business) {
-      a.has_cancelled(report) == b.has_cancelled(report)
+      a.is_number_free(report.business, report.number)
+          == b.is_number_free(report.business, report.number)
+        and a.has_cancelled(report) == b.has_cancelled(report)
         and a.is_period_free(report) == b.is_period_free(report)
         and a.is_over_price(report) == b.is_over_price(report)
     }
@@ -186,6 +187,14 @@ pub fn refusals_hide_other_suppliers(
         and charging.earlier_invoice(b, report) returns in_b {
       (in_a is none) == (in_b is none)
         and in_a?.1.report.has_details_of(report) == in_b?.1.report.has_details_of(report)
+    }
+  }
+
+  prove every report: Report {
+    if is_from(report, business)
+        and doubts.refusal(a, report) returns in_a
+        and doubts.refusal(b, report) returns in_b {
+      in_a == in_b
     }
   }
 
