@@ -4,6 +4,7 @@ import time { Date }
 import server/store
 import ./calendar { starting_year }
 import ./invoice { Invoice, Report }
+import ./policy { Policy }
 import ./state { State, is_overlap }
 
 // Every doubt, in the order that they're checked and listed. A new report gets the first one that
@@ -23,7 +24,10 @@ pub Doubt is Json
 pub fn refusal(state: State, report: Report) -> Doubt? {
   claim if result is some(doubt) { doubt.refuses }
 
-  Doubt.all.first_where(doubt => doubt.refuses and doubt.is_true_of(state, report, before: none))
+  terms = state.policies.get(report.delivery.season())
+  Doubt.all.first_where(
+    doubt => doubt.refuses and doubt.is_true_of(state, report, terms, before: none)
+  )
 }
 
 // What staff should check about a stored report, as the records stand now.
@@ -34,26 +38,29 @@ pub fn about(state: State, id: Text, report: Report) -> List<Doubt> {
     result.filter(doubt => doubt.refuses).last() is some(:price_too_high)
   }
 
-  Doubt.all.filter(doubt => doubt.is_true_of(state, report, before: id))
+  terms = state.policies.get(report.delivery.season())
+  Doubt.all.filter(doubt => doubt.is_true_of(state, report, terms, before: id))
 }
 
-// For a report that's already stored, pass its id as `before`, to look only at earlier invoices.
-fn Doubt.is_true_of(self, state: State, report: Report, before: Text?) -> Bool {
+// `terms` are the policy of the report's season. For a report that's already stored, pass its id as
+// `before`, to look only at earlier invoices.
+fn Doubt.is_true_of(self, state: State, report: Report, terms: Policy?, before: Text?) -> Bool {
   claim if self is :invoice_number_used and before is none {
     result == not state.is_number_free(report.business, report.number)
   }
 
+  claim if self is :price_too_high { result == report.is_over_price(terms) }
   claim if self is :looks_repeated and before is some(id) {
     result == state.has_earlier_copy(report, id)
   }
 
   match self {
-    :no_policy => not state.policies.has(report.delivery.season())
+    :no_policy => terms is none
     :invoice_number_used =>
       has_earlier(state.invoices.all_with_key(it => it.number, report.number_key()), before)
     :was_cancelled => was_cancelled(state, report, before)
     :period_overlaps => is_overlapping(state, report, before)
-    :price_too_high => is_too_dear(state, report)
+    :price_too_high => terms?.max_amount(report.delivery) is some(most) and report.amount > most
     :looks_repeated =>
       has_earlier(state.invoices.all_with_key(it => it.load, report.load_key()), before)
   }
@@ -68,13 +75,6 @@ inline fn has_earlier(take matches: Matches, before: Text?) -> Bool {
 }
 
 fn is_earlier(id: Str, before: Text?) -> Bool { id < (before else return true) }
-
-fn is_too_dear(state: State, report: Report) -> Bool {
-  claim result == state.is_over_price(report)
-
-  terms = state.policies.get(report.delivery.season())
-  terms?.max_amount(report.delivery) is some(most) and report.amount > most
-}
 
 fn was_cancelled(state: State, report: Report, before: Text?) -> Bool {
   claim if before is none { result == state.has_cancelled(report) }
